@@ -1,0 +1,93 @@
+// The whole planet's cells: a ring of columns, which are counted clockwise. Other modules can only
+// change them through these methods, so the rules here hold whatever the currents or the viewer do.
+import ./cell { Cell, Parts }
+import ./chart { Chart, Heat }
+import ./column { Column, Layer, Shares, falls_by, follows_chart, layers, skips_no_layer }
+
+pub const sectors = 256
+
+// A fifth of the planet is carbon.
+pub const mean_carbon = 200_000
+pub const total_carbon = sectors * layers * mean_carbon
+
+pub type Sector = Int where 0 <= it < sectors
+
+pub type Mantle { pub readonly columns: List<Column> } where columns.size == sectors
+  // Dissolved and crystallized carbon always add up to the same total.
+  claim @columns.sum(column => column.carbon()) == total_carbon
+
+// All the carbon begins dissolved, and evenly spread.
+pub fn Mantle.new(heat: Heat) -> Mantle {
+  cells = List.filled(layers, Cell { dissolved: mean_carbon, crystal: 0, heat })
+  Mantle { columns: List.filled(sectors, Column { cells }) }
+}
+
+pub fn Mantle.at(self, sector: Sector, layer: Layer) -> read Cell { @columns[sector].cells[layer] }
+
+pub fn Mantle.react(edit self, chart: Chart) {
+  claim every k in 0..sectors { follows_chart((old @columns)[k], @columns[k], chart) }
+
+  for sector in 0..sectors { @columns[sector].react(chart) }
+}
+
+pub fn Mantle.sink(edit self, shares: [Shares]) {
+  require shares.size == sectors
+  claim every k in 0..sectors { skips_no_layer((old @columns)[k], @columns[k]) }
+  claim every k in 0..sectors { falls_by((old @columns)[k], @columns[k], shares[k]) }
+
+  for sector in 0..sectors { @columns[sector].sink(shares[sector]) }
+}
+
+spec fn has_same_crystals(before: Mantle, after: Mantle) -> Bool {
+  every sector in 0..sectors {
+    every layer in 0..layers {
+      after.at(sector, layer).crystal == before.at(sector, layer).crystal
+    }
+  }
+}
+
+pub fn Mantle.warm(edit self, sector: Sector, layer: Layer, change: Int) {
+  claim has_same_crystals(old self, self)
+
+  @columns[sector].cells[layer].warm(change)
+}
+
+// Currents ask for the moves below, and get as much as one cell has and the other has room for. A
+// negative amount moves the other way.
+fn allowed(amount: Int, from_has: Parts, to_has: Parts, from_room: Parts, to_room: Parts) -> Int {
+  amount.clamp(-min(to_has, from_room), min(from_has, to_room))
+}
+
+// Moves dissolved carbon to the cell below. Only `sink` can move a crystal between layers.
+pub fn Mantle.pass_down(edit self, sector: Sector, layer: Layer, dissolved: Int) {
+  require layer < layers - 1
+  claim has_same_crystals(old self, self)
+
+  edit cells = @columns[sector].cells
+  (upper, lower) = (cells[layer], cells[layer + 1])
+  moved = allowed(dissolved, upper.dissolved, lower.dissolved, upper.fluid(), lower.fluid())
+  cells[layer].dissolved -= moved
+  cells[layer + 1].dissolved += moved
+}
+
+spec fn crystals_in_layer(mantle: Mantle, layer: Layer) -> Int {
+  mantle.columns.sum(column => column.cells[layer].crystal)
+}
+
+// Moves carbon of both kinds to the next cell clockwise.
+pub fn Mantle.pass_along(edit self, sector: Sector, layer: Layer, dissolved: Int, crystal: Int) {
+  claim every k in 0..layers { crystals_in_layer(self, k) == crystals_in_layer(old self, k) }
+
+  next = (sector + 1) % sectors
+  var from = @columns[sector].cells[layer], to = @columns[next].cells[layer]
+  carried = allowed(dissolved, from.dissolved, to.dissolved, from.fluid(), to.fluid())
+  from.dissolved -= carried
+  to.dissolved += carried
+
+  drifted = allowed(crystal, from.crystal, to.crystal, from.fluid(), to.fluid())
+  from.crystal -= drifted
+  to.crystal += drifted
+
+  @columns[sector].cells[layer] = from
+  @columns[next].cells[layer] = to
+}
