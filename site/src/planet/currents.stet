@@ -1,0 +1,85 @@
+// The currents that buoyancy drives. They're kept as a stream function at the cells' corners, and
+// the flow through a wall is the difference between its two ends. So as much flows out of each cell
+// as flows in. Speeds are in cells per step.
+import ../rules/column { layers }
+import ../rules/mantle { sectors }
+import ./field { Field }
+
+const viscosity = 0.1
+const drag = 0.011
+
+// Any faster, and carrying things from cell to cell would be unstable.
+pub const speed_limit = 0.45
+
+// `spin` is the vorticity. Both fields stay zero along the cloud tops and the core, so nothing
+// flows through those.
+pub type Currents { spin: Field, stream: Field }
+
+pub fn Currents.new() -> Currents { Currents { spin: Field(), stream: Field() } }
+
+// The flow into a cell from the sector before it.
+pub inline fn Currents.along(self, sector: Int, layer: Int) -> F64 {
+  @stream.at(sector, layer + 1) - @stream.at(sector, layer)
+}
+
+// The flow into a cell from the layer above it.
+pub inline fn Currents.down(self, sector: Int, layer: Int) -> F64 {
+  @stream.at(sector, layer) - @stream.at(sector + 1, layer)
+}
+
+// `lift` is how hard each cell is pushed upward.
+pub fn Currents.step(edit self, lift: Field) {
+  var spin = Field()
+  for sector in 0..sectors {
+    for row in 1..layers { spin.set(sector, row, @next_spin(lift, sector, row)) }
+  }
+
+  @spin = spin
+
+  // The stream changes little from step to step, so a few sweeps keep up with it.
+  for _ in 0..3 { @relax_stream() }
+  @limit_speed()
+}
+
+// A corner is turned by any difference in lift between its two sides. Its spin also drifts with the
+// flow, spreads and fades.
+fn Currents.next_spin(self, lift: Field, sector: Int, row: Int) -> F64 {
+  lift_before = lift.at(sector - 1, row - 1) + lift.at(sector - 1, row)
+  lift_after = lift.at(sector, row - 1) + lift.at(sector, row)
+  along = (@along(sector, row - 1) + @along(sector, row)) / 2.0
+  down = (@down(sector - 1, row) + @down(sector, row)) / 2.0
+  drift = along * (@spin.at(sector - 1, row) - @spin.at(sector + 1, row))
+    + down * (@spin.at(sector, row - 1) - @spin.at(sector, row + 1))
+  here = @spin.at(sector, row)
+  spread = @spin.around(sector, row) - 4.0 * here
+  here * (1.0 - drag) + (lift_before - lift_after + drift) / 2.0 + spread * viscosity
+}
+
+// One sweep of successive over-relaxation, toward the stream whose curl is the spin.
+fn Currents.relax_stream(edit self) {
+  for sector in 0..sectors {
+    for row in 1..layers {
+      goal = (@stream.around(sector, row) + @spin.at(sector, row)) / 4.0
+      @stream.add(sector, row, (goal - @stream.at(sector, row)) * 1.7)
+    }
+  }
+}
+
+pub fn Currents.top_speed(self) -> F64 {
+  var fastest = 0.0
+  for sector in 0..sectors {
+    for layer in 0..layers {
+      fastest = max(fastest, @along(sector, layer).abs() + @down(sector, layer).abs())
+    }
+  }
+
+  fastest
+}
+
+// Slowing the whole planet alike keeps each cell's inflow equal to its outflow.
+fn Currents.limit_speed(edit self) {
+  fastest = @top_speed()
+  if fastest <= speed_limit { return }
+  @spin.scale(speed_limit / fastest)
+  @stream.scale(speed_limit / fastest)
+}
