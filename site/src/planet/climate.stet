@@ -1,0 +1,55 @@
+// Where the planet's heat comes from and goes. The core warms it from below, and the sky cools it
+// from above, hardest in winter. Temperatures here are in kelvins.
+import math { tau }
+import ../rules/chart { kelvin }
+import ../rules/column { Layer, layers }
+import ../rules/mantle { Mantle, Sector, sectors }
+
+pub const steps_per_second = 30
+pub const steps_per_year = 160 * steps_per_second
+
+// Fluid is warmed by being squeezed as it sinks. This is the temperature that ordinary fluid has in
+// each layer.
+pub inline fn resting_temperature(layer: Int) -> F64 { 1800.0 + 50.0 * F64(layer) }
+
+// How much warmer a cell is than that. Unlike its temperature, this travels with the fluid.
+pub fn warmth(mantle: Mantle, sector: Sector, layer: Layer) -> F64 {
+  F64(mantle.at(sector, layer).heat) / F64(kelvin) - resting_temperature(layer)
+}
+
+pub fn warm(edit mantle: Mantle, sector: Sector, layer: Layer, kelvins: F64) {
+  mantle.warm(sector, layer, (kelvins * F64(kelvin)).to_int_clamped(-9_000_000, 9_000_000))
+}
+
+// Takes a cell this fraction of the way to a warmth.
+pub fn pull(edit mantle: Mantle, sector: Sector, layer: Layer, goal: F64, fraction: F64) {
+  warm(edit mantle, sector, layer, (goal - warmth(mantle, sector, layer)) * fraction)
+}
+
+pub type Season = autumn | winter | spring | summer
+
+// A year begins in the middle of autumn.
+pub fn season(step: Size) -> Season {
+  Season.all[(step + steps_per_year / 8) % steps_per_year * 4 / steps_per_year]
+}
+
+// This runs from 0.1 at midsummer to 1.9 at midwinter.
+fn chill(step: Size) -> F64 { 1.0 + 0.9 * (F64(step) / F64(steps_per_year) * tau).sin() }
+
+const sky_warmth = -1200.0
+const sky_layers = 9
+const core_warmth = 4000.0
+const core_layers = 2
+
+pub fn step(edit mantle: Mantle, now: Size) {
+  cooling = 0.012 * chill(now)
+  for sector in 0..sectors {
+    for layer in 0..sky_layers {
+      pull(edit mantle, sector, layer, sky_warmth, cooling * (1.0 - F64(layer) / F64(sky_layers)))
+    }
+
+    for layer in layers - core_layers..layers {
+      pull(edit mantle, sector, layer, core_warmth, 0.004)
+    }
+  }
+}

@@ -1,0 +1,55 @@
+// The planet as a whole, and the order in which things happen to it.
+import math { pi, tau }
+import ../rules/cell { capacity }
+import ../rules/chart { Chart }
+import ../rules/column { layers }
+import ../rules/mantle { Mantle, sectors }
+import ./climate
+import ./currents { Currents }
+import ./field { Field }
+import ./transport
+
+// A cell that was all carbon would need to be this many kelvins warmer to float. That's what lets a
+// carbon-rich layer lie still on top of the heat.
+const carbon_ballast = 4000.0
+const lift_per_kelvin = 0.000005
+
+// `age` is in steps.
+pub type Planet {
+  pub readonly mantle: Mantle,
+  pub readonly currents: Currents,
+  pub readonly age: Size,
+}
+
+pub fn Planet.new() -> Planet {
+  var mantle = Mantle.new(0)
+  for sector in 0..sectors {
+    for layer in 0..layers {
+      climate.pull(edit mantle, sector, layer, first_warmth(sector, layer), 1.0)
+    }
+  }
+
+  Planet { mantle, currents: Currents(), age: 0 }
+}
+
+// Uneven warm and cool patches, which become the first plumes and showers.
+fn first_warmth(sector: Int, layer: Int) -> F64 {
+  (angle, depth) = (F64(sector) / F64(sectors) * tau, F64(layer) / F64(layers))
+  swell = (angle * 9.0 + (angle * 2.0).sin() * 2.0 + (angle * 5.0 + 1.0).sin() + depth * 2.0).sin()
+  500.0 + swell * 650.0 * (depth * pi).sin()
+}
+
+pub fn Planet.step(edit self, chart: Chart) {
+  @currents.step(lift(@mantle))
+  transport.carry(edit @mantle, @currents)
+  climate.step(edit @mantle, @age)
+  @mantle.react(chart)
+  @age += 1
+}
+
+fn lift(mantle: Mantle) -> Field {
+  Field.of_cells((sector, layer) => {
+    richness = F64(mantle.at(sector, layer).carbon()) / F64(capacity)
+    (climate.warmth(mantle, sector, layer) - richness * carbon_ballast) * lift_per_kelvin
+  })
+}

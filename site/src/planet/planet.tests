@@ -1,0 +1,38 @@
+import ../rules/cell { Cell }
+import ./presets { Preset }
+
+pub fn run(edit planet: Planet, chart: Chart, seconds: Int) {
+  for _ in 0..seconds * climate.steps_per_second { planet.step(chart) }
+}
+
+// The mean of something over the layers from `top` to just above `bottom`.
+fn mean(planet: Planet, top: Int, bottom: Int, value: fn(Cell) -> Int) -> Int {
+  planet.mantle.columns.sum(column => column.cells[top..bottom].sum(value))
+    / (sectors * (bottom - top))
+}
+
+test "under the usual chart it rains, and the rain moves carbon into the depths" {
+  var planet = Planet()
+  run(edit planet, Preset.showers.chart(), 6)
+  expect mean(planet, 0, layers, cell => cell.crystal) > 2000
+  expect mean(planet, 8, 24, cell => cell.carbon()) < 190_000
+  expect mean(planet, 30, layers, cell => cell.carbon()) > 210_000
+  expect mean(planet, 0, layers, cell => cell.carbon()) == 200_000
+}
+
+test "where the chart forms nothing, there are no crystals, however cold it gets" {
+  var planet = Planet()
+  run(edit planet, Chart.filled(:hold), 2)
+  expect planet.mantle.columns.all(column => column.cells.all(cell => cell.crystal == 0))
+}
+
+test "a whole step, with its currents, takes a shower down by one layer" {
+  // Only the top three layers are under 30 GPa.
+  var shallow = Chart.filled(:hold), planet = Planet()
+  for column in 0..chart.columns { shallow.paint(chart.Tile { row: 0, column }, :form) }
+  for front in 2..6 {
+    planet.step(shallow)
+    expect mean(planet, front, front + 1, cell => cell.crystal) > 0
+    expect planet.mantle.columns.all(column => column.cells[front + 1..].all(c => c.crystal == 0))
+  }
+}
