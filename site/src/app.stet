@@ -46,11 +46,8 @@ task play {
     if has_changed { scene.show(planet) }
     graphics.resize_to_display(canvas)
     size = vec2(F32(canvas.client_width), F32(canvas.client_height))
-    scene.draw(canvas, Camera {
-      window: size,
-      center: size / 2,
-      radius: min(size.x, size.y) * 0.45,
-    })
+    camera = Camera { window: size, center: size / 2, radius: min(size.x, size.y) * 0.44 }
+    scene.draw(canvas, camera, F32(planet.age) / F32(steps_per_second))
   }
 }
 

@@ -2,12 +2,16 @@ import test_tabs { css, open_blank_tab, wait }
 
 with test_tabs
 
-test "the mantle is drawn as a ring" {
+test "the core, the clouds and space are each where they belong" {
   tab = open_blank_tab()
   tab.add_gpu()
   tab.resize(400, 300)
   tab.visit("/")
-  wait(2s)
-  expect tab.color_at(css("canvas"), 200.0, 30.0).b > 40
-  expect tab.color_at(css("canvas"), 20.0, 30.0).b == 0
+  wait(100ms)
+  core = tab.color_at(css("canvas"), 200.0, 185.0)
+  clouds = tab.color_at(css("canvas"), 200.0, 13.0)
+  space = tab.color_at(css("canvas"), 5.0, 5.0)
+  expect core.r > 100 and core.r > core.b
+  expect clouds.b > 150 and clouds.b > clouds.r
+  expect space.b < 60
 }

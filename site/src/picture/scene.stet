@@ -2,11 +2,13 @@
 // planet.
 import browser
 import graphics { Frame }
-import shading { Rgb, Vec2, black, exp }
+import shading { Rgb, Vec2, smoothstep, transparent }
 import ../planet/planet { Planet }
 import ./camera { Camera, core_radius }
+import ./film
 import ./interior
 import ./maps { Maps }
+import ./surroundings { cloud_radius }
 
 pub type Scene { maps: Maps }
 
@@ -14,17 +16,45 @@ pub fn Scene.new() -> Scene { Scene { maps: Maps() } }
 
 pub fn Scene.show(edit self, planet: Planet) { @maps.copy_from(planet) }
 
-pub fn Scene.draw(self, canvas: HTMLCanvasElement, camera: Camera) {
-  Frame.new(canvas).render_to_screen(black, (edit pass) => {
-    pass.camera = camera.view()
-    pass.fill(pixel => {
-      point = pixel.position_2d()
-      place = camera.place_at(point)
-      if core_radius < point.length() < 1 {
-        interior.glow(@maps.matter_at(place), place)
-      } else {
-        black
-      }
-    })
-  })
+// `time` is in seconds.
+pub fn Scene.draw(self, canvas: HTMLCanvasElement, camera: Camera, time: F32) {
+  var frame = Frame.new(canvas)
+  light = frame.render_to_texture(
+    frame.width,
+    frame.height,
+    transparent,
+    sampler: film.scene_sampler,
+    (edit pass) => {
+      pass.camera = camera.view()
+      pass.fill(pixel => @cutaway(pixel.position_2d(), camera, time))
+    },
+  )
+  film.develop(frame, light)
+}
+
+// The shells are painted from the outside in, each with an edge that fades over a pixel or so.
+fn Scene.cutaway(self, point: Vec2, camera: Camera, time: F32) -> Rgb {
+  (radius, blur) = (point.length(), 1 / camera.radius)
+  var color = shading.black
+  if radius > cloud_radius - blur { color = surroundings.space(point, camera, time) }
+  if 1 - blur < radius < cloud_radius + blur {
+    clouds = surroundings.clouds(point, camera.turn, time)
+    color = color.mix(clouds, coverage(radius, cloud_radius, blur))
+  }
+
+  if core_radius - blur < radius < 1 + blur {
+    place = camera.place_at(point)
+    color = color.mix(interior.glow(@maps.matter_at(place), place), coverage(radius, 1, blur))
+  }
+
+  if radius < core_radius + blur {
+    core = surroundings.core(point, camera.turn, time)
+    color = color.mix(core, coverage(radius, core_radius, blur))
+  }
+
+  color
+}
+
+fn coverage(radius: F32, edge: F32, blur: F32) -> F32 {
+  smoothstep(edge + blur, edge - blur, radius)
 }
