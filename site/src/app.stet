@@ -35,7 +35,8 @@ task play {
     now = await Window.next_frame()
 
     // A hidden tab gets no frames, so the gap is limited.
-    steps_due += min(now - last_frame, 100.0) / 1000.0 * F64(steps_per_second)
+    steps = min(now - last_frame, 100.0) / 1000.0 * F64(steps_per_second)
+    steps_due += steps
     last_frame = now
     has_changed = steps_due >= 1.0
     while steps_due >= 1.0 {
@@ -44,6 +45,7 @@ task play {
     }
 
     if has_changed { scene.show(planet) }
+    scene.animate(F32(steps))
     graphics.resize_to_display(canvas)
     size = vec2(F32(canvas.client_width), F32(canvas.client_height))
     camera = Camera { window: size, center: size / 2, radius: min(size.x, size.y) * 0.44 }

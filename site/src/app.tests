@@ -1,17 +1,21 @@
-import test_tabs { css, open_blank_tab, wait }
+import test_tabs
+import ./helpers { arc, color_at, is_diamond, open_world, watch }
 
 with test_tabs
 
 test "the core, the clouds and space are each where they belong" {
-  tab = open_blank_tab()
-  tab.add_gpu()
-  tab.resize(400, 300)
-  tab.visit("/")
-  wait(100ms)
-  core = tab.color_at(css("canvas"), 200.0, 185.0)
-  clouds = tab.color_at(css("canvas"), 200.0, 13.0)
-  space = tab.color_at(css("canvas"), 5.0, 5.0)
-  expect core.r > 100 and core.r > core.b
-  expect clouds.b > 150 and clouds.b > clouds.r
-  expect space.b < 60
+  set_time_limit(3m)
+  tab = open_world()
+  watch(tab)
+  expect arc(tab, 0.28, count: 12).all(core => core.r > 80 and core.r > core.b)
+  expect arc(tab, 1.04, count: 12).all(cloud => cloud.b > 110 and cloud.b > cloud.r)
+  expect color_at(tab, 1.5, 10.0).b < 60
+}
+
+test "diamonds glitter in the middle depths, and not just under the clouds" {
+  set_time_limit(3m)
+  tab = open_world()
+  watch(tab, 6s)
+  expect arc(tab, 0.6, count: 300).count(is_diamond) >= 5
+  expect not arc(tab, 0.96, count: 300).any(is_diamond)
 }

@@ -5,16 +5,20 @@ import graphics { Frame }
 import shading { Rgb, Vec2, smoothstep, transparent }
 import ../planet/planet { Planet }
 import ./camera { Camera, core_radius }
+import ./diamonds { Diamonds }
 import ./film
 import ./interior
 import ./maps { Maps }
 import ./surroundings { cloud_radius }
 
-pub type Scene { maps: Maps }
+pub type Scene { maps: Maps, diamonds: Diamonds }
 
-pub fn Scene.new() -> Scene { Scene { maps: Maps() } }
+pub fn Scene.new() -> Scene { Scene { maps: Maps(), diamonds: Diamonds() } }
 
 pub fn Scene.show(edit self, planet: Planet) { @maps.copy_from(planet) }
+
+// Moves what's only for show. It can move by part of a step, so it's smooth on any screen.
+pub fn Scene.animate(edit self, steps: F32) { @diamonds.fall(@maps, steps) }
 
 // `time` is in seconds.
 pub fn Scene.draw(self, canvas: HTMLCanvasElement, camera: Camera, time: F32) {
@@ -27,6 +31,7 @@ pub fn Scene.draw(self, canvas: HTMLCanvasElement, camera: Camera, time: F32) {
     (edit pass) => {
       pass.camera = camera.view()
       pass.fill(pixel => @cutaway(pixel.position_2d(), camera, time))
+      @diamonds.draw(edit pass, camera)
     },
   )
   film.develop(frame, light)

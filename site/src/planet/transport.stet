@@ -9,6 +9,7 @@ import ./field { Field }
 
 // How fast crystals fall through still fluid, in cells per step.
 pub const settling_speed = 0.16
+pub const slowest_fall = 0.02
 
 // Heat seeps through the fluid, but carbon only goes where it's carried.
 const conductivity = 0.01
@@ -63,7 +64,8 @@ inline fn whole_parts(parts: F64) -> Int { parts.to_int_clamped(-capacity, capac
 // A downdraft hurries crystals along. An updraft can all but hold them still, but never lifts them.
 fn falling_shares(currents: Currents, sector: Int) -> Shares {
   List.filled_by(layers, layer => {
-    ((settling_speed + currents.down(sector, layer + 1)) * 1000.0).to_int_clamped(20, 1000)
+    speed = max(settling_speed + currents.down(sector, layer + 1), slowest_fall)
+    (speed * 1000.0).to_int_clamped(0, 1000)
   })
 }
 

@@ -1,0 +1,51 @@
+// Helpers for the tests that open the page.
+import math { tau }
+import test_tabs { BrowserTab, TestColor, css, open_blank_tab, wait }
+
+// In this window, the whole planet is drawn around this center, at this radius.
+const center_x = 450.0
+const center_y = 300.0
+const radius = 264.0
+
+pub fn open_world() -> BrowserTab {
+  tab = open_blank_tab()
+  tab.add_gpu()
+  tab.resize(900, 600)
+  tab.set_frame_rate(10)
+  tab.set_gpu_drawing(false)
+  tab.visit("/")
+  tab
+}
+
+// Drawing in software is slow, so only the last frame or two are drawn.
+pub fn watch(tab: BrowserTab, time: Duration = 0s) {
+  wait(time)
+  tab.set_gpu_drawing(true)
+  wait(200ms)
+  tab.set_gpu_drawing(false)
+}
+
+// `out` is in planet radii from the center, and `hour` is a direction as on a clock.
+pub fn pixel_at(out: F64, hour: F64) -> (F64, F64) {
+  angle = hour / 12.0 * tau
+  (center_x + angle.sin() * out * radius, center_y - angle.cos() * out * radius)
+}
+
+pub fn color_at(tab: BrowserTab, out: F64, hour: F64) -> TestColor {
+  (x, y) = pixel_at(out, hour)
+  tab.color_at(css("canvas"), x, y)
+}
+
+// Colors that are evenly spaced along an arc, between two hours.
+pub fn arc(
+  tab: BrowserTab,
+  out: F64,
+  from: F64 = 0.0,
+  to: F64 = 12.0,
+  count: Size = 120,
+) -> List<TestColor> {
+  List.filled_by(count, k => color_at(tab, out, from + (to - from) * F64(k) / F64(count)))
+}
+
+// Nothing else in the mantle is as bright as this in both green and blue.
+pub fn is_diamond(color: TestColor) -> Bool { color.g > 150 and color.b > 170 }
