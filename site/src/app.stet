@@ -38,18 +38,18 @@ task play {
     steps = min(now - last_frame, 100.0) / 1000.0 * F64(steps_per_second)
     steps_due += steps
     last_frame = now
-    has_changed = steps_due >= 1.0
+    age = planet.age
     while steps_due >= 1.0 {
       planet.step(chart)
       steps_due -= 1.0
     }
 
-    if has_changed { scene.show(planet) }
+    if planet.age > age { scene.show(planet, planet.age - age) }
     scene.animate(F32(steps))
     graphics.resize_to_display(canvas)
     size = vec2(F32(canvas.client_width), F32(canvas.client_height))
     camera = Camera { window: size, center: size / 2, radius: min(size.x, size.y) * 0.44 }
-    scene.draw(canvas, camera, F32(planet.age) / F32(steps_per_second))
+    scene.draw(canvas, camera, planet.seconds())
   }
 }
 

@@ -19,3 +19,13 @@ test "diamonds glitter in the middle depths, and not just under the clouds" {
   expect arc(tab, 0.6, count: 300).count(is_diamond) >= 5
   expect not arc(tab, 0.96, count: 300).any(is_diamond)
 }
+
+test "hot plumes rise from the core, and the fluid is marbled even where it's well mixed" {
+  set_time_limit(3m)
+  tab = open_world()
+  watch(tab, 3s)
+  expect arc(tab, 0.35).count(plume => plume.r > 190 and plume.r > plume.b + 50) >= 10
+  shallows = arc(tab, 0.96, count: 400).map(color => Int(color.b))
+  jumps = List.filled_by(399, k => (shallows[k + 1] - shallows[k]).abs())
+  expect jumps.count(jump => jump >= 4) > 60
+}

@@ -1,19 +1,31 @@
 // The colors of the cut face. The lighter fluid is blue, and carbon glows from violet when it's
 // cold to gold when it's hot.
-import shading { Rgb, Vec2, rgb, smoothstep, exp }
-import ./camera { grid }
+import shading { Rgb, abs, fract, rgb, smoothstep }
 import ./maps { Matter }
 
-pub fn glow(matter: Matter, place: Vec2) -> Rgb {
-  depth = place.y / grid.y
-  heat = matter.warmth + depth * 0.7
-  fluid = rgb(0.002, 0.012, 0.06)
-    .mix(rgb(0.004, 0.07, 0.2), smoothstep(-1.1, 0.1, heat))
-    .mix(rgb(0.05, 0.05, 0.25), smoothstep(0.1, 0.9, heat))
-    .mix(rgb(0.6, 0.1, 0.2), smoothstep(0.8, 2.2, heat))
-  carbon = rgb(0.06, 0.02, 0.2)
-    .mix(rgb(0.32, 0.025, 0.17), smoothstep(-0.2, 0.7, heat))
-    .mix(rgb(0.9, 0.17, 0.04), smoothstep(0.6, 1.6, heat))
-    .mix(rgb(2.0, 0.95, 0.2), smoothstep(1.4, 2.8, heat))
-  fluid.mix(carbon, smoothstep(0.03, 0.32, matter.carbon))
+// `depth` runs from 0 at the clouds to 1 at the core, and `grain` is the marbling.
+pub fn glow(matter: Matter, depth: F32, grain: F32) -> Rgb {
+  heat = matter.warmth + depth * 0.7 + grain * 0.1
+  dissolved = (matter.carbon - matter.crystal) * (1 + grain * 0.12)
+  liquid = fluid_color(heat).mix(carbon_color(heat), smoothstep(0.04, 0.3, dissolved))
+  mist = rgb(0.015, 0.13, 0.28) * smoothstep(0, 0.16, matter.crystal)
+  liquid * (0.8 + grain * 0.22 + strata(dissolved) * 0.55) + mist
 }
+
+fn fluid_color(heat: F32) -> Rgb {
+  rgb(0.001, 0.005, 0.03)
+    .mix(rgb(0.002, 0.03, 0.1), smoothstep(-1.1, 0.2, heat))
+    .mix(rgb(0.01, 0.08, 0.16), smoothstep(0.2, 1, heat))
+    .mix(rgb(0.6, 0.3, 0.25), smoothstep(1, 2.6, heat))
+}
+
+fn carbon_color(heat: F32) -> Rgb {
+  rgb(0.018, 0.008, 0.085)
+    .mix(rgb(0.14, 0.012, 0.11), smoothstep(-0.7, 0.5, heat))
+    .mix(rgb(0.5, 0.04, 0.045), smoothstep(0.4, 1.2, heat))
+    .mix(rgb(1.2, 0.28, 0.025), smoothstep(1.1, 1.9, heat))
+    .mix(rgb(2.6, 1.3, 0.25), smoothstep(1.7, 3, heat))
+}
+
+// Contour lines of carbon, like the bands in an agate. They crowd together at a layer's edge.
+fn strata(dissolved: F32) -> F32 { smoothstep(0.25, 0, abs(fract(dissolved * 16) - 0.5)) }

@@ -4,18 +4,25 @@ import browser
 import graphics { Frame }
 import shading { Rgb, Vec2, smoothstep, transparent }
 import ../planet/planet { Planet }
-import ./camera { Camera, core_radius }
+import ./camera { Camera, core_radius, grid }
 import ./diamonds { Diamonds }
 import ./film
 import ./interior
 import ./maps { Maps }
+import ./marbling { Marbling }
 import ./surroundings { cloud_radius }
 
-pub type Scene { maps: Maps, diamonds: Diamonds }
+pub type Scene { maps: Maps, marbling: Marbling, diamonds: Diamonds }
 
-pub fn Scene.new() -> Scene { Scene { maps: Maps(), diamonds: Diamonds() } }
+pub fn Scene.new() -> Scene {
+  Scene { maps: Maps(), marbling: Marbling(), diamonds: Diamonds() }
+}
 
-pub fn Scene.show(edit self, planet: Planet) { @maps.copy_from(planet) }
+// Catches up with a planet that has taken this many steps since it was last shown.
+pub fn Scene.show(edit self, planet: Planet, steps: Size) {
+  @maps.copy_from(planet)
+  @marbling.drift(@maps, F32(steps), planet.seconds())
+}
 
 // Moves what's only for show. It can move by part of a step, so it's smooth on any screen.
 pub fn Scene.animate(edit self, steps: F32) { @diamonds.fall(@maps, steps) }
@@ -49,7 +56,8 @@ fn Scene.cutaway(self, point: Vec2, camera: Camera, time: F32) -> Rgb {
 
   if core_radius - blur < radius < 1 + blur {
     place = camera.place_at(point)
-    color = color.mix(interior.glow(@maps.matter_at(place), place), coverage(radius, 1, blur))
+    mantle = interior.glow(@maps.matter_at(place), place.y / grid.y, @marbling.at(place))
+    color = color.mix(mantle, coverage(radius, 1, blur))
   }
 
   if radius < core_radius + blur {

@@ -39,6 +39,8 @@ fn first_warmth(sector: Int, layer: Int) -> F64 {
   500.0 + swell * 650.0 * (depth * pi).sin()
 }
 
+pub fn Planet.seconds(self) -> F32 { F32(@age) / F32(climate.steps_per_second) }
+
 pub fn Planet.step(edit self, chart: Chart) {
   @currents.step(lift(@mantle))
   transport.carry(edit @mantle, @currents)

@@ -23,7 +23,7 @@ fn Preset.verdict(self, row: Int, column: Int) -> Verdict {
 // In each row, crystals form to the left of this column. They need some pressure, and in the
 // depths they only survive in the cold.
 const shower_edge: [Int; 20] = [
-  -1, 3, 8, 10, 11, 11, 12, 12, 13, 13, 13, 12, 12, 12, 11, 11, 10, 9, 8, 7,
+  -1, 6, 9, 10, 11, 11, 12, 12, 13, 13, 12, 11, 10, 8, 6, 4, 2, 0, -1, -1,
 ]
 
 fn cooler_than(edge: Int, column: Int) -> Verdict {
