@@ -29,7 +29,7 @@ task play {
   run while @has_gpu == true and @screen is some(canvas)
 
   chart = Preset.showers.chart()
-  var planet = Planet(), scene = Scene()
+  var planet = Planet.stirring(chart), scene = Scene()
   var last_frame = await Window.next_frame(), steps_due = 1.0
   loop {
     now = await Window.next_frame()

@@ -11,7 +11,7 @@ import ./transport
 
 // A cell that was all carbon would need to be this many kelvins warmer to float. That's what lets a
 // carbon-rich layer lie still on top of the heat.
-const carbon_ballast = 4000.0
+const carbon_ballast = 5000.0
 const lift_per_kelvin = 0.000005
 
 // `age` is in steps.
@@ -32,11 +32,18 @@ pub fn Planet.new() -> Planet {
   Planet { mantle, currents: Currents(), age: 0 }
 }
 
+// A planet whose first plumes and showers are already under way.
+pub fn Planet.stirring(chart: Chart) -> Planet {
+  var planet = Planet()
+  for _ in 0..4 * climate.steps_per_second { planet.step(chart) }
+  planet
+}
+
 // Uneven warm and cool patches, which become the first plumes and showers.
 fn first_warmth(sector: Int, layer: Int) -> F64 {
   (angle, depth) = (F64(sector) / F64(sectors) * tau, F64(layer) / F64(layers))
   swell = (angle * 9.0 + (angle * 2.0).sin() * 2.0 + (angle * 5.0 + 1.0).sin() + depth * 2.0).sin()
-  500.0 + swell * 650.0 * (depth * pi).sin()
+  450.0 + swell * 600.0 * (depth * pi).sin() + max(swell, 0.0).powi(6) * depth.powi(3) * 1800.0
 }
 
 pub fn Planet.seconds(self) -> F32 { F32(@age) / F32(climate.steps_per_second) }

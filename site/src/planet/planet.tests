@@ -13,7 +13,7 @@ fn mean(planet: Planet, top: Int, bottom: Int, value: fn(Cell) -> Int) -> Int {
 
 test "under the usual chart it rains, and the rain moves carbon into the depths" {
   var planet = Planet()
-  run(edit planet, Preset.showers.chart(), 6)
+  run(edit planet, Preset.showers.chart(), 8)
   expect mean(planet, 0, layers, cell => cell.crystal) > 2000
   expect mean(planet, 8, 24, cell => cell.carbon()) < 190_000
   expect mean(planet, 30, layers, cell => cell.carbon()) > 210_000
@@ -35,4 +35,20 @@ test "a whole step, with its currents, takes a shower down by one layer" {
     expect mean(planet, front, front + 1, cell => cell.crystal) > 0
     expect planet.mantle.columns.all(column => column.cells[front + 1..].all(c => c.crystal == 0))
   }
+}
+
+// The mean speed of the currents that cross the depth where the sealed chart builds its layer.
+fn mixing(planet: Planet) -> F64 {
+  List.filled_by(sectors, sector => planet.currents.down(sector, 33).abs()).sum() / F64(sectors)
+}
+
+test "a carbon-rich layer blocks the currents, and traps warmth" {
+  set_time_limit(2m)
+  var sealed = Planet(), open = Planet()
+  run(edit sealed, Preset.sealed.chart(), 40)
+  run(edit open, Preset.thaw.chart(), 40)
+  expect mean(sealed, 38, layers, cell => cell.carbon()) > 500_000
+  expect mixing(sealed) < mixing(open) / 2.0
+  expect mean(sealed, 38, layers, cell => cell.heat)
+    > mean(open, 38, layers, cell => cell.heat) + 500 * chart.kelvin
 }
