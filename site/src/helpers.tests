@@ -2,7 +2,8 @@
 import math { tau }
 import test_tabs { BrowserTab, TestColor, css, open_blank_tab, wait }
 
-// In this window, the whole planet is drawn around this center, at this radius.
+// The panel leaves a stage of 900 by 600, where the whole planet is drawn around this center, at
+// this radius.
 const center_x = 450.0
 const center_y = 300.0
 const radius = 264.0
@@ -10,7 +11,7 @@ const radius = 264.0
 pub fn open_world() -> BrowserTab {
   tab = open_blank_tab()
   tab.add_gpu()
-  tab.resize(900, 600)
+  tab.resize(1240, 600)
   tab.set_frame_rate(10)
   tab.set_gpu_drawing(false)
   tab.visit("/")

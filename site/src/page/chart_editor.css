@@ -1,0 +1,33 @@
+.axes {
+  display: grid;
+  grid-template: ". heat" auto "pressure chart" auto / auto 1fr;
+  gap: 3px;
+  font-size: 0.7rem;
+  line-height: 1.2;
+  color: var(--muted-foreground);
+}
+
+.heat-axis, .pressure-axis { display: flex; justify-content: space-between; }
+.heat-axis { grid-area: heat; }
+.pressure-axis { grid-area: pressure; writing-mode: vertical-lr; }
+
+.chart {
+  grid-area: chart;
+  width: 100%;
+  height: auto;
+  border-radius: 4px;
+  cursor: crosshair;
+  touch-action: none;
+}
+
+.form { --ink: #4db4e6; }
+.hold { --ink: #4a4f7c; }
+.dissolve { --ink: #4a1631; }
+
+.tile { fill: var(--ink); stroke: #070b1a; stroke-opacity: 0.35; stroke-width: 0.06; }
+.swatch { width: 0.7rem; height: 0.7rem; border-radius: 2px; background: var(--ink); box-shadow: 0 0 0 1px #fff4; }
+
+.cursor { display: none; fill: none; stroke: white; stroke-width: 0.2; }
+.chart:focus-visible .cursor { display: inline; }
+
+.presets { display: grid; grid-template-columns: repeat(3, 1fr); gap: 4px; }

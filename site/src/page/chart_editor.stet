@@ -1,0 +1,111 @@
+// The chart, and the ways to reshape it. The var here is the very chart that the planet obeys.
+import ../planet/presets { Preset }
+import ../rules/chart { Chart, Tile, Verdict, columns, rows }
+import ./chart_brush { Spot }
+
+pub var current = Preset.showers.chart()
+
+// This is none once the viewer has drawn on it.
+var preset: Preset? = Preset.showers
+var ink = Verdict.form
+
+fn choose(chosen: Preset) { (@current, @preset) = (chosen.chart(), chosen) }
+
+fn paint(tiles: [Tile]) {
+  for tile in tiles { @current.paint(tile, @ink) }
+  @preset = none
+}
+
+pub table label_of(verdict: Verdict) -> Str {
+  :form     => "Form"
+  :hold     => "Hold"
+  :dissolve => "Dissolve"
+}
+
+pub view ChartEditor() {
+  <section aria-labelledby="chart-title">
+    <h2 id="chart-title">"Where crystals form" <small>"Draw on the chart"</small></h2>
+    <div class="axes">
+      <div class="heat-axis" aria-hidden="true">
+        <span>"0"</span><span>"Heat →"</span><span>"7,000 K"</span>
+      </div>
+      <div class="pressure-axis" aria-hidden="true">
+        <span>"0"</span><span>"Pressure →"</span><span>"600+ GPa"</span>
+      </div>
+      <Tiles/>
+    </div>
+    <div class="segmented" role="group" aria-label="Ink">
+      for verdict in Verdict.all {
+        <button aria-pressed={@ink == verdict} on.click={@ink = verdict}>
+          <span class="swatch {verdict.name}"></span>{label_of(verdict)}
+        </button>
+      }
+    </div>
+    <div class="presets" role="group" aria-label="Charts to try">
+      for choice in Preset.all {
+        <button
+          class="small"
+          aria-pressed={@preset == choice}
+          data-tip={choice.hint}
+          on.click={choose(choice)}
+        >
+          {choice.label}
+        </button>
+      }
+    </div>
+  </section>
+}
+
+fn spot_of(event: PointerEvent) -> Spot {
+  Spot {
+    x: event.x / max(event.width, 1.0) * F64(columns),
+    y: event.y / max(event.height, 1.0) * F64(rows),
+  }
+}
+
+view Tiles() {
+  var stroke_end: Spot? = none
+  var cursor = Tile { row: rows / 2, column: columns / 2 }
+
+  fn draw_to(spot: Spot) {
+    paint(chart_brush.tiles_along(@stroke_end else spot, spot))
+    @stroke_end = spot
+  }
+
+  fn move_cursor(down: Int, across: Int) {
+    @cursor = Tile {
+      row: (@cursor.row + down).clamp(0, rows - 1),
+      column: (@cursor.column + across).clamp(0, columns - 1),
+    }
+  }
+
+  <svg
+    class="chart"
+    viewBox="0 0 {columns} {rows}"
+    role="application"
+    aria-label="Chart of pressure and heat. Arrow keys choose a tile, and Enter paints it."
+    tabindex="0"
+    on.pointerdown={if event.button == 0 { draw_to(spot_of(event)) }}
+    on.pointermove={if @stroke_end is not none { draw_to(spot_of(event)) }}
+    on.pointerup={@stroke_end = none}
+    on.pointercancel={@stroke_end = none}
+    on.keydown.up.prevent={move_cursor(-1, 0)}
+    on.keydown.down.prevent={move_cursor(1, 0)}
+    on.keydown.left.prevent={move_cursor(0, -1)}
+    on.keydown.right.prevent={move_cursor(0, 1)}
+    on.keydown.enter={paint([@cursor])}
+  >
+    for row in 0..rows {
+      for column in 0..columns {
+        <rect
+          class="tile {@current.at(Tile { row, column }).name}"
+          x={column}
+          y={row}
+          width="1"
+          height="1"
+        />
+      }
+    }
+    <rect class="cursor" x={@cursor.column} y={@cursor.row} width="1" height="1"/>
+  </svg>
+}
