@@ -28,7 +28,7 @@ task find_gpu {
 task play {
   run while @has_gpu == true and @screen is some(canvas)
 
-  var planet = Planet.stirring(chart_editor.current), scene = Scene()
+  var planet = Planet.stirring(chart_editor.current), scene = Scene(planet)
   var last_frame = await Window.next_frame(), steps_due = 1.0
   loop {
     now = await Window.next_frame()

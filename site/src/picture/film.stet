@@ -20,7 +20,7 @@ pub fn develop(take frame: Frame, scene: Texture) {
 
   frame.render_to_screen(black, (edit pass) => pass.fill(pixel => {
     light = scene.sample(pixel.uv).rgb() + pixel.sample(glow, pixel.uv).rgb() * 0.3
-    light.map(amount => 1 - exp(amount * -1.25))
+    light.map(amount => (1 - exp(max(amount, 0) * -1.45)).pow(1.12))
   }))
 }
 

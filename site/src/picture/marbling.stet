@@ -17,10 +17,11 @@ fn new_texture() -> Texture {
 
 fn place_of(x: Int, y: Int) -> Vec2 { (vec2(F32(x), F32(y)) + 0.5) / F32(texels_per_cell) }
 
-pub fn Marbling.new() -> Marbling {
-  grain = new_texture()
-  grain.fill((x, y) => gray(fresh_grain(place_of(x, y), 0) * 0.2).opaque())
-  Marbling { grain, spare: new_texture() }
+// It drifts for a while first, so that the very first picture has streaks.
+pub fn Marbling.new(maps: Maps, time: F32) -> Marbling {
+  var marbling = Marbling { grain: new_texture(), spare: new_texture() }
+  for _ in 0..20 { marbling.drift(maps, 4, time) }
+  marbling
 }
 
 // Each texel takes what was upstream of it, and a little fresh noise so that it never blurs away.

@@ -14,8 +14,10 @@ import ./surroundings { cloud_radius }
 
 pub type Scene { maps: Maps, marbling: Marbling, diamonds: Diamonds }
 
-pub fn Scene.new() -> Scene {
-  Scene { maps: Maps(), marbling: Marbling(), diamonds: Diamonds() }
+pub fn Scene.new(planet: Planet) -> Scene {
+  maps = Maps()
+  maps.copy_from(planet)
+  Scene { marbling: Marbling(maps, planet.seconds()), maps, diamonds: Diamonds() }
 }
 
 // Catches up with a planet that has taken this many steps since it was last shown.

@@ -1,5 +1,5 @@
 // The planet as a whole, and the order in which things happen to it.
-import math { pi, tau }
+import math { tau }
 import ../rules/cell { capacity }
 import ../rules/chart { Chart }
 import ../rules/column { layers }
@@ -35,15 +35,18 @@ pub fn Planet.new() -> Planet {
 // A planet whose first plumes and showers are already under way.
 pub fn Planet.stirring(chart: Chart) -> Planet {
   var planet = Planet()
-  for _ in 0..4 * climate.steps_per_second { planet.step(chart) }
+  for _ in 0..6 * climate.steps_per_second { planet.step(chart) }
   planet
 }
 
-// Uneven warm and cool patches, which become the first plumes and showers.
+// Hot blobs at uneven heights over a warm floor, which become the first plumes. The fluid between
+// them is cool enough to rain.
 fn first_warmth(sector: Int, layer: Int) -> F64 {
   (angle, depth) = (F64(sector) / F64(sectors) * tau, F64(layer) / F64(layers))
-  swell = (angle * 9.0 + (angle * 2.0).sin() * 2.0 + (angle * 5.0 + 1.0).sin() + depth * 2.0).sin()
-  450.0 + swell * 600.0 * (depth * pi).sin() + max(swell, 0.0).powi(6) * depth.powi(3) * 1800.0
+  swell = (angle * 9.0 + (angle * 2.0).sin() * 2.0 + (angle * 5.0 + 1.0).sin()).sin()
+  top = 0.5 + 0.2 * (angle * 4.0 + 2.0).sin()
+  plume = ((swell - 0.6) * 5.0).clamp(0.0, 1.0) * ((depth - top) * 8.0).clamp(0.0, 1.0)
+  50.0 + swell * 300.0 + depth.powi(4) * 900.0 + plume * 1300.0
 }
 
 pub fn Planet.seconds(self) -> F32 { F32(@age) / F32(climate.steps_per_second) }
