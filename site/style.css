@@ -3,6 +3,8 @@
 @palette { color: #4db4e6 }
 
 :root { --font-size: 14px; --spacing: 3.5px; }
+main.dark { --secondary: #151d38; --muted: #151d38; --accent: #22305a; --muted-foreground: #9fadc9; }
+main button[aria-pressed=true] { background: #2a4a80; color: white; }
 html, body { height: 100%; overflow: hidden; background: #03040c; }
 
 main { display: grid; grid-template: 100dvh / minmax(0, 1fr) 340px; }
@@ -10,10 +12,14 @@ main { display: grid; grid-template: 100dvh / minmax(0, 1fr) 340px; }
 /* The stage */
 
 .stage { position: relative; overflow: hidden; user-select: none; }
-.stage canvas { position: absolute; inset: 0; width: 100%; height: 100%; touch-action: none; }
+.stage canvas { position: absolute; inset: 0; width: 100%; height: 100%; touch-action: none; cursor: crosshair; }
 .stage hgroup { position: absolute; top: 1.1rem; left: 1.4rem; pointer-events: none; text-shadow: 0 1px 8px #03040c; }
 .stage h1 { font: 400 1.75rem/1.2 Georgia, serif; letter-spacing: 0.02em; }
 .stage hgroup p { color: #b4c4de; }
+.stage footer { position: absolute; inset: auto 1rem 1rem; display: flex; flex-wrap: wrap; gap: 0.5rem; justify-content: space-between; align-items: end; pointer-events: none; }
+.stage footer button { pointer-events: auto; }
+.tools { display: grid; gap: 0.4rem; justify-items: start; }
+.tools p { max-width: 15rem; color: #b4c4de; text-shadow: 0 1px 6px #03040c; }
 .notice { position: absolute; inset: 45% 1rem auto; text-align: center; }
 
 /* The panel */

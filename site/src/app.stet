@@ -1,6 +1,7 @@
 // The page: the planet on its stage, and a panel beside it.
 import widgets/tooltips { Tooltips }
 import ./page/chart_editor { ChartEditor }
+import ./page/hand { Tools }
 import ./page/stage { Stage }
 
 view Page() {
@@ -11,6 +12,7 @@ view Page() {
         <h1>"Diamond Rain"</h1>
         <p>"Inside an imagined ice giant"</p>
       </hgroup>
+      <footer><Tools/></footer>
     </div>
     <aside>
       <ChartEditor/>

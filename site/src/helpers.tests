@@ -50,3 +50,8 @@ pub fn arc(
 
 // Nothing else in the mantle is as bright as this in both green and blue.
 pub fn is_diamond(color: TestColor) -> Bool { color.g > 150 and color.b > 170 }
+
+pub fn point_at(tab: BrowserTab, out: F64, hour: F64) {
+  (x, y) = pixel_at(out, hour)
+  tab.point_at(css("canvas"), x, y)
+}

@@ -8,6 +8,7 @@ import ../picture/scene { Scene }
 import ../planet/climate { steps_per_second }
 import ../planet/planet { Planet }
 import ./chart_editor
+import ./hand
 
 var screen: HTMLCanvasElement? = none
 var has_gpu: Bool? = none
@@ -34,7 +35,8 @@ task play {
     now = await Window.next_frame()
 
     // A hidden tab gets no frames, so the gap is limited.
-    steps = min(now - last_frame, 100.0) / 1000.0 * F64(steps_per_second)
+    seconds = min(now - last_frame, 100.0) / 1000.0
+    steps = seconds * F64(steps_per_second)
     steps_due += steps
     last_frame = now
     age = planet.age
@@ -48,7 +50,8 @@ task play {
     graphics.resize_to_display(canvas)
     size = vec2(F32(canvas.client_width), F32(canvas.client_height))
     camera = Camera { window: size, center: size / 2, radius: min(size.x, size.y) * 0.44 }
-    scene.draw(canvas, camera, planet.seconds())
+    if hand.take_touch(camera, now, seconds) is some(touch) { planet.touch(touch, seconds) }
+    scene.draw(canvas, camera, planet.seconds(), hand.halo(camera))
   }
 }
 
@@ -57,6 +60,11 @@ pub view Stage() {
     role="img"
     aria-label="A cutaway of an ice giant, in which diamonds form, fall and dissolve"
     on.mount={@screen = element}
+    on.pointerdown={hand.press(event)}
+    on.pointermove={hand.move(event)}
+    on.pointerup={hand.lift()}
+    on.pointercancel={hand.leave()}
+    on.pointerleave={hand.leave()}
   ></canvas>
   if @has_gpu == false {
     <p class="notice" role="alert">"This page needs a browser that has WebGPU."</p>

@@ -7,6 +7,7 @@ import ../planet/planet { Planet }
 import ./camera { Camera, core_radius, grid }
 import ./diamonds { Diamonds }
 import ./film
+import ./halo { Halo }
 import ./interior
 import ./maps { Maps }
 import ./marbling { Marbling }
@@ -30,7 +31,7 @@ pub fn Scene.show(edit self, planet: Planet, steps: Size) {
 pub fn Scene.animate(edit self, steps: F32) { @diamonds.fall(@maps, steps) }
 
 // `time` is in seconds.
-pub fn Scene.draw(self, canvas: HTMLCanvasElement, camera: Camera, time: F32) {
+pub fn Scene.draw(self, canvas: HTMLCanvasElement, camera: Camera, time: F32, halo: Halo) {
   var frame = Frame.new(canvas)
   light = frame.render_to_texture(
     frame.width,
@@ -39,7 +40,11 @@ pub fn Scene.draw(self, canvas: HTMLCanvasElement, camera: Camera, time: F32) {
     sampler: film.scene_sampler,
     (edit pass) => {
       pass.camera = camera.view()
-      pass.fill(pixel => @cutaway(pixel.position_2d(), camera, time))
+      pass.fill(pixel => {
+        point = pixel.position_2d()
+        @cutaway(point, camera, time) + halo.light_at(point, camera)
+      })
+
       @diamonds.draw(edit pass, camera)
     },
   )

@@ -41,6 +41,17 @@ pub fn Currents.step(edit self, lift: Field) {
   @limit_speed()
 }
 
+// Speeds up the fluid in a patch, in proportion to `patch`. That adds spin along the patch's sides.
+pub fn Currents.push(edit self, patch: Field, along: F64, down: F64) {
+  for sector in 0..sectors {
+    for row in 1..layers {
+      rightward = patch.at(sector, row) - patch.at(sector - 1, row)
+      downward = patch.at(sector, row) - patch.at(sector, row - 1)
+      @spin.add(sector, row, down * rightward - along * downward)
+    }
+  }
+}
+
 // A corner is turned by any difference in lift between its two sides. Its spin also drifts with the
 // flow, spreads and fades.
 fn Currents.next_spin(self, lift: Field, sector: Int, row: Int) -> F64 {

@@ -4,6 +4,7 @@ import ../rules/cell { capacity }
 import ../rules/chart { Chart }
 import ../rules/column { layers }
 import ../rules/mantle { Mantle, sectors }
+import ./brush { Touch }
 import ./climate
 import ./currents { Currents }
 import ./field { Field }
@@ -57,6 +58,17 @@ pub fn Planet.step(edit self, chart: Chart) {
   climate.step(edit @mantle, @age)
   @mantle.react(chart)
   @age += 1
+}
+
+pub fn Planet.touch(edit self, touch: Touch, seconds: F64) {
+  match touch.tool {
+    :cool => touch.pull(edit @mantle, -1500.0, seconds)
+    :warm => touch.pull(edit @mantle, 2800.0, seconds)
+    :stir => {
+      grip = seconds * 0.08
+      @currents.push(touch.footprint(), touch.along * grip, touch.down * grip)
+    }
+  }
 }
 
 fn lift(mantle: Mantle) -> Field {

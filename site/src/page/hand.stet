@@ -1,0 +1,89 @@
+// The viewer's hand on the planet: which tool it holds, where it is, and whether it's pressing.
+import icons { Icon }
+import shading { Rgb, Vec2, rgb, vec2 }
+import ../picture/camera { Camera, cell_angle, core_radius }
+import ../picture/halo { Halo }
+import ../planet/brush { Tool, Touch }
+
+// A tap goes on for this many milliseconds, so that even the quickest does something.
+const shortest_press = 400.0
+
+// In planet radii.
+const reach: F32 = 0.13
+
+var tool = Tool.cool
+
+// These are in CSS pixels. `last_touched` is where the planet last felt the pointer.
+var pointer: Vec2? = none
+var last_touched = Vec2.zero()
+var is_down = false
+var tap_ends = 0.0
+
+pub fn press(event: PointerEvent) {
+  if event.button != 0 { return }
+  move(event)
+  @last_touched = @pointer else Vec2.zero()
+  (@is_down, @tap_ends) = (true, event.time_stamp + shortest_press)
+}
+
+pub fn move(event: PointerEvent) { @pointer = vec2(F32(event.x), F32(event.y)) }
+
+pub fn lift() { @is_down = false }
+
+pub fn leave() { (@pointer, @is_down) = (none, false) }
+
+// What the hand has done to the planet in the last frame, which took `seconds`.
+pub fn take_touch(camera: Camera, now: F64, seconds: F64) -> Touch? {
+  if not @is_down and now >= @tap_ends { return none }
+  pixel = if @is_down { try @pointer } else { @last_touched }
+  point = camera.point_under(pixel)
+  moved = point - camera.point_under(replace(edit @last_touched, pixel))
+
+  cell_size = max(point.length(), core_radius) * cell_angle
+  inward = point.normalize_or_zero() * -1
+  velocity = moved / (cell_size * F32(max(seconds, 0.001)))
+  place = camera.place_at(point)
+  Touch {
+    tool: @tool,
+    sector: place.x,
+    layer: place.y,
+    reach: reach / cell_size,
+    along: velocity.cross(inward),
+    down: velocity.dot(inward),
+  }
+}
+
+pub fn halo(camera: Camera) -> Halo {
+  point = camera.point_under(@pointer else return Halo {})
+  if point.length() > 1 + reach { return Halo {} }
+  Halo { center: point, radius: reach, color: color_of(@tool) * (if @is_down { 1.6 } else { 0.5 }) }
+}
+
+table color_of(held: Tool) -> Rgb {
+  :cool => rgb(0.3, 0.7, 1)
+  :warm => rgb(1, 0.45, 0.12)
+  :stir => rgb(0.6, 0.6, 0.6)
+}
+
+table hint_for(held: Tool) -> Str {
+  :cool => "Hold on a glowing plume to chill it into diamonds."
+  :warm => "Hold near the core to send up a plume."
+  :stir => "Drag through the layers to mix them."
+}
+
+pub view Tools() {
+  <div class="tools">
+    <p>{hint_for(@tool)}</p>
+    <div class="segmented" role="group" aria-label="Tool">
+      <button aria-pressed={@tool == :cool} on.click={@tool = :cool}>
+        <Icon name={icons.snowflake}/>"Cool"
+      </button>
+      <button aria-pressed={@tool == :warm} on.click={@tool = :warm}>
+        <Icon name={icons.flame}/>"Warm"
+      </button>
+      <button aria-pressed={@tool == :stir} on.click={@tool = :stir}>
+        <Icon name={icons.tornado}/>"Stir"
+      </button>
+    </div>
+  </div>
+}

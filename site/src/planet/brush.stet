@@ -1,0 +1,42 @@
+// What the viewer's touch does to the planet. It changes heat and motion, and leaves it to the
+// chart to say what becomes of the carbon.
+import ../rules/column { layers }
+import ../rules/mantle { Mantle, sectors }
+import ./climate
+import ./field { Field }
+
+pub type Tool = cool | warm | stir
+
+// The place and the reach are in cells, and the velocity is in cells per second.
+pub data Touch {
+  tool: Tool,
+  sector: F64,
+  layer: F64,
+  reach: F64,
+  along: F64 = 0.0,
+  down: F64 = 0.0,
+}
+
+// From 1 at the middle of the touch to 0 at its edge.
+fn Touch.strength(self, sector: Int, layer: Int) -> F64 {
+  half_way = F64(sectors / 2)
+  across = (F64(sector) + 0.5 - @sector + half_way).floor_mod(F64(sectors)) - half_way
+  depth = F64(layer) + 0.5 - @layer
+  max(1.0 - (across * across + depth * depth) / (@reach * @reach), 0.0)
+}
+
+// Takes the cells under the touch toward a warmth, most of the way in a second.
+pub fn Touch.pull(self, edit mantle: Mantle, goal: F64, seconds: F64) {
+  for sector in 0..sectors {
+    for layer in 0..layers {
+      strength = @strength(sector, layer)
+      if strength > 0.0 {
+        climate.pull(edit mantle, sector, layer, goal, min(strength * seconds * 4.0, 1.0))
+      }
+    }
+  }
+}
+
+pub fn Touch.footprint(self) -> Field {
+  Field.of_cells((sector, layer) => @strength(sector, layer))
+}

@@ -1,0 +1,44 @@
+import ../rules/chart { Chart }
+import ./planet { Planet }
+import ./presets { Preset }
+
+test "cooling reaches across the first sector's edge, and no farther than it should" {
+  var planet = Planet()
+  planet.touch(Touch { tool: :cool, sector: 0.0, layer: 20.0, reach: 4.0 }, 0.2)
+  untouched = Planet()
+  for (sector, layer) in [(0, 20), (255, 20), (3, 20), (252, 20), (0, 16), (0, 23)] {
+    expect planet.mantle.at(sector, layer).heat < untouched.mantle.at(sector, layer).heat
+  }
+
+  for (sector, layer) in [(4, 20), (251, 20), (0, 15), (0, 24), (128, 20)] {
+    expect planet.mantle.at(sector, layer) == untouched.mantle.at(sector, layer)
+  }
+}
+
+// The planet after a third of a second of this touch.
+fn after(touch: Touch, chart: Chart) -> Planet {
+  var planet = Planet()
+  for _ in 0..10 {
+    planet.touch(touch, 1.0 / 30.0)
+    planet.step(chart)
+  }
+
+  planet
+}
+
+test "a cooled patch rains and sinks, and a warmed one stays clear and rises" {
+  touch = Touch { tool: :cool, sector: 2.0, layer: 20.0, reach: 6.0 }
+  cooled = after(touch, Preset.showers.chart())
+  warmed = after(Touch { ..touch, tool: :warm }, Preset.showers.chart())
+  expect cooled.mantle.at(2, 20).crystal > 10_000 and warmed.mantle.at(2, 20).crystal == 0
+
+  // The fluid there is moving anyway, so it's compared with a planet that's touched elsewhere.
+  usual = after(Touch { ..touch, sector: 130.0 }, Preset.showers.chart()).currents.down(2, 20)
+  expect warmed.currents.down(2, 20) + 0.005 < usual < cooled.currents.down(2, 20) - 0.005
+}
+
+test "stirring takes the fluid the way that the hand goes" {
+  touch = Touch { tool: :stir, sector: 90.0, layer: 24.0, reach: 6.0, along: 20.0, down: -20.0 }
+  currents = after(touch, Chart.filled(:hold)).currents
+  expect currents.along(90, 24) > 0.1 and currents.down(90, 24) < -0.1
+}
