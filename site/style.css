@@ -15,7 +15,8 @@ main { display: grid; grid-template: 100dvh / minmax(0, 1fr) 340px; }
 .stage canvas { position: absolute; inset: 0; width: 100%; height: 100%; touch-action: none; cursor: crosshair; }
 .stage hgroup { position: absolute; top: 1.1rem; left: 1.4rem; pointer-events: none; text-shadow: 0 1px 8px #03040c; }
 .stage h1 { font: 400 1.75rem/1.2 Georgia, serif; letter-spacing: 0.02em; }
-.stage hgroup p { color: #b4c4de; }
+.stage hgroup p { color: #9fadc9; }
+.stage hgroup .weather { max-width: 14rem; margin-top: 0.5rem; color: #dcebff; }
 .stage footer { position: absolute; inset: auto 1rem 1rem; display: flex; flex-wrap: wrap; gap: 0.5rem; justify-content: space-between; align-items: end; pointer-events: none; }
 .stage footer button { pointer-events: auto; }
 .tools { display: grid; gap: 0.4rem; justify-items: start; }

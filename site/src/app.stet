@@ -2,6 +2,7 @@
 import widgets/tooltips { Tooltips }
 import ./page/chart_editor { ChartEditor }
 import ./page/hand { Tools }
+import ./page/readings { Ledger, Weather }
 import ./page/stage { Stage }
 
 view Page() {
@@ -11,11 +12,13 @@ view Page() {
       <hgroup>
         <h1>"Diamond Rain"</h1>
         <p>"Inside an imagined ice giant"</p>
+        <Weather/>
       </hgroup>
       <footer><Tools/></footer>
     </div>
     <aside>
       <ChartEditor/>
+      <Ledger/>
     </aside>
     <Tooltips/>
   </main>

@@ -20,14 +20,20 @@
   touch-action: none;
 }
 
-.form { --ink: #4db4e6; }
+.form { --ink: #2a8fd0; }
 .hold { --ink: #4a4f7c; }
 .dissolve { --ink: #4a1631; }
 
 .tile { fill: var(--ink); stroke: #070b1a; stroke-opacity: 0.35; stroke-width: 0.06; }
 .swatch { width: 0.7rem; height: 0.7rem; border-radius: 2px; background: var(--ink); box-shadow: 0 0 0 1px #fff4; }
 
+.dot { fill: white; opacity: 0.85; }
+.probe { fill: #070b1a80; stroke: #ffd166; stroke-width: 0.25; }
+
 .cursor { display: none; fill: none; stroke: white; stroke-width: 0.2; }
-.chart:focus-visible .cursor { display: inline; }
+.chart:focus-visible .dot { fill: white; opacity: 0.85; }
+.probe { fill: #070b1a80; stroke: #ffd166; stroke-width: 0.25; }
+
+.cursor { display: inline; }
 
 .presets { display: grid; grid-template-columns: repeat(3, 1fr); gap: 4px; }

@@ -2,6 +2,7 @@
 import ../planet/presets { Preset }
 import ../rules/chart { Chart, Tile, Verdict, columns, rows }
 import ./chart_brush { Spot }
+import ./readings { CellReading }
 
 pub var current = Preset.showers.chart()
 
@@ -34,6 +35,7 @@ pub view ChartEditor() {
       </div>
       <Tiles/>
     </div>
+    <CellReading/>
     <div class="segmented" role="group" aria-label="Ink">
       for verdict in Verdict.all {
         <button aria-pressed={@ink == verdict} on.click={@ink = verdict}>
@@ -106,6 +108,23 @@ view Tiles() {
         />
       }
     }
+    <Cells/>
     <rect class="cursor" x={@cursor.column} y={@cursor.row} width="1" height="1"/>
   </svg>
+}
+
+// The planet's cells, as a dot on each tile that has any, and a ring for the one that's pointed at.
+view Cells() {
+  for (tile, count) in readings.census key tile {
+    size = min(0.06 + F64(count).sqrt() / 55.0, 0.4)
+    <circle class="dot" cx={F64(tile.column) + 0.5} cy={F64(tile.row) + 0.5} r={size}/>
+  }
+  if readings.probe is some(probe) {
+    <circle
+      class="probe"
+      cx={F64(probe.cell.heat) / F64(chart.column_span)}
+      cy={min(F64(probe.pressure) / F64(chart.row_span), F64(rows) - 0.01)}
+      r="0.6"
+    />
+  }
 }

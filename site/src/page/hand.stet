@@ -53,6 +53,8 @@ pub fn take_touch(camera: Camera, now: F64, seconds: F64) -> Touch? {
   }
 }
 
+pub fn place(camera: Camera) -> Vec2? { camera.place_at(camera.point_under(try @pointer)) }
+
 pub fn halo(camera: Camera) -> Halo {
   point = camera.point_under(@pointer else return Halo {})
   if point.length() > 1 + reach { return Halo {} }

@@ -9,6 +9,7 @@ import ../planet/climate { steps_per_second }
 import ../planet/planet { Planet }
 import ./chart_editor
 import ./hand
+import ./readings
 
 var screen: HTMLCanvasElement? = none
 var has_gpu: Bool? = none
@@ -30,7 +31,7 @@ task play {
   run while @has_gpu == true and @screen is some(canvas)
 
   var planet = Planet.stirring(chart_editor.current), scene = Scene(planet)
-  var last_frame = await Window.next_frame(), steps_due = 1.0
+  var last_frame = await Window.next_frame(), steps_due = 1.0, next_reading = 0.0
   loop {
     now = await Window.next_frame()
 
@@ -51,6 +52,14 @@ task play {
     size = vec2(F32(canvas.client_width), F32(canvas.client_height))
     camera = Camera { window: size, center: size / 2, radius: min(size.x, size.y) * 0.44 }
     if hand.take_touch(camera, now, seconds) is some(touch) { planet.touch(touch, seconds) }
+
+    // Numbers that changed on every frame couldn't be read.
+    if now >= next_reading {
+      readings.survey_planet(planet)
+      readings.probe_place(planet.mantle, hand.place(camera))
+      next_reading = now + 150.0
+    }
+
     scene.draw(canvas, camera, planet.seconds(), hand.halo(camera))
   }
 }

@@ -1,7 +1,7 @@
 // A stack of cells, from the cloud tops in layer 0 down to the core. Pressure builds down a column,
 // and crystals fall down it.
 import ./cell { Cell, Parts, obeys }
-import ./chart { Chart, Pressure, tile_for }
+import ./chart { Chart, Pressure, Tile, tile_for }
 
 pub const layers = 48
 
@@ -18,6 +18,20 @@ pub fn Column.carbon(self) -> Int { @cells.sum(cell => cell.carbon()) }
 // The pressure on a cell is the weight of all that's above it.
 pub fn Column.pressure(self, layer: Layer) -> Pressure {
   @cells[..layer].sum(cell => cell.weight())
+}
+
+// Where each cell is on the chart.
+pub fn Column.tiles(self) -> List<Tile> {
+  claim result.size == layers
+  claim every k in 0..layers { result[k] == tile_for(@pressure(k), @cells[k].heat) }
+
+  var tiles = List<Tile>(), pressure = 0
+  for cell in @cells {
+    tiles.push(tile_for(pressure, cell.heat))
+    pressure += cell.weight()
+  }
+
+  tiles
 }
 
 spec fn layer_follows_chart(before: Column, after: Column, chart: Chart, layer: Layer) -> Bool {

@@ -1,0 +1,26 @@
+// The planet's weather, in a sentence.
+import ../planet/climate { Season }
+
+// `diamond` and `deep` are percentages of all the carbon.
+pub fn report(season: Season, diamond: F64, deep: F64) -> Text {
+  layer = if deep >= 85.0 and diamond < 30.0 { ", over a carbon-rich layer" } else { "" }
+  "{name_of(season)}. {rainfall(diamond)}{layer}."
+}
+
+table name_of(season: Season) -> Str {
+  :autumn => "Autumn"
+  :winter => "Winter"
+  :spring => "Spring"
+  :summer => "Summer"
+}
+
+fn rainfall(diamond: F64) -> Str {
+  if diamond >= 30.0 { return "A diamond blizzard" }
+  if diamond >= 4.0 { return "Heavy diamond rain" }
+  if diamond >= 1.0 { return "Scattered showers" }
+  if diamond >= 0.01 { "A fine drizzle" } else { "No rain" }
+}
+
+expect report(:winter, 2.0, 90.0) == "Winter. Scattered showers, over a carbon-rich layer."
+expect report(:spring, 0.5, 84.0) == "Spring. A fine drizzle."
+expect report(:summer, 80.0, 99.0) == "Summer. A diamond blizzard."

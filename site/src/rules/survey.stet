@@ -1,0 +1,44 @@
+// Counts what's in the mantle, for the page to show.
+import ./chart { Tile, columns, rows }
+import ./column { Column, layers }
+import ./mantle { Mantle, total_carbon }
+
+pub data Carbon { dissolved: Int, crystal: Int }
+
+// Both kinds are counted cell by cell, and neither is worked out from the other.
+pub fn count_carbon(mantle: Mantle) -> Carbon {
+  claim result.dissolved + result.crystal == total_carbon
+  claim result.crystal == mantle.columns.sum(column => column.cells.sum(cell => cell.crystal))
+
+  var dissolved = 0, crystal = 0
+  for sector, column in mantle.columns {
+    invariant dissolved + crystal == mantle.columns[..sector].sum(done => done.carbon())
+
+    spec earlier = dissolved + crystal
+    for layer, cell in column.cells {
+      invariant dissolved + crystal == earlier + column.cells[..layer].sum(done => done.carbon())
+
+      dissolved += cell.dissolved
+      crystal += cell.crystal
+    }
+  }
+
+  Carbon { dissolved, crystal }
+}
+
+// How much of the carbon is in the lower half of the layers.
+pub fn deep_carbon(mantle: Mantle) -> Int {
+  mantle.columns.sum(column => column.cells[layers / 2..].sum(cell => cell.carbon()))
+}
+
+// The tiles that any cells are on, with how many each has.
+pub fn census(mantle: Mantle) -> List<(Tile, Int)> {
+  var counts = List.filled(rows * columns, 0)
+  for column in mantle.columns {
+    for tile in column.tiles() { counts[tile.row * columns + tile.column] += 1 }
+  }
+
+  List
+    .filled_by(counts.size, k => (Tile { row: k / columns, column: k % columns }, counts[k]))
+    .filter(((_, count)) => count > 0)
+}
