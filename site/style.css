@@ -20,7 +20,7 @@ main { display: grid; grid-template: 100dvh / minmax(0, 1fr) 340px; }
 .stage footer { position: absolute; inset: auto 1rem 1rem; display: flex; flex-wrap: wrap; gap: 0.5rem; justify-content: space-between; align-items: end; pointer-events: none; }
 .stage footer button { pointer-events: auto; }
 .tools { display: grid; gap: 0.4rem; justify-items: start; }
-.tools p { max-width: 15rem; color: #b4c4de; text-shadow: 0 1px 6px #03040c; }
+.tools p { max-width: 15rem; margin: 0; padding: 0.25rem 0.55rem; border-radius: var(--radius); background: #070b1acc; color: #c8d6ee; font-size: 0.88rem; }
 .notice { position: absolute; inset: 45% 1rem auto; text-align: center; }
 
 /* The panel */
@@ -40,6 +40,9 @@ aside h2 { display: flex; justify-content: space-between; align-items: baseline;
 aside h2 small { font-weight: 400; }
 aside .segmented { display: flex; width: 100%; }
 aside .segmented button { flex: 1; }
+.button-row { display: grid; grid-template-columns: repeat(3, 1fr); gap: 4px; }
+.slider { display: grid; grid-template-columns: 5.6rem minmax(0, 1fr) 2.6rem; align-items: center; gap: 0.4rem; }
+.slider .number { text-align: right; color: var(--muted-foreground); }
 
 @media (max-width: 700px) and (orientation: portrait) {
   main { height: 100dvh; grid-template: min(125vw, 60dvh) minmax(0, 1fr) / 100%; }

@@ -1,9 +1,11 @@
 // The page: the planet on its stage, and a panel beside it.
 import widgets/tooltips { Tooltips }
 import ./page/chart_editor { ChartEditor }
+import ./page/controls { ClimateControls }
 import ./page/hand { Tools }
 import ./page/readings { Ledger, Weather }
 import ./page/stage { Stage }
+import ./page/zoom { ZoomButton }
 
 view Page() {
   <main class="dark">
@@ -14,10 +16,11 @@ view Page() {
         <p>"Inside an imagined ice giant"</p>
         <Weather/>
       </hgroup>
-      <footer><Tools/></footer>
+      <footer><Tools/><ZoomButton/></footer>
     </div>
     <aside>
       <ChartEditor/>
+      <ClimateControls/>
       <Ledger/>
     </aside>
     <Tooltips/>

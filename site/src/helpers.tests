@@ -55,3 +55,8 @@ pub fn point_at(tab: BrowserTab, out: F64, hour: F64) {
   (x, y) = pixel_at(out, hour)
   tab.point_at(css("canvas"), x, y)
 }
+
+// The carbon that the page lists as diamond, as dissolved and in total.
+pub fn ledger(tab: BrowserTab) -> List<Int> {
+  tab.texts(css(".ledger dd")).map(text => text.replace(",", "").to_int() else panic("no number"))
+}

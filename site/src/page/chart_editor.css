@@ -31,9 +31,4 @@
 .probe { fill: #070b1a80; stroke: #ffd166; stroke-width: 0.25; }
 
 .cursor { display: none; fill: none; stroke: white; stroke-width: 0.2; }
-.chart:focus-visible .dot { fill: white; opacity: 0.85; }
-.probe { fill: #070b1a80; stroke: #ffd166; stroke-width: 0.25; }
-
-.cursor { display: inline; }
-
-.presets { display: grid; grid-template-columns: repeat(3, 1fr); gap: 4px; }
+.chart:focus-visible .cursor { display: inline; }

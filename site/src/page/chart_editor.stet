@@ -43,7 +43,7 @@ pub view ChartEditor() {
         </button>
       }
     </div>
-    <div class="presets" role="group" aria-label="Charts to try">
+    <div class="button-row" role="group" aria-label="Charts to try">
       for choice in Preset.all {
         <button
           class="small"

@@ -8,9 +8,6 @@ import ../planet/brush { Tool, Touch }
 // A tap goes on for this many milliseconds, so that even the quickest does something.
 const shortest_press = 400.0
 
-// In planet radii.
-const reach: F32 = 0.13
-
 var tool = Tool.cool
 
 // These are in CSS pixels. `last_touched` is where the planet last felt the pointer.
@@ -18,6 +15,11 @@ var pointer: Vec2? = none
 var last_touched = Vec2.zero()
 var is_down = false
 var tap_ends = 0.0
+
+// In planet radii. It's the same size on the screen at any zoom, so a close-up allows finer work.
+fn reach(camera: Camera) -> F32 {
+  min(camera.window.x, camera.window.y) * 0.057 / camera.radius
+}
 
 pub fn press(event: PointerEvent) {
   if event.button != 0 { return }
@@ -31,6 +33,12 @@ pub fn move(event: PointerEvent) { @pointer = vec2(F32(event.x), F32(event.y)) }
 pub fn lift() { @is_down = false }
 
 pub fn leave() { (@pointer, @is_down) = (none, false) }
+
+// Unlike leaving, this cuts a tap short.
+pub fn cancel() {
+  leave()
+  @tap_ends = 0.0
+}
 
 // What the hand has done to the planet in the last frame, which took `seconds`.
 pub fn take_touch(camera: Camera, now: F64, seconds: F64) -> Touch? {
@@ -47,7 +55,7 @@ pub fn take_touch(camera: Camera, now: F64, seconds: F64) -> Touch? {
     tool: @tool,
     sector: place.x,
     layer: place.y,
-    reach: reach / cell_size,
+    reach: reach(camera) / cell_size,
     along: velocity.cross(inward),
     down: velocity.dot(inward),
   }
@@ -57,8 +65,12 @@ pub fn place(camera: Camera) -> Vec2? { camera.place_at(camera.point_under(try @
 
 pub fn halo(camera: Camera) -> Halo {
   point = camera.point_under(@pointer else return Halo {})
-  if point.length() > 1 + reach { return Halo {} }
-  Halo { center: point, radius: reach, color: color_of(@tool) * (if @is_down { 1.6 } else { 0.5 }) }
+  if point.length() > 1 + reach(camera) { return Halo {} }
+  Halo {
+    center: point,
+    radius: reach(camera),
+    color: color_of(@tool) * (if @is_down { 1.6 } else { 0.5 }),
+  }
 }
 
 table color_of(held: Tool) -> Rgb {

@@ -2,8 +2,9 @@
 .bar div { height: 100%; background: #a8e2ff; }
 
 .ledger { display: grid; grid-template-columns: auto 1fr; gap: 0; font-variant-numeric: tabular-nums; }
-.ledger dt { color: var(--muted-foreground); font-weight: 400; }
+.ledger dt { color: var(--muted-foreground); font: inherit; }
 .ledger dd { margin: 0; text-align: right; }
 
 /* It keeps its height, so that the buttons below don't jump as the pointer moves. */
 .cell-reading { height: 2.8em; font-size: 0.82rem; line-height: 1.4; font-variant-numeric: tabular-nums; }
+.cell-reading p { margin: 0; }

@@ -1,13 +1,8 @@
 import test_tabs
 import test_tabs { BrowserTab, css, wait }
-import ../helpers { arc, is_diamond, open_world, point_at, watch }
+import ../helpers { arc, is_diamond, ledger, open_world, point_at, watch }
 
 with test_tabs
-
-fn ledger(tab: BrowserTab) -> List<Int> {
-  tab.texts(css(".ledger dd"))
-    .map(text => text.replace(",", "").to_int() else panic("not a number"))
-}
 
 test "a thaw clears the diamonds from the picture and the ledger, and the total stays" {
   set_time_limit(3m)
@@ -35,14 +30,16 @@ test "pointing at a cell reads it, and finds it on the chart" {
   wait(500ms)
   words =
     tab.texts(css(".cell-reading p"))[0].replace(",", "").words().map(word => word.utf8_lossy())
-  [pressure, "GPa", "and", heat, "K:", "Form"] = words else panic("read {words.join(" ")}")
+  [pressure, "GPa", "and", heat, "K:", verdict] = words else panic("read {words.join(" ")}")
 
   // Nine layers are above this one, and most of their carbon has rained out.
   expect 72.0 <= (pressure.to_float() else 0.0) <= 94.0
   expect (number(tab, ".probe", "cy") * 30.0).is_near(pressure.to_float() else 0.0, 1.0)
   expect (number(tab, ".probe", "cx") * 250.0).is_near(heat.to_float() else 0.0, 1.0)
-  (x, y) = (number(tab, ".probe", "cx").floor() + 0.5, number(tab, ".probe", "cy").floor() + 0.5)
-  expect tab.count(css(".dot[cx='{x}'][cy='{y}']")) == 1
+  (x, y) =
+    (number(tab, ".probe", "cx").to_int_clamped(), number(tab, ".probe", "cy").to_int_clamped())
+  expect tab.count(css(".tile.{verdict.lower_ascii()}[x='{x}'][y='{y}']")) == 1
+  expect tab.count(css(".dot[cx='{x}.5'][cy='{y}.5']")) == 1
 
   for outside in [1.03, 0.2] {
     point_at(tab, outside, 0.0)

@@ -1,24 +1,25 @@
 // The canvas, and the loop that steps the planet and draws it there.
 import browser
 import gpu
-import graphics
-import shading { vec2 }
-import ../picture/camera { Camera }
 import ../picture/scene { Scene }
-import ../planet/climate { steps_per_second }
-import ../planet/planet { Planet }
-import ./chart_editor
+import ./controls
 import ./hand
-import ./readings
+import ./show { Show }
+import ./zoom
+
+// A hidden tab gets no frames, so the time from one to the next is limited.
+const longest_frame = 0.1
 
 var screen: HTMLCanvasElement? = none
 var has_gpu: Bool? = none
+var has_had_gpu = false
 
 // A browser may take its GPU away, as after a long sleep, and then have none for a while.
 task find_gpu {
   loop {
     @has_gpu = await gpu.start()
     if @has_gpu == true {
+      @has_had_gpu = true
       await gpu.lost()
       @has_gpu = none
     }
@@ -27,40 +28,27 @@ task find_gpu {
   }
 }
 
+// The planet is kept apart from the GPU, so it carries on where it was if that's lost.
 task play {
-  run while @has_gpu == true and @screen is some(canvas)
+  run while @has_had_gpu and @screen is some(canvas)
+  restart on controls.planet_number
 
-  var planet = Planet.stirring(chart_editor.current), scene = Scene(planet)
-  var last_frame = await Window.next_frame(), steps_due = 1.0, next_reading = 0.0
+  var show = Show(controls.planet_number)
+  loop {
+    if @has_gpu == true { await play_on(canvas, edit show) }
+    _ = await Window.next_frame()
+  }
+}
+
+// Plays for as long as there's a GPU.
+fn play_on(canvas: HTMLCanvasElement, edit show: Show) {
+  var scene = Scene(show.planet)
+  var last_frame = await Window.next_frame()
   loop {
     now = await Window.next_frame()
-
-    // A hidden tab gets no frames, so the gap is limited.
-    seconds = min(now - last_frame, 100.0) / 1000.0
-    steps = seconds * F64(steps_per_second)
-    steps_due += steps
+    if @has_gpu != true { return }
+    show.play_frame(edit scene, canvas, now, min((now - last_frame) / 1000.0, longest_frame))
     last_frame = now
-    age = planet.age
-    while steps_due >= 1.0 {
-      planet.step(chart_editor.current)
-      steps_due -= 1.0
-    }
-
-    if planet.age > age { scene.show(planet, planet.age - age) }
-    scene.animate(F32(steps))
-    graphics.resize_to_display(canvas)
-    size = vec2(F32(canvas.client_width), F32(canvas.client_height))
-    camera = Camera { window: size, center: size / 2, radius: min(size.x, size.y) * 0.44 }
-    if hand.take_touch(camera, now, seconds) is some(touch) { planet.touch(touch, seconds) }
-
-    // Numbers that changed on every frame couldn't be read.
-    if now >= next_reading {
-      readings.survey_planet(planet)
-      readings.probe_place(planet.mantle, hand.place(camera))
-      next_reading = now + 150.0
-    }
-
-    scene.draw(canvas, camera, planet.seconds(), hand.halo(camera))
   }
 }
 
@@ -69,13 +57,33 @@ pub view Stage() {
     role="img"
     aria-label="A cutaway of an ice giant, in which diamonds form, fall and dissolve"
     on.mount={@screen = element}
-    on.pointerdown={hand.press(event)}
-    on.pointermove={hand.move(event)}
-    on.pointerup={hand.lift()}
-    on.pointercancel={hand.leave()}
+    on.pointerdown={
+      zoom.press(event)
+      if zoom.is_pinching { hand.cancel() } else { hand.press(event) }
+    }
+    on.pointermove={
+      zoom.move(event)
+      if not zoom.is_pinching { hand.move(event) }
+    }
+    on.pointerup={
+      zoom.lift(event)
+      hand.lift()
+    }
+    on.pointercancel={
+      zoom.lift(event)
+      hand.cancel()
+    }
     on.pointerleave={hand.leave()}
+    on.wheel.prevent={zoom.wheel(event)}
+    on.contextmenu={event.prevent_default()}
   ></canvas>
   if @has_gpu == false {
-    <p class="notice" role="alert">"This page needs a browser that has WebGPU."</p>
+    <p class="notice" role="alert">
+      if @has_had_gpu {
+        "Waiting for the GPU to come back…"
+      } else {
+        "This page needs a browser that has WebGPU."
+      }
+    </p>
   }
 }

@@ -41,15 +41,18 @@ const sky_layers = 9
 const core_warmth = 4000.0
 const core_layers = 2
 
-pub fn step(edit mantle: Mantle, now: Size) {
-  cooling = 0.012 * chill(now)
+// How hard the sky cools and the core warms, where 1 is the usual.
+pub data Climate { sky: F64 = 1.0, core: F64 = 1.0 }
+
+pub fn Climate.step(self, edit mantle: Mantle, now: Size) {
+  cooling = 0.012 * chill(now) * @sky
   for sector in 0..sectors {
     for layer in 0..sky_layers {
       pull(edit mantle, sector, layer, sky_warmth, cooling * (1.0 - F64(layer) / F64(sky_layers)))
     }
 
     for layer in layers - core_layers..layers {
-      pull(edit mantle, sector, layer, core_warmth, 0.004)
+      pull(edit mantle, sector, layer, core_warmth, 0.004 * @core)
     }
   }
 }

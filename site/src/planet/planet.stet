@@ -5,7 +5,7 @@ import ../rules/chart { Chart }
 import ../rules/column { layers }
 import ../rules/mantle { Mantle, sectors }
 import ./brush { Touch }
-import ./climate
+import ./climate { Climate }
 import ./currents { Currents }
 import ./field { Field }
 import ./transport
@@ -22,11 +22,12 @@ pub type Planet {
   pub readonly age: Size,
 }
 
-pub fn Planet.new() -> Planet {
+// Each number gives a different planet.
+pub fn Planet.new(number: Size = 0) -> Planet {
   var mantle = Mantle.new(0)
   for sector in 0..sectors {
     for layer in 0..layers {
-      climate.pull(edit mantle, sector, layer, first_warmth(sector, layer), 1.0)
+      climate.pull(edit mantle, sector, layer, first_warmth(sector, layer, F64(number)), 1.0)
     }
   }
 
@@ -34,28 +35,30 @@ pub fn Planet.new() -> Planet {
 }
 
 // A planet whose first plumes and showers are already under way.
-pub fn Planet.stirring(chart: Chart) -> Planet {
-  var planet = Planet()
+pub fn Planet.stirring(chart: Chart, number: Size) -> Planet {
+  var planet = Planet(number: number)
   for _ in 0..6 * climate.steps_per_second { planet.step(chart) }
   planet
 }
 
 // Hot blobs at uneven heights over a warm floor, which become the first plumes. The fluid between
 // them is cool enough to rain.
-fn first_warmth(sector: Int, layer: Int) -> F64 {
+fn first_warmth(sector: Int, layer: Int, shift: F64) -> F64 {
   (angle, depth) = (F64(sector) / F64(sectors) * tau, F64(layer) / F64(layers))
-  swell = (angle * 9.0 + (angle * 2.0).sin() * 2.0 + (angle * 5.0 + 1.0).sin()).sin()
-  top = 0.5 + 0.2 * (angle * 4.0 + 2.0).sin()
+  swell = (
+    angle * 9.0 + (angle * 2.0 + shift).sin() * 2.0 + (angle * 5.0 + 1.0 + shift * 2.3).sin()
+  ).sin()
+  top = 0.5 + 0.2 * (angle * 4.0 + 2.0 + shift * 3.7).sin()
   plume = ((swell - 0.6) * 5.0).clamp(0.0, 1.0) * ((depth - top) * 8.0).clamp(0.0, 1.0)
   50.0 + swell * 300.0 + depth.powi(4) * 900.0 + plume * 1300.0
 }
 
 pub fn Planet.seconds(self) -> F32 { F32(@age) / F32(climate.steps_per_second) }
 
-pub fn Planet.step(edit self, chart: Chart) {
+pub fn Planet.step(edit self, chart: Chart, forcing: Climate = Climate {}) {
   @currents.step(lift(@mantle))
   transport.carry(edit @mantle, @currents)
-  climate.step(edit @mantle, @age)
+  forcing.step(edit @mantle, @age)
   @mantle.react(chart)
   @age += 1
 }

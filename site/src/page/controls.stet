@@ -1,0 +1,52 @@
+// The controls for the planet as a whole: its climate, and how fast its time goes.
+import icons { Icon }
+import ../planet/climate { Climate }
+
+pub type Pace = paused | normal | fast
+
+pub var pace = Pace.normal
+
+// Each new planet has the next number.
+pub var planet_number: Size = 0
+
+// These are percentages of the usual.
+var sky = 100
+var core = 100
+
+pub live forcing = Climate { sky: F64(@sky) / 100.0, core: F64(@core) / 100.0 }
+
+pub table speed_of(chosen: Pace) -> F64 {
+  :paused => 0.0
+  :normal => 1.0
+  :fast   => 3.0
+}
+
+// Choosing the pace that it already has goes back to the normal one.
+pub fn toggle(chosen: Pace) {
+  @pace = if @pace == chosen { :normal } else { chosen }
+}
+
+pub view ClimateControls() {
+  <section aria-labelledby="climate-title">
+    <h2 id="climate-title">"Climate"</h2>
+    <Slider label="Sky cooling" percent={edit @sky}/>
+    <Slider label="Core heat" percent={edit @core}/>
+    <div class="button-row">
+      <button class="small" aria-pressed={@pace == :paused} on.click={toggle(:paused)}>
+        <Icon name={icons.pause}/>"Pause"
+      </button>
+      <button class="small" aria-pressed={@pace == :fast} on.click={toggle(:fast)}>
+        <Icon name={icons.fast_forward}/>"Faster"
+      </button>
+      <button class="small" on.click={@planet_number += 1}>"New planet"</button>
+    </div>
+  </section>
+}
+
+view Slider(label: Str, edit percent: Int) {
+  <div class="slider">
+    <span>{label}</span>
+    <input type="range" aria-label={label} min="0" max="300" step="10" value={edit @percent}/>
+    <span class="number">"{@percent}%"</span>
+  </div>
+}

@@ -1,0 +1,55 @@
+import test_tabs
+import test_tabs { BrowserTab, wait }
+import ../helpers { ledger, open_world }
+
+with test_tabs
+
+// Stops the planet, and gives the page time to read it.
+fn paused_ledger(tab: BrowserTab) -> List<Int> {
+  tab.click("Pause")
+  wait(400ms)
+  ledger(tab)
+}
+
+test "a pause holds the planet still, and a new planet is a different one" {
+  set_time_limit(3m)
+  tab = open_world()
+  wait(500ms)
+  held = paused_ledger(tab)
+  wait(1s)
+  expect ledger(tab) == held
+
+  tab.click("New planet")
+  wait(500ms)
+  expect ledger(tab)[0] != held[0] and ledger(tab)[2] == held[2]
+}
+
+test "one faster second is the same as three normal ones" {
+  set_time_limit(3m)
+  var ledgers = List<List<Int>>()
+  for (button, time) in [("Pause", 3s), ("Faster", 1s)] {
+    tab = open_world()
+    _ = paused_ledger(tab)
+    tab.click(button)
+    wait(time)
+    ledgers.push(paused_ledger(tab))
+    tab.close()
+  }
+
+  expect ledgers[0] == ledgers[1]
+}
+
+test "a colder sky makes more diamond" {
+  set_time_limit(3m)
+  var diamond = List<Int>()
+  for cooling in ["0", "300"] {
+    tab = open_world()
+    tab.type("Sky cooling", cooling)
+    expect tab.is_visible("{cooling}%")
+    wait(3s)
+    diamond.push(ledger(tab)[0])
+    tab.close()
+  }
+
+  expect diamond[1] > diamond[0] * 11 / 10
+}

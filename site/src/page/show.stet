@@ -1,0 +1,73 @@
+// What happens in each frame: the planet is touched, stepped, read and drawn.
+import browser
+import graphics
+import shading { vec2 }
+import ../picture/camera { Camera }
+import ../picture/scene { Scene }
+import ../picture/viewpoint { Viewpoint }
+import ../planet/climate { steps_per_second }
+import ../planet/planet { Planet }
+import ./chart_editor
+import ./controls
+import ./hand
+import ./readings
+import ./zoom
+
+// Numbers that changed on every frame couldn't be read.
+const seconds_between_readings = 0.15
+
+// The planet turns by this many radians in each step, or once in about ten minutes.
+const turning_speed = 0.00035
+
+// `steps_due` is what's left over after the last whole step. `next_reading` is in seconds from now.
+pub type Show {
+  pub readonly planet: Planet,
+  steps_due: F64 = 0.0,
+  viewpoint: Viewpoint,
+  turn: F64 = 0.0,
+  next_reading: F64 = 0.0,
+}
+
+pub fn Show.new(number: Size) -> Show {
+  Show { planet: Planet.stirring(chart_editor.current, number), viewpoint: zoom.goal }
+}
+
+// `now` is the frame's time in milliseconds, and `seconds` is how long it has been since the last.
+pub fn Show.play_frame(
+  edit self,
+  edit scene: Scene,
+  canvas: HTMLCanvasElement,
+  now: F64,
+  seconds: F64,
+) {
+  graphics.resize_to_display(canvas)
+  size = vec2(F32(max(canvas.client_width, 1)), F32(max(canvas.client_height, 1)))
+  @viewpoint = @viewpoint.toward(zoom.goal, F32(1.0 - (seconds * -10.0).exp()))
+  camera = @viewpoint.camera(size, F32(@turn))
+
+  if hand.take_touch(camera, now, seconds) is some(touch) { @planet.touch(touch, seconds) }
+  @advance(edit scene, seconds)
+  @take_readings(camera, seconds)
+  scene.draw(canvas, camera, @planet.seconds(), hand.halo(camera))
+}
+
+fn Show.advance(edit self, edit scene: Scene, seconds: F64) {
+  steps = seconds * F64(steps_per_second) * controls.speed_of(controls.pace)
+  @turn += steps * turning_speed
+  @steps_due += steps
+  whole_steps = @steps_due.to_int_clamped(0, 100)
+  @steps_due -= F64(whole_steps)
+  for _ in 0..whole_steps { @planet.step(chart_editor.current, controls.forcing) }
+
+  // A paused planet can still be touched.
+  if whole_steps > 0 or controls.pace == :paused { scene.show(@planet, whole_steps) }
+  scene.animate(F32(steps))
+}
+
+fn Show.take_readings(edit self, camera: Camera, seconds: F64) {
+  @next_reading -= seconds
+  if @next_reading > 0.0 { return }
+  @next_reading = seconds_between_readings
+  readings.survey_planet(@planet)
+  readings.probe_place(@planet.mantle, hand.place(camera))
+}

@@ -1,0 +1,52 @@
+// Zooming and panning: by the wheel, by two fingers, by a drag with the right button, or by a
+// button.
+import icons { Icon }
+import shading { vec2 }
+import extra/gestures { Motion }
+import ../picture/viewpoint { Viewpoint, close_up, whole_planet }
+
+// The picture glides toward this.
+pub var goal = whole_planet
+var pointers = gestures.Pointers.new()
+var is_panning = false
+
+live is_close = @goal.zoom > 1.2
+
+pub live is_pinching = @pointers.count() > 1
+
+pub fn press(event: PointerEvent) {
+  @pointers.press(event)
+  @is_panning = event.button != 0
+}
+
+pub fn move(event: PointerEvent) {
+  motion = @pointers.move(event) else return
+  if @is_panning or motion.pointer_count > 1 { follow(motion, event) }
+}
+
+pub fn lift(event: PointerEvent) { @pointers.cancel(event) }
+
+pub fn wheel(event: PointerEvent) { follow(gestures.wheel(event, always_zooms: true), event) }
+
+fn follow(motion: Motion, event: PointerEvent) {
+  @goal = @goal.moved(
+    vec2(F32(event.width), F32(event.height)),
+    vec2(F32(motion.x), F32(motion.y)),
+    vec2(F32(motion.dx), F32(motion.dy)),
+    F32(motion.scale),
+  )
+}
+
+pub fn toggle() {
+  @goal = if @is_close { whole_planet } else { close_up }
+}
+
+pub view ZoomButton() {
+  <button on.click={toggle()}>
+    if @is_close {
+      <Icon name={icons.zoom_out}/>"Whole planet"
+    } else {
+      <Icon name={icons.zoom_in}/>"Close up"
+    }
+  </button>
+}
