@@ -40,6 +40,7 @@ aside h2 { display: flex; justify-content: space-between; align-items: baseline;
 aside h2 small { font-weight: 400; }
 aside .segmented { display: flex; width: 100%; }
 aside .segmented button { flex: 1; }
+.legend { min-height: 2.8em; margin: 0; font-size: 0.82rem; line-height: 1.4; }
 .button-row { display: grid; grid-template-columns: repeat(3, 1fr); gap: 4px; }
 .slider { display: grid; grid-template-columns: 5.6rem minmax(0, 1fr) 2.6rem; align-items: center; gap: 0.4rem; }
 .slider .number { text-align: right; color: var(--muted-foreground); }

@@ -3,6 +3,7 @@ import widgets/tooltips { Tooltips }
 import ./page/chart_editor { ChartEditor }
 import ./page/controls { ClimateControls }
 import ./page/hand { Tools }
+import ./page/lens_picker { LensPicker }
 import ./page/readings { Ledger, Weather }
 import ./page/stage { Stage }
 import ./page/zoom { ZoomButton }
@@ -21,6 +22,7 @@ view Page() {
     <aside>
       <ChartEditor/>
       <ClimateControls/>
+      <LensPicker/>
       <Ledger/>
     </aside>
     <Tooltips/>

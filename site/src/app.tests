@@ -29,3 +29,13 @@ test "hot plumes rise from the core, and the fluid is marbled even where it's we
   jumps = List.filled_by(399, k => (shallows[k + 1] - shallows[k]).abs())
   expect jumps.count(jump => jump >= 4) > 60
 }
+
+test "a blizzard buries the core in drifts of diamond" {
+  set_time_limit(3m)
+  tab = open_world()
+  tab.click("Blizzard")
+  tab.click("Faster")
+  watch(tab, 5s)
+  expect tab.is_visible("Winter. Diamond lies in drifts on the core.")
+  expect arc(tab, 0.33).count(drift => drift.b > 170 and drift.b >= drift.r) > 90
+}

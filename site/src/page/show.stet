@@ -10,6 +10,7 @@ import ../planet/planet { Planet }
 import ./chart_editor
 import ./controls
 import ./hand
+import ./lens_picker
 import ./readings
 import ./zoom
 
@@ -60,7 +61,10 @@ fn Show.advance(edit self, edit scene: Scene, seconds: F64) {
   for _ in 0..whole_steps { @planet.step(chart_editor.current, controls.forcing) }
 
   // A paused planet can still be touched.
-  if whole_steps > 0 or controls.pace == :paused { scene.show(@planet, whole_steps) }
+  if whole_steps > 0 or controls.pace == :paused {
+    scene.show(@planet, whole_steps, chart_editor.current, lens_picker.lens)
+  }
+
   scene.animate(F32(steps))
 }
 

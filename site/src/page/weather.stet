@@ -3,6 +3,10 @@ import ../planet/climate { Season }
 
 // `diamond` and `deep` are percentages of all the carbon.
 pub fn report(season: Season, diamond: F64, deep: F64) -> Text {
+  if diamond >= 30.0 and deep >= 95.0 {
+    return "{name_of(season)}. Diamond lies in drifts on the core."
+  }
+
   layer = if deep >= 85.0 and diamond < 30.0 { ", over a carbon-rich layer" } else { "" }
   "{name_of(season)}. {rainfall(diamond)}{layer}."
 }
@@ -23,4 +27,5 @@ fn rainfall(diamond: F64) -> Str {
 
 expect report(:winter, 2.0, 90.0) == "Winter. Scattered showers, over a carbon-rich layer."
 expect report(:spring, 0.5, 84.0) == "Spring. A fine drizzle."
-expect report(:summer, 80.0, 99.0) == "Summer. A diamond blizzard."
+expect report(:summer, 80.0, 90.0) == "Summer. A diamond blizzard."
+expect report(:autumn, 80.0, 99.0) == "Autumn. Diamond lies in drifts on the core."

@@ -8,6 +8,7 @@ import shading {
 }
 import ../planet/transport { settling_speed, slowest_fall }
 import ./camera { Camera, cell_angle, grid, radius_at }
+import ./interior { packed }
 import ./maps { Maps }
 
 const speck_count = 36_000
@@ -54,9 +55,13 @@ pub fn Diamonds.fall(edit self, maps: Maps, steps: F32) {
 
 fn Speck.shine_in(self, maps: Maps) -> F32 {
   if not (0 < @place.y < grid.y) { return 0 }
-  needed = 0.0012 + @rank.powi(2) * 0.16
+  needed = 0.0008 + @rank.pow(2.4) * 0.17
   fade = smoothstep(0, 10, @age) * smoothstep(lifetime, lifetime - 10, @age)
-  smoothstep(needed, needed * 1.8, maps.matter_at(@place).crystal) * fade
+  crystal = maps.matter_at(@place).crystal
+
+  // A packed drift has its own facets, which so many specks would hide.
+  looseness = if @rank < 0.06 { 1 } else { smoothstep(packed * 1.6, packed, crystal) }
+  smoothstep(needed, needed * 1.8, crystal) * fade * looseness
 }
 
 pub fn Diamonds.draw(self, edit pass: RenderPass, camera: Camera) {
@@ -94,7 +99,7 @@ fn Diamonds.draw_shining(
 
 // Most are dust, and a few are gems. None is drawn smaller than a pixel, or it would flicker.
 fn Speck.size(self, camera: Camera) -> F32 {
-  max(radius_at(@place.y) * cell_angle * (0.06 + @bigness() * 0.26), 0.9 / camera.radius)
+  max(radius_at(@place.y) * cell_angle * (0.075 + @bigness() * 0.28), 0.9 / camera.radius)
 }
 
 fn Speck.bigness(self) -> F32 { random(@seed +% 3).powi(12) }

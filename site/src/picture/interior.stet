@@ -1,22 +1,38 @@
 // The colors of the cut face. The lighter fluid is blue, and carbon glows from violet when it's
 // cold to gold when it's hot.
-import shading { Rgb, abs, fract, rgb, smoothstep }
+import shading { Rgb, Vec2, abs, floor, fract, random, rgb, smoothstep }
+import ./camera { grid }
 import ./maps { Matter }
 
-// `depth` runs from 0 at the clouds to 1 at the core, and `grain` is the marbling.
-pub fn glow(matter: Matter, depth: F32, grain: F32) -> Rgb {
-  heat = matter.warmth + depth * 0.7 + grain * 0.1
+// `grain` is the marbling.
+pub fn glow(matter: Matter, place: Vec2, grain: F32) -> Rgb {
+  heat = matter.warmth + place.y / grid.y * 0.7 + grain * 0.1
   dissolved = (matter.carbon - matter.crystal) * (1 + grain * 0.07)
   liquid = fluid_color(heat).mix(carbon_color(heat), smoothstep(0.04, 0.25, dissolved))
   mist = rgb(0.015, 0.13, 0.28) * smoothstep(0, 0.16, matter.crystal)
-  liquid * (0.8 + grain * 0.18 + strata(dissolved) * 0.55) + mist
+  slush = liquid * (0.8 + grain * 0.18 + strata(dissolved) * 0.55) + mist
+  if matter.crystal < packed {
+    slush
+  } else {
+    slush.mix(facets(place), smoothstep(packed, 0.55, matter.crystal))
+  }
+}
+
+// Crystals that fill more of a cell than this have begun to pack into a solid drift.
+pub const packed: F32 = 0.3
+
+// A drift is cut into triangles, and each catches its own share of the light.
+fn facets(place: Vec2) -> Rgb {
+  (rising, falling) = (floor(place.x / 2 + place.y / 3), floor(place.x / 2 - place.y / 3))
+  facet = (rising * 7 + falling * 1009 + floor(place.y / 1.5) * 90_001).to_int_clamped()
+  rgb(0.03, 0.2, 0.5).mix(rgb(0.8, 1.2, 1.6), random(facet).powi(3))
 }
 
 fn fluid_color(heat: F32) -> Rgb {
   rgb(0.001, 0.005, 0.03)
     .mix(rgb(0.002, 0.03, 0.1), smoothstep(-1.1, 0.2, heat))
     .mix(rgb(0.01, 0.08, 0.16), smoothstep(0.2, 1, heat))
-    .mix(rgb(0.7, 0.3, 0.12), smoothstep(1, 2.6, heat))
+    .mix(rgb(0.1, 0.6, 0.55), smoothstep(0.9, 3, heat))
 }
 
 fn carbon_color(heat: F32) -> Rgb {

@@ -1,10 +1,11 @@
 // The planet's cells, copied into textures for the shaders to read.
 import gpu
 import graphics { Sampler, Texture, create_writable_texture }
-import shading { Rgba, Vec2, clamp, floor, rgba, vec2 }
+import shading { Rgb, Rgba, Vec2, clamp, floor, rgb, rgba, vec2 }
 import ../planet/climate
 import ../planet/planet { Planet }
 import ../rules/cell { capacity }
+import ../rules/chart { Chart, Verdict }
 import ../rules/column { layers }
 import ../rules/mantle { sectors }
 import ./camera { grid }
@@ -14,7 +15,7 @@ pub data Matter { warmth: F32, carbon: F32, crystal: F32 }
 
 data Texel { warmth: F32, carbon: F32, crystal: F32, along: F32, down: F32 }
 
-pub type Maps { matter: Texture, flow: Texture }
+pub type Maps { matter: Texture, flow: Texture, verdicts: Texture }
 
 // A texture that wraps around the planet.
 pub fn ring_texture(width: graphics.Extent, height: graphics.Extent) -> Texture {
@@ -28,7 +29,11 @@ pub fn sample_ring(texture: Texture, place: Vec2) -> Rgba {
 }
 
 pub fn Maps.new() -> Maps {
-  Maps { matter: ring_texture(sectors, layers), flow: ring_texture(sectors, layers) }
+  Maps {
+    matter: ring_texture(sectors, layers),
+    flow: ring_texture(sectors, layers),
+    verdicts: ring_texture(sectors, layers),
+  }
 }
 
 pub fn Maps.copy_from(self, planet: Planet) {
@@ -54,6 +59,23 @@ fn texel(planet: Planet, sector: Int, layer: Int) -> Texel {
     along: F32((currents.along(sector, layer) + currents.along(sector + 1, layer)) / 2.0),
     down: F32((currents.down(sector, layer) + currents.down(sector, layer + 1)) / 2.0),
   }
+}
+
+// These match the tiles' colors in chart_editor.css.
+table color_of(verdict: Verdict) -> Rgb {
+  :form     => rgb(0.023, 0.27, 0.63)
+  :hold     => rgb(0.069, 0.078, 0.2)
+  :dissolve => rgb(0.069, 0.008, 0.031)
+}
+
+pub fn Maps.copy_verdicts(self, planet: Planet, chart: Chart) {
+  tiles = planet.mantle.columns.flat_map(column => column.tiles())
+  colors = gpu.Buffer.of(tiles.map(tile => color_of(chart.at(tile))))
+  @verdicts.fill((sector, layer) => colors.items()[sector * layers + layer].opaque())
+}
+
+pub fn Maps.verdict_color_at(self, place: Vec2) -> Rgb {
+  @verdicts.load(place.x.to_int_clamped(0, sectors), place.y.to_int_clamped(0, layers)).rgb()
 }
 
 // In cells per step.

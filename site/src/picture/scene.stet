@@ -4,16 +4,17 @@ import browser
 import graphics { Frame }
 import shading { Rgb, Vec2, smoothstep, transparent }
 import ../planet/planet { Planet }
-import ./camera { Camera, core_radius, grid }
+import ../rules/chart { Chart }
+import ./camera { Camera, core_radius }
 import ./diamonds { Diamonds }
 import ./film
 import ./halo { Halo }
-import ./interior
+import ./lenses { Lens }
 import ./maps { Maps }
 import ./marbling { Marbling }
 import ./surroundings { cloud_radius }
 
-pub type Scene { maps: Maps, marbling: Marbling, diamonds: Diamonds }
+pub type Scene { maps: Maps, marbling: Marbling, diamonds: Diamonds, lens: Lens = :glow }
 
 pub fn Scene.new(planet: Planet) -> Scene {
   maps = Maps()
@@ -22,8 +23,10 @@ pub fn Scene.new(planet: Planet) -> Scene {
 }
 
 // Catches up with a planet that has taken this many steps since it was last shown.
-pub fn Scene.show(edit self, planet: Planet, steps: Size) {
+pub fn Scene.show(edit self, planet: Planet, steps: Size, chart: Chart, lens: Lens) {
+  @lens = lens
   @maps.copy_from(planet)
+  if lens == :chart { @maps.copy_verdicts(planet, chart) }
   @marbling.drift(@maps, F32(steps), planet.seconds())
 }
 
@@ -62,8 +65,7 @@ fn Scene.cutaway(self, point: Vec2, camera: Camera, time: F32) -> Rgb {
   }
 
   if core_radius - blur < radius < 1 + blur {
-    place = camera.place_at(point)
-    mantle = interior.glow(@maps.matter_at(place), place.y / grid.y, @marbling.at(place))
+    mantle = @lens.color_at(camera.place_at(point), @maps, @marbling)
     color = color.mix(mantle, coverage(radius, 1, blur))
   }
 

@@ -30,7 +30,7 @@ fn Preset.verdict(self, row: Int, column: Int) -> Verdict {
     :sealed => if row == 0 { :dissolve } else { forms_below(min(16 + row, 66 - 6 * row), column) }
     :decks => if row is 1..=2 | 8..=9 { forms_below(11 + row / 2, column) } else { :dissolve }
     :hot_snow => if row is 1..=4 { forms_below(column, 6 + row) } else { :dissolve }
-    :blizzard => if row == 0 { :hold } else { forms_below(14 + row / 2, column) }
+    :blizzard => if row == 0 { :hold } else { forms_below(16 + row * 2 / 3, column) }
     :thaw => :dissolve
   }
 }
