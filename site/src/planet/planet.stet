@@ -56,6 +56,10 @@ fn first_warmth(sector: Int, layer: Int, shift: F64) -> F64 {
 pub fn Planet.seconds(self) -> F32 { F32(@age) / F32(climate.steps_per_second) }
 
 pub fn Planet.step(edit self, chart: Chart, forcing: Climate = Climate {}) {
+  // Crystals fall just once, and the cells react just once, by the chart that was given.
+  claim Mantle.sink.calls.size == 1 and Mantle.react.calls.size == 1
+  claim before Mantle.react(_, used) { used == chart }
+
   @currents.step(lift(@mantle))
   transport.carry(edit @mantle, @currents)
   forcing.step(edit @mantle, @age)

@@ -52,3 +52,25 @@ test "a carbon-rich layer blocks the currents, and traps warmth" {
   expect mean(sealed, 38, layers, cell => cell.heat)
     > mean(open, 38, layers, cell => cell.heat) + 500 * chart.kelvin
 }
+
+test "the harshest climate and the wildest hand leave the currents sound" {
+  set_time_limit(2m)
+  var planet = Planet(number: 3)
+  for k in 0..600 {
+    (tool, place) = (brush.Tool.all[k % 3], F64(k / 60))
+    touch = Touch {
+      tool,
+      sector: place * 28.0,
+      layer: place * 6.0 - 3.0,
+      reach: 17.0,
+      along: 9e3,
+      down: -9e3,
+    }
+
+    planet.touch(touch, 0.1)
+    planet.step(Preset.all[k / 100].chart(), forcing: Climate { sky: 3.0, core: 3.0 })
+    expect 0.0 < planet.currents.top_speed() < currents.speed_limit + 1e-9
+  }
+
+  expect planet.mantle.columns.sum(column => column.carbon()) == 2_457_600_000
+}
