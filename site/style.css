@@ -3,7 +3,7 @@
 @palette { color: #4db4e6 }
 
 :root { --font-size: 14px; --spacing: 3.5px; }
-main.dark { --secondary: #151d38; --muted: #151d38; --accent: #22305a; --muted-foreground: #9fadc9; }
+main.dark { --secondary: #151d38; --muted: #151d38; --accent: #22305a; --popover: #0d142b; --card: #0d142b; --muted-foreground: #9fadc9; }
 main button[aria-pressed=true] { background: #2a4a80; color: white; }
 html, body { height: 100%; overflow: hidden; background: #03040c; }
 
@@ -17,10 +17,11 @@ main { display: grid; grid-template: 100dvh / minmax(0, 1fr) 340px; }
 .stage h1 { font: 400 1.75rem/1.2 Georgia, serif; letter-spacing: 0.02em; }
 .stage hgroup p { color: #9fadc9; }
 .stage hgroup .weather { max-width: 14rem; margin-top: 0.5rem; color: #dcebff; }
-.stage footer { position: absolute; inset: auto 1rem 1rem; display: flex; flex-wrap: wrap; gap: 0.5rem; justify-content: space-between; align-items: end; pointer-events: none; }
-.stage footer button { pointer-events: auto; }
+.stage > footer { position: absolute; inset: auto 1rem 1rem; display: flex; flex-wrap: wrap; gap: 0.5rem; justify-content: space-between; align-items: end; pointer-events: none; }
+.stage > footer button { pointer-events: auto; }
 .tools { display: grid; gap: 0.4rem; justify-items: start; }
 .tools p { max-width: 15rem; margin: 0; padding: 0.25rem 0.55rem; border-radius: var(--radius); background: #070b1acc; color: #c8d6ee; font-size: 0.88rem; }
+.stage .about { position: absolute; top: 1rem; right: 1rem; }
 .notice { position: absolute; inset: 45% 1rem auto; text-align: center; }
 
 /* The panel */
@@ -46,8 +47,14 @@ aside .segmented button { flex: 1; }
 .slider .number { text-align: right; color: var(--muted-foreground); }
 
 @media (max-width: 700px) and (orientation: portrait) {
-  main { height: 100dvh; grid-template: min(125vw, 60dvh) minmax(0, 1fr) / 100%; }
+  main { height: 100dvh; grid-template: min(135vw, 62dvh) minmax(0, 1fr) / 100%; }
   aside { border-left: 0; border-top: 1px solid #1b2440; }
   .stage hgroup { top: 0.6rem; left: 0.8rem; }
   .stage h1 { font-size: 1.25rem; }
+  .stage hgroup p { display: none; }
+  .stage hgroup .weather { display: block; max-width: calc(100vw - 5rem); margin: 0; font-size: 0.85rem; }
+  .stage .about { top: 0.6rem; right: 0.6rem; }
+  .stage > footer { inset: auto 0.5rem 0.5rem; }
+  .tools { display: contents; }
+  .tools p { width: 100%; max-width: none; padding: 0; background: none; text-shadow: 0 1px 4px #03040c; }
 }

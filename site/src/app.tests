@@ -1,4 +1,5 @@
 import test_tabs
+import test_tabs { css }
 import ./helpers { arc, color_at, is_diamond, open_world, watch }
 
 with test_tabs
@@ -38,4 +39,14 @@ test "a blizzard buries the core in drifts of diamond" {
   watch(tab, 5s)
   expect tab.is_visible("Winter. Diamond lies in drifts on the core.")
   expect arc(tab, 0.33).count(drift => drift.b > 170 and drift.b >= drift.r) > 90
+}
+
+test "a phone has room for the planet, its buttons and the whole chart" {
+  tab = test_tabs.open_blank_tab()
+  tab.resize(390, 800)
+  tab.visit("/")
+  expect not tab.overflows_horizontally(css("aside"))
+  (stage, chart) = (tab.bounding_box(css("canvas")), tab.bounding_box(css(".chart")))
+  expect stage.width == 390.0 and stage.height >= 390.0
+  expect stage.y + stage.height <= chart.y and chart.y + chart.height <= 800.0
 }

@@ -21,6 +21,8 @@ fn reach(camera: Camera) -> F32 {
   min(camera.window.x, camera.window.y) * 0.057 / camera.radius
 }
 
+pub fn pick_up(chosen: Tool) { @tool = chosen }
+
 pub fn press(event: PointerEvent) {
   if event.button != 0 { return }
   move(event)
@@ -89,13 +91,13 @@ pub view Tools() {
   <div class="tools">
     <p>{hint_for(@tool)}</p>
     <div class="segmented" role="group" aria-label="Tool">
-      <button aria-pressed={@tool == :cool} on.click={@tool = :cool}>
+      <button aria-pressed={@tool == :cool} on.click={pick_up(:cool)}>
         <Icon name={icons.snowflake}/>"Cool"
       </button>
-      <button aria-pressed={@tool == :warm} on.click={@tool = :warm}>
+      <button aria-pressed={@tool == :warm} on.click={pick_up(:warm)}>
         <Icon name={icons.flame}/>"Warm"
       </button>
-      <button aria-pressed={@tool == :stir} on.click={@tool = :stir}>
+      <button aria-pressed={@tool == :stir} on.click={pick_up(:stir)}>
         <Icon name={icons.tornado}/>"Stir"
       </button>
     </div>

@@ -4,7 +4,8 @@
 import gpu
 import graphics { RenderPass }
 import shading {
-  Quad, Rgba, Vec2, abs, cos, exp, modulo, random, rgb, saturate, sin, smoothstep, vec2, white,
+  Quad, Rgba, Vec2, abs, cos, exp, modulo, random, rgb, saturate, sign, sin, smoothstep, sqrt, vec2,
+  white,
 }
 import ../planet/transport { settling_speed, slowest_fall }
 import ./camera { Camera, cell_angle, grid, radius_at }
@@ -65,8 +66,16 @@ fn Speck.shine_in(self, maps: Maps) -> F32 {
 }
 
 pub fn Diamonds.draw(self, edit pass: RenderPass, camera: Camera) {
-  @draw_shining(edit pass, speck => speck.trail(camera), (uv, speck) => speck.trail_color(uv))
-  @draw_shining(edit pass, speck => speck.gem(camera), (uv, speck) => speck.gem_color(uv))
+  @draw_shining(
+    edit pass,
+    speck => speck.trail(camera),
+    (uv, speck) => speck.trail_color(uv) * speck.strength(camera),
+  )
+  @draw_shining(
+    edit pass,
+    speck => speck.gem(camera),
+    (uv, speck) => speck.gem_color(uv) * speck.strength(camera),
+  )
 }
 
 // The two triangles of a quad.
@@ -97,10 +106,15 @@ fn Diamonds.draw_shining(
   )
 }
 
-// Most are dust, and a few are gems. None is drawn smaller than a pixel, or it would flicker.
-fn Speck.size(self, camera: Camera) -> F32 {
-  max(radius_at(@place.y) * cell_angle * (0.075 + @bigness() * 0.28), 0.9 / camera.radius)
+// Most are dust, and a few are gems.
+fn Speck.true_size(self) -> F32 {
+  radius_at(@place.y) * cell_angle * (0.075 + @bigness() * 0.28)
 }
+
+// One that's smaller than a pixel would flicker, so it's drawn larger and fainter.
+fn Speck.size(self, camera: Camera) -> F32 { max(@true_size(), 0.9 / camera.radius) }
+
+fn Speck.strength(self, camera: Camera) -> F32 { sqrt(@true_size() / @size(camera)) }
 
 fn Speck.bigness(self) -> F32 { random(@seed +% 3).powi(12) }
 
@@ -132,7 +146,7 @@ fn Speck.gem_color(self, uv: Vec2) -> Rgba {
 
   // It's an octahedron, whose four front faces take turns to catch the light.
   body = smoothstep(1.15, 0.85, x * 1.35 + y)
-  facet = 0.8 + 0.5 * sin(@tumble() * 2 + shading.sign(offset.x) + shading.sign(offset.y) * 2)
+  facet = 0.8 + 0.5 * sin(@tumble() * 2 + sign(offset.x) + sign(offset.y) * 2)
   rays = exp(min(x, y) * -5) * saturate(1 - max(x, y) / @reach()).powi(2)
 
   // Diamond splits light, so each flash has a color of its own.

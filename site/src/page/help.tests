@@ -1,0 +1,27 @@
+import test_tabs
+import test_tabs { css, open_tab, role }
+
+with test_tabs
+
+test "keys choose the tool, the pace and the zoom" {
+  tab = open_tab("/")
+  for (key, button) in [
+    ("w", "Warm"), ("s", "Stir"), ("c", "Cool"), ("p", "Pause"), ("f", "Faster"),
+  ] {
+    expect tab.attribute(button, "aria-pressed") == "false"
+    tab.press(key)
+    expect tab.attribute(button, "aria-pressed") == "true"
+  }
+
+  tab.press("z")
+  expect tab.is_visible("Whole planet")
+}
+
+test "the dialog says that the planet is made up, and lists the keys" {
+  tab = open_tab("/")
+  tab.click("About")
+  expect tab.has_text(role(:dialog), "This planet is made up")
+  expect tab.count(css("dl.shortcuts dt")) == 7
+  tab.click("Close")
+  expect not tab.is_visible(role(:dialog))
+}
