@@ -60,3 +60,11 @@ pub fn point_at(tab: BrowserTab, out: F64, hour: F64) {
 pub fn ledger(tab: BrowserTab) -> List<Int> {
   tab.texts(css(".ledger dd")).map(text => text.replace(",", "").to_int() else panic("no number"))
 }
+
+// A paused planet that has never rained, so its carbon is even and each layer adds 10.4 GPa.
+pub fn open_still_world() -> BrowserTab {
+  tab = open_world()
+  for button in ["Thaw", "Pause", "New planet"] { tab.click(button) }
+  wait(300ms)
+  tab
+}

@@ -1,6 +1,6 @@
 import test_tabs
 import test_tabs { wait }
-import ../helpers { arc, color_at, is_diamond, open_world, point_at, watch }
+import ../helpers { arc, color_at, is_diamond, open_still_world, open_world, point_at, watch }
 
 with test_tabs
 
@@ -20,7 +20,7 @@ test "holding on a plume turns it into a shower of diamonds" {
 
 test "one tap with the warm tool lights up the cold shallows, inside a ring" {
   set_time_limit(3m)
-  tab = open_world()
+  tab = open_still_world()
   tab.click("Warm")
   expect tab.is_visible("Hold near the core to send up a plume.")
   watch(tab)

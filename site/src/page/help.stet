@@ -58,7 +58,7 @@ view Story() {
     "down it dissolves again, into a heavy layer that traps the core's heat until it boils over."
   </p>
   <p>
-    "Try Sealed for a minute, and then Showers, to let all that heat out at once. Scroll or pinch "
+    "Try Sealed for a minute, and then Showers, and watch the layer erupt. Scroll or pinch "
     "to zoom, and drag with two fingers or the right button to look around."
   </p>
 }

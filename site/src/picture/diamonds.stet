@@ -56,7 +56,7 @@ pub fn Diamonds.fall(edit self, maps: Maps, steps: F32) {
 
 fn Speck.shine_in(self, maps: Maps) -> F32 {
   if not (0 < @place.y < grid.y) { return 0 }
-  needed = 0.0008 + @rank.pow(2.4) * 0.17
+  needed = 0.0005 + @rank.pow(2.4) * 0.1
   fade = smoothstep(0, 10, @age) * smoothstep(lifetime, lifetime - 10, @age)
   crystal = maps.matter_at(@place).crystal
 

@@ -9,7 +9,7 @@ pub fn glow(matter: Matter, place: Vec2, grain: F32) -> Rgb {
   heat = matter.warmth + place.y / grid.y * 0.7 + grain * 0.1
   dissolved = (matter.carbon - matter.crystal) * (1 + grain * 0.07)
   liquid = fluid_color(heat).mix(carbon_color(heat), smoothstep(0.04, 0.25, dissolved))
-  mist = rgb(0.015, 0.13, 0.28) * smoothstep(0, 0.16, matter.crystal)
+  mist = rgb(0.012, 0.11, 0.25) * (matter.crystal / (matter.crystal + 0.09))
   slush = liquid * (0.8 + grain * 0.18 + strata(dissolved) * 0.55) + mist
   if matter.crystal < packed {
     slush
@@ -39,8 +39,8 @@ fn carbon_color(heat: F32) -> Rgb {
   rgb(0.018, 0.008, 0.085)
     .mix(rgb(0.11, 0.012, 0.14), smoothstep(-0.7, 0.5, heat))
     .mix(rgb(0.48, 0.045, 0.05), smoothstep(0.5, 1.3, heat))
-    .mix(rgb(1.2, 0.28, 0.025), smoothstep(1.1, 1.9, heat))
-    .mix(rgb(2.6, 1.3, 0.25), smoothstep(1.7, 3, heat))
+    .mix(rgb(1.2, 0.28, 0.025), smoothstep(1.2, 2.2, heat))
+    .mix(rgb(2.6, 1.3, 0.25), smoothstep(2, 3.6, heat))
 }
 
 // Contour lines of carbon, like the bands in an agate. They crowd together at a layer's edge.

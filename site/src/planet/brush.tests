@@ -30,7 +30,7 @@ test "a cooled patch rains and sinks, and a warmed one stays clear and rises" {
   touch = Touch { tool: :cool, sector: 2.0, layer: 20.0, reach: 6.0 }
   cooled = after(touch, Preset.showers.chart())
   warmed = after(Touch { ..touch, tool: :warm }, Preset.showers.chart())
-  expect cooled.mantle.at(2, 20).crystal > 10_000 and warmed.mantle.at(2, 20).crystal == 0
+  expect cooled.mantle.at(2, 20).crystal > 10_000 and warmed.mantle.at(2, 20).crystal < 10
 
   // The fluid there is moving anyway, so it's compared with a planet that's touched elsewhere.
   usual = after(Touch { ..touch, sector: 130.0 }, Preset.showers.chart()).currents.down(2, 20)

@@ -33,8 +33,8 @@ pub fn season(step: Size) -> Season {
   Season.all[(step + steps_per_year / 8) % steps_per_year * 4 / steps_per_year]
 }
 
-// This runs from 0.1 at midsummer to 1.9 at midwinter.
-fn chill(step: Size) -> F64 { 1.0 + 0.9 * (F64(step) / F64(steps_per_year) * tau).sin() }
+// This runs from 0.2 at midsummer to 1.8 at midwinter.
+fn chill(step: Size) -> F64 { 1.0 + 0.8 * (F64(step) / F64(steps_per_year) * tau).sin() }
 
 const sky_warmth = -1200.0
 const sky_layers = 9
@@ -45,7 +45,7 @@ const core_layers = 2
 pub data Climate { sky: F64 = 1.0, core: F64 = 1.0 }
 
 pub fn Climate.step(self, edit mantle: Mantle, now: Size) {
-  cooling = 0.012 * chill(now) * @sky
+  cooling = 0.014 * chill(now) * @sky
   for sector in 0..sectors {
     for layer in 0..sky_layers {
       pull(edit mantle, sector, layer, sky_warmth, cooling * (1.0 - F64(layer) / F64(sky_layers)))

@@ -10,8 +10,8 @@ fn warming_at(seconds: Size, climate: Climate = Climate {}) -> List<F64> {
 }
 
 test "the core warms all year, and the sky cools most in winter" {
-  expect warming_at(40) == [-27.0, 0.0, 16.0]
-  expect warming_at(120) == [-1.0, 0.0, 16.0]
+  expect warming_at(40) == [-30.0, 0.0, 16.0]
+  expect warming_at(120) == [-3.0, 0.0, 16.0]
 }
 
 expect warming_at(40, climate: Climate { sky: 0.0, core: 3.0 }) == [0.0, 0.0, 48.0]

@@ -10,9 +10,6 @@ import ./currents { Currents }
 import ./field { Field }
 import ./transport
 
-// A cell that was all carbon would need to be this many kelvins warmer to float. That's what lets a
-// carbon-rich layer lie still on top of the heat.
-const carbon_ballast = 5000.0
 const lift_per_kelvin = 0.000005
 
 // `age` is in steps.
@@ -81,6 +78,10 @@ pub fn Planet.touch(edit self, touch: Touch, seconds: F64) {
 fn lift(mantle: Mantle) -> Field {
   Field.of_cells((sector, layer) => {
     richness = F64(mantle.at(sector, layer).carbon()) / F64(capacity)
-    (climate.warmth(mantle, sector, layer) - richness * carbon_ballast) * lift_per_kelvin
+    (climate.warmth(mantle, sector, layer) - ballast(richness)) * lift_per_kelvin
   })
 }
+
+// How many kelvins warmer carbon has to be to float, which is what lets a rich layer lie still on
+// top of the heat. Past a point, more carbon adds less, so that even the richest can boil over.
+fn ballast(richness: F64) -> F64 { min(richness * 4600.0, 1800.0 + richness * 1000.0) }

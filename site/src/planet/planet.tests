@@ -42,7 +42,7 @@ fn mixing(planet: Planet) -> F64 {
   List.filled_by(sectors, sector => planet.currents.down(sector, 33).abs()).sum() / F64(sectors)
 }
 
-test "a carbon-rich layer blocks the currents, and traps warmth" {
+test "a carbon-rich layer blocks the currents and traps warmth, until it boils over" {
   set_time_limit(2m)
   var sealed = Planet(), open = Planet()
   run(edit sealed, Preset.sealed.chart(), 40)
@@ -51,6 +51,11 @@ test "a carbon-rich layer blocks the currents, and traps warmth" {
   expect mixing(sealed) < mixing(open) / 2.0
   expect mean(sealed, 38, layers, cell => cell.heat)
     > mean(open, 38, layers, cell => cell.heat) + 500 * chart.kelvin
+
+  // However rich the layer is, enough heat must be able to lift it.
+  expect mean(sealed, 0, 24, cell => cell.carbon()) < 10_000
+  run(edit sealed, Preset.showers.chart(), 80)
+  expect mean(sealed, 0, 24, cell => cell.carbon()) > 50_000
 }
 
 test "the harshest climate and the wildest hand leave the currents sound" {

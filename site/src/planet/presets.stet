@@ -21,7 +21,7 @@ pub fn Preset.chart(self) -> Chart {
 
 // Crystals need some pressure, and in the depths they only survive in the cold.
 const shower_edges: [Int; 20] = [
-  -1, 6, 9, 10, 11, 11, 12, 12, 13, 13, 12, 11, 10, 8, 6, 4, 2, 0, -1, -1,
+  -1, 8, 10, 11, 12, 12, 13, 13, 13, 13, 12, 11, 10, 8, 6, 4, 2, 0, -1, -1,
 ]
 
 fn Preset.verdict(self, row: Int, column: Int) -> Verdict {

@@ -7,7 +7,7 @@ fn sketch(preset: Preset, row: chart.Row) -> Text {
 }
 
 expect sketch(:showers, 0) == "dddddddddddddddddddddddddddd"
-expect sketch(:showers, 4) == "fffffffffffhdddddddddddddddd"
+expect sketch(:showers, 4) == "ffffffffffffhddddddddddddddd"
 expect sketch(:hot_snow, 2) == "ddddddddhfffffffffffffffffff"
 expect sketch(:decks, 5) == sketch(:thaw, 5)
 expect sketch(:decks, 8) == "fffffffffffffffhdddddddddddd"
