@@ -42,24 +42,27 @@ pub fn cancel() {
   @tap_ends = 0.0
 }
 
-// What the hand has done to the planet in the last frame, which took `seconds`.
-pub fn take_touch(camera: Camera, now: F64, seconds: F64) -> Touch? {
+// What the hand has done to the planet since the last frame.
+pub fn take_touch(camera: Camera, now: F64) -> Touch? {
   if not @is_down and now >= @tap_ends { return none }
   pixel = if @is_down { try @pointer } else { @last_touched }
-  point = camera.point_under(pixel)
-  moved = point - camera.point_under(replace(edit @last_touched, pixel))
+  stroke(@tool, camera, replace(edit @last_touched, pixel), pixel)
+}
 
+// A move from one pixel to another, as the cells under it feel it.
+fn stroke(held: Tool, camera: Camera, from: Vec2, to: Vec2) -> Touch {
+  point = camera.point_under(to)
   cell_size = max(point.length(), core_radius) * cell_angle
+  moved = (point - camera.point_under(from)) / cell_size
   inward = point.normalize_or_zero() * -1
-  velocity = moved / (cell_size * F32(max(seconds, 0.001)))
   place = camera.place_at(point)
   Touch {
-    tool: @tool,
+    tool: held,
     sector: place.x,
     layer: place.y,
     reach: reach(camera) / cell_size,
-    along: velocity.cross(inward),
-    down: velocity.dot(inward),
+    along: moved.cross(inward),
+    down: moved.dot(inward),
   }
 }
 

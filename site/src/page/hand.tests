@@ -1,5 +1,5 @@
 import test_tabs
-import test_tabs { wait }
+import test_tabs { css, wait }
 import ../helpers { arc, color_at, is_diamond, open_still_world, open_world, point_at, watch }
 
 with test_tabs
@@ -32,4 +32,35 @@ test "one tap with the warm tool lights up the cold shallows, inside a ring" {
   watch(tab, 300ms)
   expect color_at(tab, 0.95, 3.0).r > 150 and color_at(tab, 0.95, 9.0).r < 90
   expect color_at(tab, 1.08, 3.0).r > 130
+}
+
+test "at three o'clock, down the screen is clockwise and leftward is deeper" {
+  camera = Camera { window: vec2(900, 600), center: vec2(450, 300), radius: 264 }
+  touch = stroke(:stir, camera, vec2(660, 280), vec2(650, 300))
+  expect touch.sector.is_near(64.0, 0.01) and touch.layer.is_near(11.31, 0.01)
+  expect touch.along.is_near(4.07, 0.01) and touch.down.is_near(2.04, 0.01)
+}
+
+test "a drag outward stirs up hotter fluid than a drag inward" {
+  set_time_limit(3m)
+  var heats = List<F64>()
+  for (from, stride) in [(0.35, 0.06), (0.71, -0.06)] {
+    tab = open_world()
+    tab.click("Stir")
+    point_at(tab, from, 9.0)
+    tab.pointer_down()
+    for k in 1..=6 {
+      point_at(tab, from + F64(k) * stride, 9.0)
+      wait(100ms)
+    }
+
+    tab.pointer_up()
+    point_at(tab, 0.5, 9.0)
+    wait(1500ms)
+    heats.push(tab.attribute(css(".probe"), "cx")?.to_float() else panic("no probe"))
+    tab.close()
+  }
+
+  // The probe's place on the chart is in columns of 250 K.
+  expect heats[0] > heats[1] + 1.0
 }

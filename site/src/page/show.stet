@@ -46,7 +46,7 @@ pub fn Show.play_frame(
   @viewpoint = @viewpoint.toward(zoom.goal, F32(1.0 - (seconds * -10.0).exp()))
   camera = @viewpoint.camera(size, F32(@turn))
 
-  if hand.take_touch(camera, now, seconds) is some(touch) { @planet.touch(touch, seconds) }
+  if hand.take_touch(camera, now) is some(touch) { @planet.touch(touch, seconds) }
   @advance(edit scene, seconds)
   @take_readings(camera, seconds)
   scene.draw(canvas, camera, @planet.seconds(), hand.halo(camera))

@@ -7,7 +7,7 @@ import ./field { Field }
 
 pub type Tool = cool | warm | stir
 
-// The place and the reach are in cells, and the velocity is in cells per second.
+// These are all in cells. `along` and `down` say how far the hand has just moved.
 pub data Touch {
   tool: Tool,
   sector: F64,

@@ -38,7 +38,7 @@ test "a cooled patch rains and sinks, and a warmed one stays clear and rises" {
 }
 
 test "stirring takes the fluid the way that the hand goes" {
-  touch = Touch { tool: :stir, sector: 90.0, layer: 24.0, reach: 6.0, along: 20.0, down: -20.0 }
+  touch = Touch { tool: :stir, sector: 90.0, layer: 24.0, reach: 6.0, along: 0.7, down: -0.7 }
   currents = after(touch, Chart.filled(:hold)).currents
   expect currents.along(90, 24) > 0.1 and currents.down(90, 24) < -0.1
 }

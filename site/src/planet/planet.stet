@@ -12,6 +12,9 @@ import ./transport
 
 const lift_per_kelvin = 0.000005
 
+// The speed that stirring gives the fluid, for each cell that the hand moves.
+const grip = 0.08
+
 // `age` is in steps.
 pub type Planet {
   pub readonly mantle: Mantle,
@@ -68,10 +71,7 @@ pub fn Planet.touch(edit self, touch: Touch, seconds: F64) {
   match touch.tool {
     :cool => touch.pull(edit @mantle, -1500.0, seconds)
     :warm => touch.pull(edit @mantle, 2800.0, seconds)
-    :stir => {
-      grip = seconds * 0.08
-      @currents.push(touch.footprint(), touch.along * grip, touch.down * grip)
-    }
+    :stir => @currents.push(touch.footprint(), touch.along * grip, touch.down * grip)
   }
 }
 

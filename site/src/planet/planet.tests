@@ -68,8 +68,8 @@ test "the harshest climate and the wildest hand leave the currents sound" {
       sector: place * 28.0,
       layer: place * 6.0 - 3.0,
       reach: 17.0,
-      along: 9e3,
-      down: -9e3,
+      along: 900.0,
+      down: -900.0,
     }
 
     planet.touch(touch, 0.1)
