@@ -4,7 +4,12 @@ import ../planet/climate { Climate }
 
 pub type Pace = paused | normal | fast
 
-pub var pace = Pace.normal
+// The planet glitters a great deal, so it waits for anyone who has asked for less motion.
+pub var pace: Pace = if Window.matches_media("(prefers-reduced-motion: reduce)") {
+  :paused
+} else {
+  :normal
+}
 
 // Each new planet has the next number.
 pub var planet_number: Size = 0

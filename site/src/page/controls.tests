@@ -53,3 +53,10 @@ test "a colder sky makes more diamond" {
 
   expect diamond[1] > diamond[0] * 11 / 10
 }
+
+test "it starts paused for someone who prefers less motion" {
+  tab = test_tabs.open_blank_tab()
+  tab.set_reduced_motion(true)
+  tab.visit("/")
+  expect tab.attribute("Pause", "aria-pressed") == "true"
+}
