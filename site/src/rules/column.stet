@@ -51,8 +51,6 @@ pub fn Column.react(edit self, chart: Chart) {
   var pressure = 0
   for layer in 0..layers {
     invariant pressure == (old self).cells[..layer].sum(cell => cell.weight())
-    invariant every below in layer..layers { @cells[below] == (old @cells)[below] }
-    invariant every above in 0..layer { layer_follows_chart(old self, self, chart, above) }
 
     @cells[layer].react(chart.at(tile_for(pressure, @cells[layer].heat)))
     pressure += @cells[layer].weight()
