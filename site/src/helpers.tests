@@ -68,3 +68,8 @@ pub fn open_still_world() -> BrowserTab {
   wait(300ms)
   tab
 }
+
+// The heat of the cell under the pointer, in kelvins, going by its ring on the chart.
+pub fn probed_heat(tab: BrowserTab) -> F64 {
+  (tab.attribute(css(".probe"), "cx")?.to_float() else panic("no cell is pointed at")) * 250.0
+}

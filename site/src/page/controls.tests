@@ -1,6 +1,6 @@
 import test_tabs
 import test_tabs { BrowserTab, wait }
-import ../helpers { ledger, open_world }
+import ../helpers { ledger, open_world, point_at, probed_heat }
 
 with test_tabs
 
@@ -59,4 +59,19 @@ test "it starts paused for someone who prefers less motion" {
   tab.set_reduced_motion(true)
   tab.visit("/")
   expect tab.attribute("Pause", "aria-pressed") == "true"
+}
+
+test "a hotter core warms the cells that lie on it" {
+  set_time_limit(3m)
+  var heats = List<F64>()
+  for setting in ["0", "300"] {
+    tab = open_world()
+    tab.type("Core heat", setting)
+    point_at(tab, 0.313, 9.0)
+    wait(2s)
+    heats.push(probed_heat(tab))
+    tab.close()
+  }
+
+  expect heats[1] > heats[0] + 500.0
 }

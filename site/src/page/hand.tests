@@ -1,6 +1,8 @@
 import test_tabs
-import test_tabs { css, wait }
-import ../helpers { arc, color_at, is_diamond, open_still_world, open_world, point_at, watch }
+import test_tabs { wait }
+import ../helpers {
+  arc, color_at, is_diamond, open_still_world, open_world, point_at, probed_heat, watch,
+}
 
 with test_tabs
 
@@ -57,10 +59,9 @@ test "a drag outward stirs up hotter fluid than a drag inward" {
     tab.pointer_up()
     point_at(tab, 0.5, 9.0)
     wait(1500ms)
-    heats.push(tab.attribute(css(".probe"), "cx")?.to_float() else panic("no probe"))
+    heats.push(probed_heat(tab))
     tab.close()
   }
 
-  // The probe's place on the chart is in columns of 250 K.
-  expect heats[0] > heats[1] + 1.0
+  expect heats[0] > heats[1] + 250.0
 }

@@ -46,19 +46,22 @@ pub fn Diamonds.new() -> Diamonds {
 pub fn Diamonds.fall(edit self, maps: Maps, steps: F32) {
   @specks.each((_, edit speck) => {
     if speck.age > lifetime { speck = Speck(speck.seed +% 4 * speck_count) }
-    flow = maps.flow_at(speck.place)
-    speck.velocity = vec2(flow.x, max(flow.y + F32(settling_speed), F32(slowest_fall)))
-    speck.place += speck.velocity * steps
-    speck.age += steps
-    speck.shine = speck.shine_in(maps)
+    speck.fall(maps.flow_at(speck.place), steps)
+    speck.shine = speck.shine_among(maps.matter_at(speck.place).crystal)
   })
 }
 
-fn Speck.shine_in(self, maps: Maps) -> F32 {
+fn Speck.fall(edit self, flow: Vec2, steps: F32) {
+  @velocity = vec2(flow.x, max(flow.y + F32(settling_speed), F32(slowest_fall)))
+  @place += @velocity * steps
+  @age += steps
+}
+
+// `crystal` is the fraction of the nearby cells that crystals fill.
+fn Speck.shine_among(self, crystal: F32) -> F32 {
   if not (0 < @place.y < grid.y) { return 0 }
   needed = 0.0005 + @rank.pow(2.4) * 0.1
   fade = smoothstep(0, 10, @age) * smoothstep(lifetime, lifetime - 10, @age)
-  crystal = maps.matter_at(@place).crystal
 
   // A packed drift has its own facets, which so many specks would hide.
   looseness = if @rank < 0.06 { 1 } else { smoothstep(packed * 1.6, packed, crystal) }
