@@ -1,6 +1,6 @@
 import test_tabs
 import test_tabs { css }
-import ./helpers { arc, color_at, is_diamond, open_world, watch }
+import ./helpers { arc, color_at, is_diamond, open_still_world, open_world, watch }
 
 with test_tabs
 
@@ -23,14 +23,22 @@ test "diamonds glitter in the middle depths, and not just under the clouds" {
   expect not arc(tab, 0.96, count: 300).any(is_diamond)
 }
 
-test "hot plumes rise from the core, and the fluid is marbled even where it's well mixed" {
+test "hot plumes rise from the core" {
   set_time_limit(3m)
   tab = open_world()
   watch(tab, 3s)
   expect arc(tab, 0.35).count(plume => plume.r > 190 and plume.r > plume.b + 50) >= 10
-  shallows = arc(tab, 0.96, count: 400).map(color => Int(color.b))
-  jumps = List.filled_by(399, k => (shallows[k + 1] - shallows[k]).abs())
-  expect jumps.count(jump => jump >= 4) > 60
+}
+
+test "the fluid is marbled even where it's well mixed" {
+  set_time_limit(3m)
+  tab = open_still_world()
+  watch(tab)
+
+  // The cells' own colors change smoothly, so a sharp bend comes from the grain.
+  blues = arc(tab, 0.9, count: 600).map(color => Int(color.b))
+  bends = List.filled_by(598, k => (blues[k] - 2 * blues[k + 1] + blues[k + 2]).abs())
+  expect bends.count(bend => bend >= 5) > 60
 }
 
 test "a blizzard buries the core in drifts of diamond" {
