@@ -6,8 +6,13 @@ import ./page/hand { Tools }
 import ./page/help { About }
 import ./page/lens_picker { LensPicker }
 import ./page/readings { Ledger, Weather }
+import ./page/show { Show }
 import ./page/stage { Stage }
 import ./page/zoom { ZoomButton }
+import ./planet/planet { Planet }
+
+// Only these two step the planet, and each of them claims to use the chart that's on the page.
+claim never uses Planet.step except [Show.new, Show.advance]
 
 view Page() {
   <main class="dark" on.keydown={help.press(event)}>

@@ -1,6 +1,7 @@
 // Helpers for the tests that open the page.
 import math { tau }
 import test_tabs { BrowserTab, TestColor, css, open_blank_tab, wait }
+import ./rules/chart { Chart, Tile, Verdict, columns, rows }
 
 // The panel leaves a stage of 900 by 600, where the whole planet is drawn around this center, at
 // this radius.
@@ -72,4 +73,27 @@ pub fn open_still_world() -> BrowserTab {
 // The heat of the cell under the pointer, in kelvins, going by its ring on the chart.
 pub fn probed_heat(tab: BrowserTab) -> F64 {
   (tab.attribute(css(".probe"), "cx")?.to_float() else panic("no cell is pointed at")) * 250.0
+}
+
+// The chart as the viewer sees it, read back from the page's tiles.
+pub fn visible_chart(tab: BrowserTab) -> Chart {
+  var seen = Chart.filled(:hold)
+  for row in 0..rows {
+    for column in 0..columns {
+      class = tab.attribute(css(".tile[x='{column}'][y='{row}']"), "class") else panic("no tile")
+      verdict = Verdict.from_name(class.replace("tile ", "")) else panic("no verdict")
+      seen.paint(Tile { row, column }, verdict)
+    }
+  }
+
+  seen
+}
+
+// Drags across the chart with an ink. The ends are in tiles, across and down.
+pub fn draw(tab: BrowserTab, ink: Str, from: (F64, F64), to: (F64, F64)) {
+  tab.click(ink)
+  tab.point_at(css(".chart"), from.0, from.1)
+  tab.pointer_down()
+  tab.point_at(css(".chart"), to.0, to.1)
+  tab.pointer_up()
 }

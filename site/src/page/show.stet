@@ -3,6 +3,7 @@ import browser
 import graphics
 import shading { vec2 }
 import ../picture/camera { Camera }
+import ../picture/maps { Maps }
 import ../picture/scene { Scene }
 import ../picture/viewpoint { Viewpoint }
 import ../planet/climate { steps_per_second }
@@ -30,6 +31,8 @@ pub type Show {
 }
 
 pub fn Show.new(number: Size) -> Show {
+  claim before Planet.step(_, used) { used == old chart_editor.current }
+
   Show { planet: Planet.stirring(chart_editor.current, number), viewpoint: zoom.goal }
 }
 
@@ -53,6 +56,10 @@ pub fn Show.play_frame(
 }
 
 fn Show.advance(edit self, edit scene: Scene, seconds: F64) {
+  // The planet is stepped and colored by the very chart that the page shows.
+  claim before Planet.step(_, used) { used == old chart_editor.current }
+  claim before Maps.copy_verdicts(_, _, used) { used == old chart_editor.current }
+
   steps = seconds * F64(steps_per_second) * controls.speed_of(controls.pace)
   @turn += steps * turning_speed
   @steps_due += steps
