@@ -10,9 +10,14 @@ import ./page/show { Show }
 import ./page/stage { Stage }
 import ./page/zoom { ZoomButton }
 import ./planet/planet { Planet }
+import ./rules/mantle { Mantle }
 
 // Only these two step the planet, and each of them claims to use the chart that's on the page.
 claim never uses Planet.step except [Show.new, Show.advance]
+
+// Crystals form, dissolve and fall in a step, and nowhere else.
+claim never uses Mantle.react except [Planet.step]
+claim never uses Mantle.sink except [Planet.step]
 
 view Page() {
   <main class="dark" on.keydown={help.press(event)}>

@@ -3,7 +3,7 @@ import math { tau }
 import ../rules/cell { capacity }
 import ../rules/chart { Chart }
 import ../rules/column { layers }
-import ../rules/mantle { Mantle, sectors }
+import ../rules/mantle { Mantle, has_same_carbon, sectors }
 import ./brush { Touch }
 import ./climate { Climate }
 import ./currents { Currents }
@@ -21,6 +21,8 @@ pub type Planet {
   pub readonly currents: Currents,
   pub readonly age: Size,
 }
+  // Between steps, whatever the viewer does, each cell keeps its crystals and its dissolved carbon.
+  claim every pub method except [step] { has_same_carbon(old @mantle, @mantle) }
 
 // Each number gives a different planet.
 pub fn Planet.new(number: Size = 0) -> Planet {

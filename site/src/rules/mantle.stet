@@ -15,6 +15,8 @@ pub type Sector = Int where 0 <= it < sectors
 pub type Mantle { pub readonly columns: List<Column> } where columns.size == sectors
   // Dissolved and crystallized carbon always add up to the same total.
   claim @columns.sum(column => column.carbon()) == total_carbon
+  // Nothing else makes or dissolves a crystal, or takes one out of its layer.
+  claim every pub method except [react, sink] { keeps_crystals_in_layers(old self, self) }
 
 // All the carbon begins dissolved, and evenly spread.
 pub fn Mantle.new(heat: Heat) -> Mantle {
@@ -38,6 +40,16 @@ pub fn Mantle.sink(edit self, shares: [Shares]) {
   for sector in 0..sectors { @columns[sector].sink(shares[sector]) }
 }
 
+// No cell has gained or lost carbon of either kind.
+pub spec fn has_same_carbon(before: Mantle, after: Mantle) -> Bool {
+  every sector in 0..sectors {
+    every layer in 0..layers {
+      (was, now) = (before.at(sector, layer), after.at(sector, layer))
+      now.crystal == was.crystal and now.dissolved == was.dissolved
+    }
+  }
+}
+
 spec fn has_same_crystals(before: Mantle, after: Mantle) -> Bool {
   every sector in 0..sectors {
     every layer in 0..layers {
@@ -47,7 +59,7 @@ spec fn has_same_crystals(before: Mantle, after: Mantle) -> Bool {
 }
 
 pub fn Mantle.warm(edit self, sector: Sector, layer: Layer, change: Int) {
-  claim has_same_crystals(old self, self)
+  claim has_same_carbon(old self, self)
 
   @columns[sector].cells[layer].warm(change)
 }
@@ -74,10 +86,14 @@ spec fn crystals_in_layer(mantle: Mantle, layer: Layer) -> Int {
   mantle.columns.sum(column => column.cells[layer].crystal)
 }
 
+pub spec fn keeps_crystals_in_layers(before: Mantle, after: Mantle) -> Bool {
+  every layer in 0..layers {
+    crystals_in_layer(after, layer) == crystals_in_layer(before, layer)
+  }
+}
+
 // Moves carbon of both kinds to the next cell clockwise.
 pub fn Mantle.pass_along(edit self, sector: Sector, layer: Layer, dissolved: Int, crystal: Int) {
-  claim every k in 0..layers { crystals_in_layer(self, k) == crystals_in_layer(old self, k) }
-
   next = (sector + 1) % sectors
   var from = @columns[sector].cells[layer], to = @columns[next].cells[layer]
   carried = allowed(dissolved, from.dissolved, to.dissolved, from.fluid(), to.fluid())
