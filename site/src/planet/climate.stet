@@ -3,7 +3,7 @@
 import math { tau }
 import ../rules/chart { kelvin }
 import ../rules/column { Layer, layers }
-import ../rules/mantle { Mantle, Sector, sectors }
+import ../rules/mantle { Mantle, Sector, keeps_crystals_in_layers, sectors }
 
 pub const steps_per_second = 30
 pub const steps_per_year = 160 * steps_per_second
@@ -45,6 +45,8 @@ const core_layers = 2
 pub data Climate { sky: F64 = 1.0, core: F64 = 1.0 }
 
 pub fn Climate.step(self, edit mantle: Mantle, now: Size) {
+  claim keeps_crystals_in_layers(old mantle, mantle)
+
   cooling = 0.014 * chill(now) * @sky
   for sector in 0..sectors {
     for layer in 0..sky_layers {

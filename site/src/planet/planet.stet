@@ -1,9 +1,9 @@
 // The planet as a whole, and the order in which things happen to it.
 import math { tau }
 import ../rules/cell { capacity }
-import ../rules/chart { Chart }
+import ../rules/chart { Chart, never_says }
 import ../rules/column { layers }
-import ../rules/mantle { Mantle, has_same_carbon, sectors }
+import ../rules/mantle { Mantle, all_crystals, falls_one_layer_at_most, has_same_carbon, sectors }
 import ./brush { Touch }
 import ./climate { Climate }
 import ./currents { Currents }
@@ -61,6 +61,14 @@ pub fn Planet.step(edit self, chart: Chart, forcing: Climate = Climate {}) {
   // Crystals fall just once, and the cells react just once, by the chart that was given.
   claim Mantle.sink.calls.size == 1 and Mantle.react.calls.size == 1
   claim before Mantle.react(_, used) { used == chart }
+
+  // The whole step, currents and all, takes no crystal past a layer, and ends with that reaction.
+  claim before Mantle.react(moved, _) { falls_one_layer_at_most(old @mantle, moved) }
+  claim every Mantle.react(reacted, _) returned _ { identical(reacted, @mantle) }
+
+  // Diamond never appears or vanishes unless the chart says so somewhere.
+  claim if never_says(chart, :form) { all_crystals(@mantle) <= all_crystals(old @mantle) }
+  claim if never_says(chart, :dissolve) { all_crystals(@mantle) >= all_crystals(old @mantle) }
 
   @currents.step(lift(@mantle))
   transport.carry(edit @mantle, @currents)

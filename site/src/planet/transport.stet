@@ -2,7 +2,7 @@
 // mantle makes the moves, so no rounding here can create or lose any carbon.
 import ../rules/cell { capacity }
 import ../rules/column { Shares, layers }
-import ../rules/mantle { Mantle, sectors }
+import ../rules/mantle { Mantle, falls_one_layer_at_most, keeps_crystals_in_layers, sectors }
 import ./climate
 import ./currents { Currents }
 import ./field { Field }
@@ -15,12 +15,16 @@ pub const slowest_fall = 0.02
 const conductivity = 0.01
 
 pub fn carry(edit mantle: Mantle, currents: Currents) {
+  claim falls_one_layer_at_most(old mantle, mantle)
+
   carry_heat(edit mantle, currents)
   carry_carbon(edit mantle, currents)
   mantle.sink(List.filled_by(sectors, sector => falling_shares(currents, sector)))
 }
 
 fn carry_heat(edit mantle: Mantle, currents: Currents) {
+  claim keeps_crystals_in_layers(old mantle, mantle)
+
   warmth = Field.of_cells((sector, layer) => climate.warmth(mantle, sector, layer))
   var gain = Field()
   for sector in 0..sectors {
@@ -42,6 +46,8 @@ fn carry_heat(edit mantle: Mantle, currents: Currents) {
 }
 
 fn carry_carbon(edit mantle: Mantle, currents: Currents) {
+  claim keeps_crystals_in_layers(old mantle, mantle)
+
   dissolved = Field.of_cells((sector, layer) => F64(mantle.at(sector, layer).dissolved))
   crystal = Field.of_cells((sector, layer) => F64(mantle.at(sector, layer).crystal))
   for sector in 0..sectors {

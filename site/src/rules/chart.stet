@@ -40,6 +40,10 @@ pub fn Chart.filled(verdict: Verdict) -> Chart {
 
 pub fn Chart.at(self, tile: Tile) -> Verdict { @verdicts[tile.row * columns + tile.column] }
 
+pub spec fn never_says(chart: Chart, verdict: Verdict) -> Bool {
+  every tile: Tile { chart.at(tile) != verdict }
+}
+
 pub fn Chart.paint(edit self, tile: Tile, verdict: Verdict) {
   claim @at(tile) == verdict
   claim every other: Tile { other == tile or @at(other) == (old self).at(other) }

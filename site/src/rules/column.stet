@@ -1,7 +1,7 @@
 // A stack of cells, from the cloud tops in layer 0 down to the core. Pressure builds down a column,
 // and crystals fall down it.
 import ./cell { Cell, Parts, obeys }
-import ./chart { Chart, Pressure, Tile, tile_for }
+import ./chart { Chart, Pressure, Tile, never_says, tile_for }
 
 pub const layers = 48
 
@@ -14,6 +14,8 @@ pub type Shares = List<Share> where it.size == layers
 pub data Column { cells: List<Cell> } where cells.size == layers
 
 pub fn Column.carbon(self) -> Int { @cells.sum(cell => cell.carbon()) }
+
+pub spec fn Column.crystals(self) -> Int { @cells.sum(cell => cell.crystal) }
 
 // The pressure on a cell is the weight of all that's above it.
 pub fn Column.pressure(self, layer: Layer) -> Pressure {
@@ -46,6 +48,8 @@ pub spec fn follows_chart(before: Column, after: Column, chart: Chart) -> Bool {
 
 pub fn Column.react(edit self, chart: Chart) {
   claim follows_chart(old self, self, chart)
+  claim if never_says(chart, :form) { @crystals() <= old @crystals() }
+  claim if never_says(chart, :dissolve) { @crystals() >= old @crystals() }
   claim @carbon() == old @carbon()
 
   var pressure = 0

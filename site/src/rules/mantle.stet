@@ -1,7 +1,7 @@
 // The whole planet's cells: a ring of columns, which are counted clockwise. Other modules can only
 // change them through these methods, so the rules here hold whatever the currents or the viewer do.
 import ./cell { Cell, Parts }
-import ./chart { Chart, Heat }
+import ./chart { Chart, Heat, never_says }
 import ./column { Column, Layer, Shares, falls_by, follows_chart, layers, skips_no_layer }
 
 pub const sectors = 256
@@ -28,6 +28,8 @@ pub fn Mantle.at(self, sector: Sector, layer: Layer) -> read Cell { @columns[sec
 
 pub fn Mantle.react(edit self, chart: Chart) {
   claim every k in 0..sectors { follows_chart((old @columns)[k], @columns[k], chart) }
+  claim if never_says(chart, :form) { all_crystals(self) <= all_crystals(old self) }
+  claim if never_says(chart, :dissolve) { all_crystals(self) >= all_crystals(old self) }
 
   for sector in 0..sectors { @columns[sector].react(chart) }
 }
@@ -36,26 +38,9 @@ pub fn Mantle.sink(edit self, shares: [Shares]) {
   require shares.size == sectors
   claim every k in 0..sectors { skips_no_layer((old @columns)[k], @columns[k]) }
   claim every k in 0..sectors { falls_by((old @columns)[k], @columns[k], shares[k]) }
+  claim falls_one_layer_at_most(old self, self)
 
   for sector in 0..sectors { @columns[sector].sink(shares[sector]) }
-}
-
-// No cell has gained or lost carbon of either kind.
-pub spec fn has_same_carbon(before: Mantle, after: Mantle) -> Bool {
-  every sector in 0..sectors {
-    every layer in 0..layers {
-      (was, now) = (before.at(sector, layer), after.at(sector, layer))
-      now.crystal == was.crystal and now.dissolved == was.dissolved
-    }
-  }
-}
-
-spec fn has_same_crystals(before: Mantle, after: Mantle) -> Bool {
-  every sector in 0..sectors {
-    every layer in 0..layers {
-      after.at(sector, layer).crystal == before.at(sector, layer).crystal
-    }
-  }
 }
 
 pub fn Mantle.warm(edit self, sector: Sector, layer: Layer, change: Int) {
@@ -82,16 +67,6 @@ pub fn Mantle.pass_down(edit self, sector: Sector, layer: Layer, dissolved: Int)
   cells[layer + 1].dissolved += moved
 }
 
-spec fn crystals_in_layer(mantle: Mantle, layer: Layer) -> Int {
-  mantle.columns.sum(column => column.cells[layer].crystal)
-}
-
-pub spec fn keeps_crystals_in_layers(before: Mantle, after: Mantle) -> Bool {
-  every layer in 0..layers {
-    crystals_in_layer(after, layer) == crystals_in_layer(before, layer)
-  }
-}
-
 // Moves carbon of both kinds to the next cell clockwise.
 pub fn Mantle.pass_along(edit self, sector: Sector, layer: Layer, dissolved: Int, crystal: Int) {
   next = (sector + 1) % sectors
@@ -106,4 +81,49 @@ pub fn Mantle.pass_along(edit self, sector: Sector, layer: Layer, dissolved: Int
 
   @columns[sector].cells[layer] = from
   @columns[next].cells[layer] = to
+}
+
+// No cell has gained or lost carbon of either kind.
+pub spec fn has_same_carbon(before: Mantle, after: Mantle) -> Bool {
+  every sector in 0..sectors {
+    every layer in 0..layers {
+      (was, now) = (before.at(sector, layer), after.at(sector, layer))
+      now.crystal == was.crystal and now.dissolved == was.dissolved
+    }
+  }
+}
+
+spec fn has_same_crystals(before: Mantle, after: Mantle) -> Bool {
+  every sector in 0..sectors {
+    every layer in 0..layers {
+      after.at(sector, layer).crystal == before.at(sector, layer).crystal
+    }
+  }
+}
+
+spec fn crystals_in_layer(mantle: Mantle, layer: Layer) -> Int {
+  mantle.columns.sum(column => column.cells[layer].crystal)
+}
+
+// The second sum follows from the first, but saying both spares the proofs an induction.
+pub spec fn keeps_crystals_in_layers(before: Mantle, after: Mantle) -> Bool {
+  every layer in 0..layers {
+    crystals_in_layer(after, layer) == crystals_in_layer(before, layer)
+      and crystals_down_to(after, layer) == crystals_down_to(before, layer)
+  }
+}
+
+spec fn crystals_down_to(mantle: Mantle, layer: Layer) -> Int {
+  mantle.columns.sum(column => column.cells[..layer + 1].sum(cell => cell.crystal))
+}
+
+pub spec fn all_crystals(mantle: Mantle) -> Int { crystals_down_to(mantle, layers - 1) }
+
+// What left through a layer's floor, all the way around the planet, is no more than began in that
+// very layer. None rose, and none was lost into the core.
+pub spec fn falls_one_layer_at_most(before: Mantle, after: Mantle) -> Bool {
+  all_crystals(after) == all_crystals(before) and every layer in 0..layers {
+    fell_past = crystals_down_to(before, layer) - crystals_down_to(after, layer)
+    0 <= fell_past <= crystals_in_layer(before, layer)
+  }
 }
