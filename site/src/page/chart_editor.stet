@@ -13,6 +13,10 @@ var ink = Verdict.form
 fn choose(chosen: Preset) { (@current, @preset) = (chosen.chart(), chosen) }
 
 fn paint(tiles: [Tile]) {
+  claim every tile: Tile {
+    @current.at(tile) == (if tiles.has(tile) { @ink } else { (old @current).at(tile) })
+  }
+
   for tile in tiles { @current.paint(tile, @ink) }
   @preset = none
 }

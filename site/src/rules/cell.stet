@@ -18,9 +18,18 @@ pub data Cell { dissolved: Parts, crystal: Parts, heat: Heat } where dissolved +
 
 pub fn Cell.carbon(self) -> Parts { @dissolved + @crystal }
 
-pub fn Cell.fluid(self) -> Parts { capacity - @carbon() }
+pub fn Cell.fluid(self) -> Parts {
+  claim @dissolved + @crystal + result == capacity
 
-pub fn Cell.weight(self) -> Size { @carbon() * carbon_weight + @fluid() * fluid_weight }
+  capacity - @carbon()
+}
+
+pub fn Cell.weight(self) -> Size {
+  // A cell of plain fluid adds 8 GPa, and carbon weighs as much in one form as in the other.
+  claim result == 8_000_000 + 12 * (@dissolved + @crystal)
+
+  @carbon() * carbon_weight + @fluid() * fluid_weight
+}
 
 // Heat stops at the chart's edges, so that no cell is ever off the chart.
 pub fn Cell.warm(edit self, change: Int) { @heat += change.clamp(-@heat, max_heat - @heat) }

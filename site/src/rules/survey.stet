@@ -31,14 +31,39 @@ pub fn deep_carbon(mantle: Mantle) -> Int {
   mantle.columns.sum(column => column.cells[layers / 2..].sum(cell => cell.carbon()))
 }
 
+spec fn cells_on(column: Column, tile: Tile) -> Int { column.tiles().count(other => other == tile) }
+
+spec fn population(mantle: Mantle, tile: Tile) -> Int {
+  mantle.columns.sum(column => cells_on(column, tile))
+}
+
 // The tiles that any cells are on, with how many each has.
 pub fn census(mantle: Mantle) -> List<(Tile, Int)> {
+  claim every (tile, count) in result { count == population(mantle, tile) and count > 0 }
+  claim every tile: Tile {
+    population(mantle, tile) == 0 or result.has((tile, population(mantle, tile)))
+  }
+
   var counts = List.filled(rows * columns, 0)
-  for column in mantle.columns {
-    for tile in column.tiles() { counts[tile.row * columns + tile.column] += 1 }
+  for sector, column in mantle.columns {
+    invariant every tile: Tile {
+      counts[slot(tile)] == mantle.columns[..sector].sum(done => cells_on(done, tile))
+    }
+
+    spec earlier = counts
+    tiles = column.tiles()
+    for layer, found in tiles {
+      invariant every tile: Tile {
+        counts[slot(tile)] == earlier[slot(tile)] + tiles[..layer].count(done => done == tile)
+      }
+
+      counts[slot(found)] += 1
+    }
   }
 
   List
     .filled_by(counts.size, k => (Tile { row: k / columns, column: k % columns }, counts[k]))
     .filter(((_, count)) => count > 0)
 }
+
+inline fn slot(tile: Tile) -> Int { tile.row * columns + tile.column }
