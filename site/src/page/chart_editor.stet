@@ -4,6 +4,10 @@ import ../rules/chart { Chart, Tile, Verdict, columns, rows }
 import ./chart_brush { Spot }
 import ./readings { CellReading }
 
+// The far ends of the axes.
+const top_kelvins = columns * chart.column_span / chart.kelvin
+const top_gigapascals = rows * chart.row_span / chart.gigapascal
+
 pub var current = Preset.showers.chart()
 
 // This is none once the viewer has drawn on it.
@@ -32,10 +36,10 @@ pub view ChartEditor() {
     <h2 id="chart-title">"Where crystals form" <small>"Draw on the chart"</small></h2>
     <div class="axes">
       <div class="heat-axis" aria-hidden="true">
-        <span>"0"</span><span>"Heat →"</span><span>"7,000 K"</span>
+        <span>"0"</span><span>"Heat →"</span><span>"{top_kelvins.with_commas()} K"</span>
       </div>
       <div class="pressure-axis" aria-hidden="true">
-        <span>"0"</span><span>"Pressure →"</span><span>"600+ GPa"</span>
+        <span>"0"</span><span>"Pressure →"</span><span>"{top_gigapascals}+ GPa"</span>
       </div>
       <Tiles/>
     </div>
@@ -70,13 +74,17 @@ fn spot_of(event: PointerEvent) -> Spot {
 }
 
 view Tiles() {
-  var stroke_end: Spot? = none
+  // Where each pointer that's down has drawn to, by its id, since every finger has its own stroke.
+  var stroke_ends = Map<Int, Spot>()
   var cursor = Tile { row: rows / 2, column: columns / 2 }
 
-  fn draw_to(spot: Spot) {
-    paint(chart_brush.tiles_along(@stroke_end else spot, spot))
-    @stroke_end = spot
+  fn draw_to(event: PointerEvent) {
+    spot = spot_of(event)
+    paint(chart_brush.tiles_along(@stroke_ends.get(event.id) else spot, spot))
+    @stroke_ends[event.id] = spot
   }
+
+  fn lift(event: PointerEvent) { _ = @stroke_ends.swap_remove(event.id) }
 
   fn move_cursor(down: Int, across: Int) {
     @cursor = Tile {
@@ -91,10 +99,10 @@ view Tiles() {
     role="application"
     aria-label="Chart of pressure and heat. Arrow keys choose a tile, and Enter paints it."
     tabindex="0"
-    on.pointerdown={if event.button == 0 { draw_to(spot_of(event)) }}
-    on.pointermove={if @stroke_end is not none { draw_to(spot_of(event)) }}
-    on.pointerup={@stroke_end = none}
-    on.pointercancel={@stroke_end = none}
+    on.pointerdown={if event.button == 0 { draw_to(event) }}
+    on.pointermove={if @stroke_ends.has(event.id) { draw_to(event) }}
+    on.pointerup={lift(event)}
+    on.pointercancel={lift(event)}
     on.keydown.up.prevent={move_cursor(-1, 0)}
     on.keydown.down.prevent={move_cursor(1, 0)}
     on.keydown.left.prevent={move_cursor(0, -1)}

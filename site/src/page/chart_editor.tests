@@ -1,5 +1,6 @@
 import test_tabs
 import test_tabs { BrowserTab, css, open_tab }
+import ../helpers { draw }
 
 with test_tabs
 
@@ -42,4 +43,54 @@ test "the keys can paint too" {
 
   expect shown(tab, 9, 13) == "tile form"
   expect tab.count(css(".tile.form")) == 1
+}
+
+test "the axes give the chart's scale, from one edge of it to the other" {
+  tab = open_tab("/")
+  expect tab.texts(css(".heat-axis span")) == ["0", "Heat →", "7,000 K"]
+  expect tab.texts(css(".pressure-axis span")) == ["0", "Pressure →", "600+ GPa"]
+
+  [cold, _, hot] = tab.bounding_boxes(css(".heat-axis span")) else panic("no heat axis")
+  [low, _, high] = tab.bounding_boxes(css(".pressure-axis span")) else panic("no pressure axis")
+  first = tab.bounding_box(css(".tile[x='0'][y='0']"))
+  last = tab.bounding_box(css(".tile[x='27'][y='19']"))
+  expect cold.x.is_near(first.x, 1.0) and (hot.x + hot.width).is_near(last.x + last.width, 1.0)
+  expect low.y.is_near(first.y, 1.0) and (high.y + high.height).is_near(last.y + last.height, 1.0)
+}
+
+test "each ink paints what its name says, on the tile that the cursor shows" {
+  tab = open_tab("/")
+  for _ in 0..30 { tab.press_in(css(".chart"), "right") }
+  for _ in 0..30 { tab.press_in(css(".chart"), "up") }
+  expect tab.count(css(".cursor[x='27'][y='0']")) == 1
+  for ink in ["Form", "Hold", "Dissolve"] {
+    tab.click(ink)
+    tab.press_in(css(".chart"), "enter")
+    expect shown(tab, 0, 27) == "tile {ink.lower_ascii()}"
+  }
+}
+
+test "a drag that's let go outside the chart paints no more when the pointer comes back" {
+  tab = open_tab("/")
+  tab.click("Thaw")
+  draw(tab, "Form", (3.5, 15.5), (-9.0, 15.5))
+  expect tab.count(css(".tile.form")) == 13
+  tab.point_at(css(".chart"), 20.5, 5.5)
+  expect tab.count(css(".tile.form")) == 13
+}
+
+test "two fingers each paint the tiles under them, and none in between" {
+  tab = test_tabs.open_blank_tab()
+  tab.add_touch_screen()
+  tab.visit("/")
+  tab.click("Thaw")
+  tab.finger_down(css(".chart"), 3.5, 3.5)
+  tab.finger_down(css(".chart"), 20.5, 15.5, finger: 2)
+  expect tab.count(css(".tile.form")) == 10
+
+  tab.finger_move(css(".chart"), 5.5, 3.5)
+  tab.finger_up()
+  tab.finger_move(css(".chart"), 23.5, 15.5, finger: 2)
+  expect tab.count(css(".tile.form")) == 25
+  expect shown(tab, 3, 6) == "tile form" and shown(tab, 15, 24) == "tile form"
 }
