@@ -97,3 +97,11 @@ pub fn draw(tab: BrowserTab, ink: Str, from: (F64, F64), to: (F64, F64)) {
   tab.point_at(css(".chart"), to.0, to.1)
   tab.pointer_up()
 }
+
+// Where the middle of a cell is drawn, as an `out` and an `hour`, once the page has played this
+// many steps.
+pub fn middle_of(sector: Int, layer: Int, steps: Int) -> (F64, F64) {
+  cell_angle = tau / 256.0
+  angle = (F64(sector) + 0.5) * cell_angle + F64(steps) * 0.00035
+  ((-(F64(layer) + 0.5) * cell_angle).exp(), angle / tau * 12.0)
+}

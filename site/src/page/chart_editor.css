@@ -20,12 +20,9 @@
   touch-action: none;
 }
 
-.form { --ink: #2a8fd0; }
-.hold { --ink: #4a4f7c; }
-.dissolve { --ink: #4a1631; }
-
-.tile { fill: var(--ink); stroke: #070b1a; stroke-opacity: 0.35; stroke-width: 0.06; }
-.swatch { width: 0.7rem; height: 0.7rem; border-radius: 2px; background: var(--ink); box-shadow: 0 0 0 1px #fff4; }
+/* The tiles and swatches take their colors from picture/inks.stet. */
+.tile { stroke: #070b1a; stroke-opacity: 0.35; stroke-width: 0.06; }
+.swatch { width: 0.7rem; height: 0.7rem; border-radius: 2px; box-shadow: 0 0 0 1px #fff4; }
 
 .dot { fill: white; opacity: 0.85; }
 .probe { fill: #070b1a80; stroke: #ffd166; stroke-width: 0.25; }

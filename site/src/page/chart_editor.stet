@@ -1,4 +1,5 @@
 // The chart, and the ways to reshape it. The var here is the very chart that the planet obeys.
+import ../picture/inks { ink_of }
 import ../planet/presets { Preset }
 import ../rules/chart { Chart, Tile, Verdict, columns, rows }
 import ./chart_brush { Spot }
@@ -46,8 +47,10 @@ pub view ChartEditor() {
     <CellReading/>
     <div class="segmented" role="group" aria-label="Ink">
       for verdict in Verdict.all {
+        color = ink_of(verdict)
         <button aria-pressed={@ink == verdict} on.click={@ink = verdict}>
-          <span class="swatch {verdict.name}"></span>{label_of(verdict)}
+          <span class="swatch" style.background-color="rgb({color.r} {color.g} {color.b})"></span>
+          {label_of(verdict)}
         </button>
       }
     </div>
@@ -111,8 +114,11 @@ view Tiles() {
   >
     for row in 0..rows {
       for column in 0..columns {
+        verdict = @current.at(Tile { row, column })
+        color = ink_of(verdict)
         <rect
-          class="tile {@current.at(Tile { row, column }).name}"
+          class="tile {verdict.name}"
+          fill="rgb({color.r} {color.g} {color.b})"
           x={column}
           y={row}
           width="1"

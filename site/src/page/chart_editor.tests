@@ -58,15 +58,18 @@ test "the axes give the chart's scale, from one edge of it to the other" {
   expect low.y.is_near(first.y, 1.0) and (high.y + high.height).is_near(last.y + last.height, 1.0)
 }
 
-test "each ink paints what its name says, on the tile that the cursor shows" {
+test "each ink paints what its name and its swatch say, on the tile that the cursor shows" {
   tab = open_tab("/")
   for _ in 0..30 { tab.press_in(css(".chart"), "right") }
   for _ in 0..30 { tab.press_in(css(".chart"), "up") }
   expect tab.count(css(".cursor[x='27'][y='0']")) == 1
-  for ink in ["Form", "Hold", "Dissolve"] {
+  for (ink, color) in [("Form", "42 143 208"), ("Hold", "74 79 124"), ("Dissolve", "74 22 49")] {
     tab.click(ink)
     tab.press_in(css(".chart"), "enter")
     expect shown(tab, 0, 27) == "tile {ink.lower_ascii()}"
+    expect tab.attribute(css(".tile[x='27'][y='0']"), "fill") == "rgb({color})"
+    swatch = tab.attribute(css("[aria-pressed=true] .swatch"), "style") else ""
+    expect swatch.replace(",", "").contains("rgb({color})")
   }
 }
 

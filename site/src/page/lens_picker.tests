@@ -1,6 +1,10 @@
 import test_tabs
-import test_tabs { css }
-import ../helpers { arc, color_at, open_still_world, open_world, watch }
+import test_tabs { BrowserTab, TestColor, css, wait }
+import ../helpers {
+  arc, color_at, draw, middle_of, open_still_world, open_world, visible_chart, watch,
+}
+import ../planet/planet { Planet }
+import ../rules/chart { Verdict }
 
 with test_tabs
 
@@ -18,6 +22,54 @@ test "the chart's view colors the cells at just the pressures that were painted"
   watch(tab)
   for out in [0.79, 0.655] { expect arc(tab, out).all(color => color.g > 100) }
   for out in [0.815, 0.63] { expect arc(tab, out).all(color => color.g < 60) }
+}
+
+// The color that a tile has on the page's chart.
+fn tile_color(tab: BrowserTab, tile: chart.Tile) -> TestColor {
+  fill = tab.attribute(css(".tile[x='{tile.column}'][y='{tile.row}']"), "fill") else ""
+  [r, g, b] = fill
+      .replace("rgb(", "")
+      .replace(")", "")
+      .words()
+      .filter_map(word => word.utf8_lossy().to_int())
+    else panic("no color")
+  TestColor { r, g, b }
+}
+
+fn distance(a: TestColor, b: TestColor) -> Int {
+  max((a.r - b.r).abs(), max((a.g - b.g).abs(), (a.b - b.b).abs()))
+}
+
+test "in the chart's view of a planet that has turned, each cell has the color of its own tile" {
+  set_time_limit(3m)
+
+  // This planet has never rained, so no glitter hides its cells.
+  tab = open_still_world()
+  thaw = visible_chart(tab)
+  var twin = Planet.stirring(thaw, 1)
+  for _ in 0..90 { twin.step(thaw) }
+  tab.click("Faster")
+  wait(1s)
+  tab.click("Pause")
+
+  tab.click("Showers")
+  draw(tab, "Hold", (14.5, 6.5), (14.5, 19.5))
+  tab.click("Chart")
+  watch(tab)
+
+  // The glow shifts every color, but by less than half the way to another verdict's. The last three
+  // layers are left out, since the core's glare is stronger than that.
+  var seen = List<Verdict>()
+  shown = visible_chart(tab)
+  for k in 0..450 {
+    (sector, layer) = (k * 37 % 256, k % 45)
+    tile = twin.mantle.columns[sector].tiles()[layer]
+    (out, hour) = middle_of(sector, layer, 90)
+    expect distance(color_at(tab, out, hour), tile_color(tab, tile)) <= 37
+    seen.push(shown.at(tile))
+  }
+
+  expect Verdict.all.all(verdict => seen.count(other => other == verdict) >= 50)
 }
 
 test "the heat's view runs from cold clouds to a hot core, and the carbon's finds the plumes" {

@@ -1,7 +1,7 @@
 // The planet's cells, copied into textures for the shaders to read.
 import gpu
 import graphics { Sampler, Texture, create_writable_texture }
-import shading { Rgb, Rgba, Vec2, clamp, floor, rgb, rgba, vec2 }
+import shading { Rgb, Rgba, Vec2, clamp, floor, rgba, vec2 }
 import ../planet/climate
 import ../planet/planet { Planet }
 import ../rules/cell { capacity }
@@ -9,6 +9,7 @@ import ../rules/chart { Chart, Verdict }
 import ../rules/column { layers }
 import ../rules/mantle { sectors }
 import ./camera { grid }
+import ./inks { ink_of }
 
 // `warmth` is in thousands of kelvins, and `carbon` and `crystal` are fractions of a cell.
 pub data Matter { warmth: F32, carbon: F32, crystal: F32 }
@@ -61,16 +62,10 @@ fn texel(planet: Planet, sector: Int, layer: Int) -> Texel {
   }
 }
 
-// These match the tiles' colors in chart_editor.css.
-table color_of(verdict: Verdict) -> Rgb {
-  :form     => rgb(0.023, 0.27, 0.63)
-  :hold     => rgb(0.069, 0.078, 0.2)
-  :dissolve => rgb(0.069, 0.008, 0.031)
-}
-
 pub fn Maps.copy_verdicts(self, planet: Planet, chart: Chart) {
   tiles = planet.mantle.columns.flat_map(column => column.tiles())
-  colors = gpu.Buffer.of(tiles.map(tile => color_of(chart.at(tile))))
+  lights = Verdict.all.map(verdict => ink_of(verdict).light())
+  colors = gpu.Buffer.of(tiles.map(tile => lights[Int(chart.at(tile))]))
   @verdicts.fill((sector, layer) => colors.items()[sector * layers + layer].opaque())
 }
 
