@@ -1,6 +1,8 @@
 import test_tabs
 import test_tabs { BrowserTab, css, wait }
-import ../helpers { arc, is_diamond, ledger, open_world, point_at, watch }
+import ../helpers {
+  arc, draw, is_diamond, ledger, middle_of, open_world, point_at, visible_chart, watch,
+}
 
 with test_tabs
 
@@ -46,4 +48,60 @@ test "pointing at a cell reads it, and finds it on the chart" {
     wait(500ms)
     expect tab.count(css(".probe")) == 0
   }
+}
+
+// The page with a paused planet in the middle of a downpour, and a twin of that planet.
+fn open_with_twin() -> (BrowserTab, Planet) {
+  tab = open_world()
+  for button in ["Pause", "New planet"] { tab.click(button) }
+  wait(400ms)
+  (tab, Planet.stirring(visible_chart(tab), 1))
+}
+
+fn whole_percent(parts: Int) -> Int { (parts + 5000) / 10_000 }
+
+test "a reading gives the pressure, heat, verdict and shares of the very cell that's pointed at" {
+  set_time_limit(3m)
+  (tab, twin) = open_with_twin()
+  draw(tab, "Hold", (0.5, 15.5), (27.5, 15.5))
+  shown = visible_chart(tab)
+  var verdicts = Set<Text>(), most_diamond = 0
+  for (sector, layer) in [
+    (0, 0), (255, 12), (20, 20), (64, 15), (64, 24), (100, 30), (190, 18), (200, 47),
+  ] {
+    (out, hour) = middle_of(sector, layer, 0)
+    point_at(tab, out, hour)
+    wait(400ms)
+
+    cells = twin.mantle.columns[sector].cells
+    Cell { dissolved, crystal, heat } = cells[layer]
+    pressure = cells[..layer].sum(above => 8_000_000 + 12 * (above.dissolved + above.crystal))
+    verdict = shown.at(Tile { row: pressure / 30_000_000, column: heat / 250_000 }).name
+    fluid = 1_000_000 - crystal - dissolved
+    expect tab.texts(css(".cell-reading p")).map(line => line.lower_ascii()) == [
+      "{pressure / 1_000_000} gpa and {(heat / 1000).with_commas()} k: {verdict}",
+      "{whole_percent(crystal)}% diamond, {whole_percent(dissolved)}% dissolved, "
+        + "{whole_percent(fluid)}% fluid",
+    ]
+    expect number(tab, ".probe", "cx").is_near(F64(heat) / 250_000.0, 0.001)
+    expect number(tab, ".probe", "cy").is_near(F64(pressure) / 30_000_000.0, 0.001)
+    verdicts.add(verdict)
+    most_diamond = max(most_diamond, whole_percent(crystal))
+  }
+
+  // The cells that were chosen have to tell the verdicts and the shares apart.
+  expect verdicts.size == 3 and most_diamond >= 2
+}
+
+test "the dots and the ledger's bar are those of the planet" {
+  set_time_limit(3m)
+  (tab, twin) = open_with_twin()
+  tiles = survey.census(twin.mantle).sorted_by(((_, count)) => count)
+  expect tab.count(css(".dot")) == tiles.size
+  sizes =
+    tiles.map(((tile, _)) => number(tab, ".dot[cx='{tile.column}.5'][cy='{tile.row}.5']", "r"))
+  expect sizes == sizes.sorted() and 0.0 < sizes[0] < sizes[sizes.size - 1] / 2.0
+
+  filled = tab.bounding_box(css(".bar div")).width / tab.bounding_box(css(".bar")).width
+  expect filled.is_near(F64(survey.count_carbon(twin.mantle).crystal) / 2_457_600_000.0, 0.001)
 }
