@@ -1,8 +1,8 @@
 // The currents that buoyancy drives. They're kept as a stream function at the cells' corners, and
 // the flow through a wall is the difference between its two ends. So as much flows out of each cell
 // as flows in. Speeds are in cells per step.
-import ../rules/column { layers }
-import ../rules/mantle { sectors }
+import ../rules/column { Layer, layers }
+import ../rules/mantle { Sector, sectors }
 import ./field { Field }
 
 const viscosity = 0.1
@@ -54,7 +54,7 @@ pub fn Currents.push(edit self, patch: Field, along: F64, down: F64) {
 
 // A corner is turned by any difference in lift between its two sides. Its spin also drifts with the
 // flow, spreads and fades.
-fn Currents.next_spin(self, lift: Field, sector: Int, row: Int) -> F64 {
+fn Currents.next_spin(self, lift: Field, sector: Sector, row: Layer) -> F64 {
   lift_before = lift.at(sector - 1, row - 1) + lift.at(sector - 1, row)
   lift_after = lift.at(sector, row - 1) + lift.at(sector, row)
   along = (@along(sector, row - 1) + @along(sector, row)) / 2.0

@@ -70,14 +70,22 @@ pub fn Planet.step(edit self, chart: Chart, forcing: Climate = Climate {}) {
   claim if never_says(chart, :form) { all_crystals(@mantle) <= all_crystals(old @mantle) }
   claim if never_says(chart, :dissolve) { all_crystals(@mantle) >= all_crystals(old @mantle) }
 
+  // The other claims are about steps that finish, and a panic would freeze the planet.
+  claim never panics except [one_step_older]
+
   @currents.step(lift(@mantle))
   transport.carry(edit @mantle, @currents)
   forcing.step(edit @mantle, @age)
   @mantle.react(chart)
-  @age += 1
+  @age = one_step_older(@age)
 }
 
+// This would overflow after 76 million years of play.
+fn one_step_older(age: Size) -> Size { age + 1 }
+
 pub fn Planet.touch(edit self, touch: Touch, seconds: F64) {
+  claim never panics
+
   match touch.tool {
     :cool => touch.pull(edit @mantle, -1500.0, seconds)
     :warm => touch.pull(edit @mantle, 2800.0, seconds)

@@ -1,8 +1,10 @@
 // Carries heat and carbon with the currents. This only proposes what should cross each wall. The
 // mantle makes the moves, so no rounding here can create or lose any carbon.
 import ../rules/cell { capacity }
-import ../rules/column { Shares, layers }
-import ../rules/mantle { Mantle, falls_one_layer_at_most, keeps_crystals_in_layers, sectors }
+import ../rules/column { Layer, Shares, layers }
+import ../rules/mantle {
+  Mantle, Sector, falls_one_layer_at_most, keeps_crystals_in_layers, sectors,
+}
 import ./climate
 import ./currents { Currents }
 import ./field { Field }
@@ -68,7 +70,7 @@ fn carry_carbon(edit mantle: Mantle, currents: Currents) {
 inline fn whole_parts(parts: F64) -> Int { parts.to_int_clamped(-capacity, capacity) }
 
 // A downdraft hurries crystals along. An updraft can all but hold them still, but never lifts them.
-fn falling_shares(currents: Currents, sector: Int) -> Shares {
+fn falling_shares(currents: Currents, sector: Sector) -> Shares {
   List.filled_by(layers, layer => {
     speed = max(settling_speed + currents.down(sector, layer + 1), slowest_fall)
     (speed * 1000.0).to_int_clamped(0, 1000)
@@ -76,14 +78,14 @@ fn falling_shares(currents: Currents, sector: Int) -> Shares {
 }
 
 // How much of a field leaves a cell for the next sector.
-fn flux_along(field: Field, currents: Currents, sector: Int, layer: Int) -> F64 {
+fn flux_along(field: Field, currents: Currents, sector: Sector, layer: Layer) -> F64 {
   speed = currents.along(sector + 1, layer)
   (source, way) = if speed > 0.0 { (sector, 1) } else { (sector + 1, -1) }
   flux(speed, field.at(source - way, layer), field.at(source, layer), field.at(source + way, layer))
 }
 
 // How much of a field leaves a cell for the layer below.
-fn flux_down(field: Field, currents: Currents, sector: Int, layer: Int) -> F64 {
+fn flux_down(field: Field, currents: Currents, sector: Sector, layer: Layer) -> F64 {
   speed = currents.down(sector, layer + 1)
   (source, way) = if speed > 0.0 { (layer, 1) } else { (layer + 1, -1) }
   flux(

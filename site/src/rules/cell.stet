@@ -59,4 +59,8 @@ pub fn Cell.react(edit self, verdict: Verdict) {
 }
 
 // A cell that was all carbon would warm by 600 K as it crystallized.
-fn latent_heat(formed: Int) -> Int { formed * 3 / 5 }
+fn latent_heat(formed: Int) -> Int {
+  require -capacity <= formed <= capacity
+
+  formed * 3 / 5
+}
