@@ -1,6 +1,7 @@
 // Helpers for the tests that open the page.
 import math { tau }
 import test_tabs { BrowserTab, TestColor, css, open_blank_tab, wait }
+import ./planet/planet { Planet }
 import ./rules/chart { Chart, Tile, Verdict, columns, rows }
 
 // The panel leaves a stage of 900 by 600, where the whole planet is drawn around this center, at
@@ -104,4 +105,12 @@ pub fn middle_of(sector: Int, layer: Int, steps: Int) -> (F64, F64) {
   cell_angle = tau / 256.0
   angle = (F64(sector) + 0.5) * cell_angle + F64(steps) * 0.00035
   ((-(F64(layer) + 0.5) * cell_angle).exp(), angle / tau * 12.0)
+}
+
+// The page with a paused planet in the middle of a downpour, and a twin of that planet.
+pub fn open_with_twin() -> (BrowserTab, Planet) {
+  tab = open_world()
+  for button in ["Pause", "New planet"] { tab.click(button) }
+  wait(400ms)
+  (tab, Planet.stirring(visible_chart(tab), 1))
 }

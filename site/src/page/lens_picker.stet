@@ -13,7 +13,7 @@ table label_of(choice: Lens) -> Str {
 table legend_for(choice: Lens) -> Str {
   :glow   => "Light fluid is blue. Carbon glows violet when cool, and gold when hot."
   :heat   => "Blue is cold and gold is hot, with a line at every 500 K."
-  :carbon => "Brighter is richer in carbon, with a line at every 10%."
+  :carbon => "Brighter is richer in carbon, with lines at 5%, 15%, 25% and so on."
   :chart  => "Each cell has the color of its tile on the chart."
 }
 

@@ -76,11 +76,13 @@ test "the heat's view runs from cold clouds to a hot core, and the carbon's find
   set_time_limit(3m)
   tab = open_world()
   tab.click("Heat")
+  expect tab.is_visible("Blue is cold and gold is hot, with a line at every 500 K.")
   watch(tab)
   expect arc(tab, 0.97).all(color => color.r < 90)
   expect arc(tab, 0.33).all(color => color.r > 170)
 
   tab.click("Carbon")
+  expect tab.is_visible("Brighter is richer in carbon, with lines at 5%, 15%, 25% and so on.")
   watch(tab)
   (plume, rained_out) = (color_at(tab, 0.64, 7.6), color_at(tab, 0.9, 6.0))
   expect plume.g > plume.r and plume.g > 100 and rained_out.g < 70

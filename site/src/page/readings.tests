@@ -1,7 +1,8 @@
 import test_tabs
 import test_tabs { BrowserTab, css, wait }
 import ../helpers {
-  arc, draw, is_diamond, ledger, middle_of, open_world, point_at, visible_chart, watch,
+  arc, draw, is_diamond, ledger, middle_of, open_with_twin, open_world, point_at, visible_chart,
+  watch,
 }
 
 with test_tabs
@@ -48,14 +49,6 @@ test "pointing at a cell reads it, and finds it on the chart" {
     wait(500ms)
     expect tab.count(css(".probe")) == 0
   }
-}
-
-// The page with a paused planet in the middle of a downpour, and a twin of that planet.
-fn open_with_twin() -> (BrowserTab, Planet) {
-  tab = open_world()
-  for button in ["Pause", "New planet"] { tab.click(button) }
-  wait(400ms)
-  (tab, Planet.stirring(visible_chart(tab), 1))
 }
 
 fn whole_percent(parts: Int) -> Int { (parts + 5000) / 10_000 }

@@ -33,6 +33,8 @@ fn carbon_color(fraction: F32) -> Rgb {
   color = rgb(0.003, 0.005, 0.012)
     .mix(rgb(0.005, 0.14, 0.11), smoothstep(0, 0.25, fraction))
     .mix(rgb(0.55, 1.3, 0.5), smoothstep(0.2, 0.7, fraction))
+
+  // A line at 20% would darken all the fluid that hasn't rained yet.
   color * contour(fraction * 10 + 0.5)
 }
 

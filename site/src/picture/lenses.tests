@@ -1,0 +1,46 @@
+import test_tabs
+import test_tabs { TestColor }
+import ../helpers { color_at, middle_of, open_with_twin, watch }
+
+// The numbers between 0 and `count` whose colors are far darker than their neighbors'.
+fn dark_lines(count: Int, color_of: fn(Int) -> Rgb) -> List<Int> {
+  lights = List.filled_by(count + 1, k => color_of(k).r + color_of(k).g + color_of(k).b)
+  List
+    .filled_by(count - 1, k => k + 1)
+    .filter(k => lights[k] < (lights[k - 1] + lights[k + 1]) * 0.3)
+}
+
+test "the lines are where the legends say" {
+  expect dark_lines(70, k => heat_color(F32(k * 100)))
+    == [5, 10, 15, 20, 25, 30, 35, 40, 45, 50, 55, 60, 65]
+  expect dark_lines(100, k => carbon_color(F32(k) / 100)) == [5, 15, 25, 35, 45, 55, 65, 75, 85, 95]
+}
+
+// How far a pixel is from what the film makes of some light, leaving aside its glow.
+fn distance(pixel: TestColor, light: Rgb) -> F32 {
+  developed = light.map(amount => (1 - shading.exp(amount * -1.45)).pow(1.12)).to_srgb() * 255
+  max(
+    abs(developed.r - F32(pixel.r)),
+    max(abs(developed.g - F32(pixel.g)), abs(developed.b - F32(pixel.b))),
+  )
+}
+
+test "the heat's and the carbon's views show each cell's own heat and carbon" with test_tabs {
+  set_time_limit(3m)
+  (tab, twin) = open_with_twin()
+  for lens in ["Heat", "Carbon"] {
+    tab.click(lens)
+    watch(tab)
+    var matches = 0
+    for k in 0..450 {
+      (sector, layer) = (k * 37 % 256, k % 45)
+      (cell, (out, hour)) = (twin.mantle.at(sector, layer), middle_of(sector, layer, 0))
+      (kelvins, carbon) = (F32(cell.heat) / 1000, F32(cell.dissolved + cell.crystal) / 1_000_000)
+      light = if lens == "Heat" { heat_color(kelvins) } else { carbon_color(carbon) }
+      if distance(color_at(tab, out, hour), light) < 25 { matches += 1 }
+    }
+
+    // The rest are under glitter, in the glow of a plume, or blended with an unlike neighbor.
+    expect matches > 270
+  }
+}
