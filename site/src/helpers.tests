@@ -108,9 +108,9 @@ pub fn middle_of(sector: Int, layer: Int, steps: Int) -> (F64, F64) {
 }
 
 // The page with a paused planet in the middle of a downpour, and a twin of that planet.
-pub fn open_with_twin() -> (BrowserTab, Planet) {
+pub fn open_with_twin(preset: Str = "Showers") -> (BrowserTab, Planet) {
   tab = open_world()
-  for button in ["Pause", "New planet"] { tab.click(button) }
+  for button in [preset, "Pause", "New planet"] { tab.click(button) }
   wait(400ms)
   (tab, Planet.stirring(visible_chart(tab), 1))
 }

@@ -44,3 +44,21 @@ test "the heat's and the carbon's views show each cell's own heat and carbon" wi
     expect matches > 270
   }
 }
+
+// Glitter only adds light, so this needs no allowance for it.
+test "the carbon's view counts crystals as carbon" with test_tabs {
+  set_time_limit(3m)
+  (tab, twin) = open_with_twin(preset: "Blizzard")
+  tab.click("Carbon")
+  watch(tab)
+  var greens = List<Int>()
+  for k in 0..1800 {
+    (sector, layer) = (k * 37 % 256, k % 45)
+    cell = twin.mantle.at(sector, layer)
+    if cell.crystal < 200_000 or cell.dissolved > 50_000 { continue }
+    (out, hour) = middle_of(sector, layer, 0)
+    greens.push(color_at(tab, out, hour).g)
+  }
+
+  expect greens.size > 100 and greens.all(green => green > 100)
+}
