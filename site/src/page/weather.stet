@@ -29,3 +29,18 @@ expect report(:winter, 2.0, 90.0) == "Winter. Scattered showers, over a carbon-r
 expect report(:spring, 0.5, 84.0) == "Spring. A fine drizzle."
 expect report(:summer, 80.0, 90.0) == "Summer. A diamond blizzard."
 expect report(:autumn, 80.0, 99.0) == "Autumn. Diamond lies in drifts on the core."
+
+test "each kind of weather begins where the last one ends" {
+  for (edge, below, from) in [
+    (0.01, "No rain", "A fine drizzle"),
+    (1.0, "A fine drizzle", "Scattered showers"),
+    (4.0, "Scattered showers", "Heavy diamond rain"),
+    (30.0, "Heavy diamond rain", "A diamond blizzard"),
+  ] {
+    expect rainfall(edge - 0.001) == below and rainfall(edge) == from
+  }
+
+  expect report(:winter, 29.9, 85.0) == "Winter. Heavy diamond rain, over a carbon-rich layer."
+  expect report(:winter, 30.0, 94.9) == "Winter. A diamond blizzard."
+  expect report(:winter, 30.0, 95.0) == "Winter. Diamond lies in drifts on the core."
+}
