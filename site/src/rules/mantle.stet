@@ -87,7 +87,7 @@ pub fn Mantle.pass_along(edit self, sector: Sector, layer: Layer, dissolved: Int
 pub spec fn has_same_carbon(before: Mantle, after: Mantle) -> Bool {
   every sector in 0..sectors {
     every layer in 0..layers {
-      (was, now) = (before.at(sector, layer), after.at(sector, layer))
+      (was, now) = (before.columns[sector].cells[layer], after.columns[sector].cells[layer])
       now.crystal == was.crystal and now.dissolved == was.dissolved
     }
   }
@@ -96,7 +96,7 @@ pub spec fn has_same_carbon(before: Mantle, after: Mantle) -> Bool {
 spec fn has_same_crystals(before: Mantle, after: Mantle) -> Bool {
   every sector in 0..sectors {
     every layer in 0..layers {
-      after.at(sector, layer).crystal == before.at(sector, layer).crystal
+      after.columns[sector].cells[layer].crystal == before.columns[sector].cells[layer].crystal
     }
   }
 }
