@@ -24,3 +24,16 @@ test "the same planet comes back after the GPU is lost" {
   expect ledger(tab) == before
   expect arc(tab, 0.7, count: 300).any(is_diamond)
 }
+
+test "the planet plays on if the GPU is lost and found again while the tab is hidden" {
+  set_time_limit(3m)
+  tab = open_world()
+  wait(500ms)
+  tab.hide()
+  before = ledger(tab)
+  tab.lose_gpu(missing_for: 1s)
+  wait(10s)
+  tab.show()
+  wait(1s)
+  expect ledger(tab)[0] != before[0]
+}
