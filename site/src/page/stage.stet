@@ -12,14 +12,14 @@ const longest_frame = 0.1
 
 var screen: HTMLCanvasElement? = none
 var has_gpu: Bool? = none
-var has_had_gpu = false
+var gpus_found: Size = 0
 
 // A browser may take its GPU away, as after a long sleep, and then have none for a while.
 task find_gpu {
   loop {
     @has_gpu = await gpu.start()
     if @has_gpu == true {
-      @has_had_gpu = true
+      @gpus_found += 1
       await gpu.lost()
       @has_gpu = none
     }
@@ -30,7 +30,7 @@ task find_gpu {
 
 // The planet is kept apart from the GPU, so it carries on where it was if that's lost.
 task play {
-  run while @has_had_gpu and @screen is some(canvas)
+  run while @gpus_found > 0 and @screen is some(canvas)
   restart on controls.planet_number
 
   var show = Show(controls.planet_number)
@@ -40,13 +40,14 @@ task play {
   }
 }
 
-// Plays for as long as there's a GPU.
+// Plays for as long as this GPU lasts. In a hidden tab, another may replace it between two frames.
 fn play_on(canvas: HTMLCanvasElement, edit show: Show) {
+  gpu_number = @gpus_found
   var scene = Scene(show.planet)
   var last_frame = await Window.next_frame()
   loop {
     now = await Window.next_frame()
-    if @has_gpu != true { return }
+    if @has_gpu != true or @gpus_found != gpu_number { return }
     show.play_frame(edit scene, canvas, now, min((now - last_frame) / 1000.0, longest_frame))
     last_frame = now
   }
@@ -79,7 +80,7 @@ pub view Stage() {
   ></canvas>
   if @has_gpu == false {
     <p class="notice" role="alert">
-      if @has_had_gpu {
+      if @gpus_found > 0 {
         "Waiting for the GPU to come back…"
       } else {
         "This page needs a browser that has WebGPU."
