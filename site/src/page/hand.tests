@@ -1,5 +1,5 @@
 import test_tabs
-import test_tabs { wait }
+import test_tabs { BrowserTab, becomes_true, css, wait }
 import ../helpers {
   arc, color_at, is_diamond, open_still_world, open_world, point_at, probed_heat, watch,
 }
@@ -64,4 +64,38 @@ test "a drag outward stirs up hotter fluid than a drag inward" {
   }
 
   expect heats[0] > heats[1] + 250.0
+}
+
+// The heat of the cell at a spot. This returns just after the frame that reads it.
+fn heat_at(tab: BrowserTab, out: F64, hour: F64) -> F64 {
+  point_at(tab, 0.0, 0.0)
+  expect becomes_true(3s, () => tab.count(css(".probe")) == 0)
+  point_at(tab, out, hour)
+  expect becomes_true(3s, () => tab.count(css(".probe")) == 1)
+  probed_heat(tab)
+}
+
+test "a tap cools the planet even if the next frame is a second away" {
+  set_time_limit(3m)
+  tab = open_still_world()
+  tab.set_frame_rate(1)
+  wait(1s)
+  before = heat_at(tab, 0.7, 3.0)
+  tab.pointer_down()
+  tab.pointer_up()
+  wait(5s)
+  expect probed_heat(tab) < before
+}
+
+test "a quick drag cools what it passes over between two frames" {
+  set_time_limit(3m)
+  tab = open_still_world()
+  before = heat_at(tab, 0.7, 0.0)
+  point_at(tab, 0.8, 11.0)
+  tab.pointer_down()
+  wait(100ms)
+  point_at(tab, 0.8, 1.0)
+  wait(100ms)
+  tab.pointer_up()
+  expect heat_at(tab, 0.7, 0.0) < before
 }
