@@ -1,8 +1,11 @@
 import test_tabs
 import test_tabs { BrowserTab, becomes_true, css, wait }
 import ../helpers {
-  arc, color_at, is_diamond, open_still_world, open_world, point_at, probed_heat, watch,
+  arc, color_at, is_diamond, ledger, open_still_world, open_with_twin, open_world, point_at,
+  probed_heat, watch,
 }
+import ../planet/presets { Preset }
+import ../rules/survey
 
 with test_tabs
 
@@ -98,4 +101,51 @@ test "a quick drag cools what it passes over between two frames" {
   wait(100ms)
   tab.pointer_up()
   expect heat_at(tab, 0.7, 0.0) < before
+}
+
+// Presses at one hour and lets go at another, with no time in between.
+fn flick(tab: BrowserTab, from: F64, to: F64) {
+  point_at(tab, 0.8, from)
+  tab.pointer_down()
+  point_at(tab, 0.8, to)
+  tab.pointer_up()
+}
+
+test "at any frame rate, each stroke is felt all along its path, with the tool that made it" {
+  set_time_limit(5m)
+  tab = open_still_world()
+  tab.set_frame_rate(each(2, 20))
+
+  // A tap at one o'clock, then a drag from three to five, and one from seven to nine.
+  cooled = [(0.8, 1.0), (0.8, 7.0), (0.72, 7.5), (0.7, 8.0), (0.72, 8.5), (0.8, 9.0)]
+  warmed = [(0.8, 3.0), (0.72, 3.5), (0.7, 4.0), (0.72, 4.5), (0.8, 5.0)]
+  spared = [(0.7, 2.0), (0.7, 6.0), (0.7, 11.0), (0.4, 9.0)]
+  spots = cooled.map(spot => (spot, -1.0))
+    + warmed.map(spot => (spot, 1.0))
+    + spared.map(spot => (spot, 0.0))
+  before = spots.map(((spot, _)) => heat_at(tab, spot.0, spot.1))
+  for (key, from, to) in [("c", 1.0, 1.0), ("w", 3.0, 5.0), ("c", 7.0, 9.0)] {
+    tab.press(key)
+    flick(tab, from, to)
+  }
+
+  for k, ((out, hour), change) in spots {
+    expect (heat_at(tab, out, hour) - before[k]).clamp(-1.0, 1.0) == change
+  }
+}
+
+test "a flick stirs the planet, and a tap doesn't" {
+  set_time_limit(3m)
+  end = each(3.0, 4.0)
+  (tab, start) = open_with_twin()
+  tab.click("Stir")
+  flick(tab, 3.0, end)
+  tab.click("Pause")
+  wait(1s)
+  tab.click("Pause")
+  wait(400ms)
+
+  var unstirred = start
+  for _ in 0..30 { unstirred.step(Preset.showers.chart()) }
+  expect (ledger(tab)[0] == survey.count_carbon(unstirred.mantle).crystal) == (end == 3.0)
 }
