@@ -5,48 +5,93 @@ import ../picture/camera { Camera, cell_angle, core_radius }
 import ../picture/halo { Halo }
 import ../planet/brush { Tool, Touch }
 
-// A tap goes on for this many milliseconds, so that even the quickest does something.
-const shortest_press = 400.0
+// A tap goes on for this many seconds, so that even the quickest does something.
+const shortest_press = 0.4
+
+// A press that the planet hasn't finished feeling. It was last felt at `from`, and has since moved
+// to `to`. Like the pointer, those are in CSS pixels.
+data Press {
+  tool: Tool,
+  from: Vec2,
+  to: Vec2,
+  is_held: Bool = true,
+  seconds_left: F64 = shortest_press,
+}
 
 var tool = Tool.cool
-
-// These are in CSS pixels. `last_touched` is where the planet last felt the pointer.
 var pointer: Vec2? = none
-var last_touched = Vec2.zero()
-var is_down = false
-var tap_ends = 0.0
+var presses: List<Press> = []
+
+live is_down = @presses.any(made => made.is_held)
 
 // In planet radii. It's the same size on the screen at any zoom, so a close-up allows finer work.
 fn reach(camera: Camera) -> F32 {
   min(camera.window.x, camera.window.y) * 0.057 / camera.radius
 }
 
-pub fn pick_up(chosen: Tool) { @tool = chosen }
+pub fn pick_up(chosen: Tool) {
+  @tool = chosen
+  for edit made in @presses {
+    if made.is_held { made.tool = chosen }
+  }
+}
 
 pub fn press(event: PointerEvent) {
   if event.button != 0 { return }
   move(event)
-  @last_touched = @pointer else Vec2.zero()
-  (@is_down, @tap_ends) = (true, event.time_stamp + shortest_press)
+  pixel = @pointer else return
+  @presses.push(Press { tool: @tool, from: pixel, to: pixel })
 }
 
-pub fn move(event: PointerEvent) { @pointer = vec2(F32(event.x), F32(event.y)) }
+pub fn move(event: PointerEvent) {
+  pixel = vec2(F32(event.x), F32(event.y))
+  @pointer = pixel
+  for edit made in @presses {
+    if made.is_held { made.to = pixel }
+  }
+}
 
-pub fn lift() { @is_down = false }
+pub fn lift() {
+  for edit made in @presses { made.is_held = false }
+}
 
-pub fn leave() { (@pointer, @is_down) = (none, false) }
+pub fn leave() {
+  lift()
+  @pointer = none
+}
 
 // Unlike leaving, this cuts a tap short.
 pub fn cancel() {
   leave()
-  @tap_ends = 0.0
+  forget_presses()
 }
 
-// What the hand has done to the planet since the last frame.
-pub fn take_touch(camera: Camera, now: F64) -> Touch? {
-  if not @is_down and now >= @tap_ends { return none }
-  pixel = if @is_down { try @pointer } else { @last_touched }
-  stroke(@tool, camera, replace(edit @last_touched, pixel), pixel)
+pub fn forget_presses() { @presses.clear() }
+
+// What the hand has done to the planet in a frame of this many seconds, and for how long.
+pub fn take_touches(camera: Camera, seconds: F64) -> List<(Touch, F64)> {
+  // A frame of no length would use up a move without cooling or warming anything.
+  if seconds <= 0.0 { return [] }
+  var touches = List<(Touch, F64)>()
+  for edit made in @presses {
+    path = made.path(camera)
+    touches.append(path.map(touch => (touch, seconds / F64(path.size))))
+    made.from = made.to
+    made.seconds_left -= seconds
+  }
+
+  @presses.retain(made => made.is_held or made.seconds_left > 0.0)
+  touches
+}
+
+// A quick move is felt as a row of touches that overlap, so that it leaves no gaps.
+fn Press.path(self, camera: Camera) -> List<Touch> {
+  count = ((@to - @from).length() / (reach(camera) * camera.radius)).ceil().to_int_clamped(1, 100)
+  stride = (@to - @from) / F32(count)
+  List.filled_by(count, k => {
+    start = @from + stride * F32(k)
+    stroke(@tool, camera, start, start + stride)
+  })
 }
 
 // A move from one pixel to another, as the cells under it feel it.

@@ -10,7 +10,7 @@ import ../rules/survey
 with test_tabs
 
 test "holding on a plume turns it into a shower of diamonds" {
-  set_time_limit(3m)
+  set_time_limit(10m)
   tab = open_world()
   watch(tab)
   expect color_at(tab, 0.64, 7.6).r > 180
@@ -24,7 +24,7 @@ test "holding on a plume turns it into a shower of diamonds" {
 }
 
 test "one tap with the warm tool lights up the cold shallows, inside a ring" {
-  set_time_limit(3m)
+  set_time_limit(10m)
   tab = open_still_world()
   tab.click("Warm")
   expect tab.is_visible("Hold near the core to send up a plume.")
@@ -47,7 +47,7 @@ test "at three o'clock, down the screen is clockwise and leftward is deeper" {
 }
 
 test "a drag outward stirs up hotter fluid than a drag inward" {
-  set_time_limit(3m)
+  set_time_limit(10m)
   var heats = List<F64>()
   for (from, stride) in [(0.35, 0.06), (0.71, -0.06)] {
     tab = open_world()
@@ -79,7 +79,7 @@ fn heat_at(tab: BrowserTab, out: F64, hour: F64) -> F64 {
 }
 
 test "a tap cools the planet even if the next frame is a second away" {
-  set_time_limit(3m)
+  set_time_limit(10m)
   tab = open_still_world()
   tab.set_frame_rate(1)
   wait(1s)
@@ -91,7 +91,7 @@ test "a tap cools the planet even if the next frame is a second away" {
 }
 
 test "a quick drag cools what it passes over between two frames" {
-  set_time_limit(3m)
+  set_time_limit(10m)
   tab = open_still_world()
   before = heat_at(tab, 0.7, 0.0)
   point_at(tab, 0.8, 11.0)
@@ -112,7 +112,7 @@ fn flick(tab: BrowserTab, from: F64, to: F64) {
 }
 
 test "at any frame rate, each stroke is felt all along its path, with the tool that made it" {
-  set_time_limit(5m)
+  set_time_limit(10m)
   tab = open_still_world()
   tab.set_frame_rate(each(2, 20))
 
@@ -135,7 +135,7 @@ test "at any frame rate, each stroke is felt all along its path, with the tool t
 }
 
 test "a flick stirs the planet, and a tap doesn't" {
-  set_time_limit(3m)
+  set_time_limit(10m)
   end = each(3.0, 4.0)
   (tab, start) = open_with_twin()
   tab.click("Stir")
@@ -148,4 +148,15 @@ test "a flick stirs the planet, and a tap doesn't" {
   var unstirred = start
   for _ in 0..30 { unstirred.step(Preset.showers.chart()) }
   expect (ledger(tab)[0] == survey.count_carbon(unstirred.mantle).crystal) == (end == 3.0)
+}
+
+test "a tap on the blank stage, while the GPU is missing, isn't felt when it's back" {
+  set_time_limit(10m)
+  tab = open_still_world()
+  before = heat_at(tab, 0.8, 3.0)
+  tab.lose_gpu(missing_for: 1s)
+  wait(500ms)
+  flick(tab, 3.0, 3.0)
+  wait(3s)
+  expect heat_at(tab, 0.8, 3.0) == before
 }

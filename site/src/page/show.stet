@@ -36,20 +36,14 @@ pub fn Show.new(number: Size) -> Show {
   Show { planet: Planet.stirring(chart_editor.current, number), viewpoint: zoom.goal }
 }
 
-// `now` is the frame's time in milliseconds, and `seconds` is how long it has been since the last.
-pub fn Show.play_frame(
-  edit self,
-  edit scene: Scene,
-  canvas: HTMLCanvasElement,
-  now: F64,
-  seconds: F64,
-) {
+// `seconds` is how long it has been since the last frame.
+pub fn Show.play_frame(edit self, edit scene: Scene, canvas: HTMLCanvasElement, seconds: F64) {
   graphics.resize_to_display(canvas)
   size = vec2(F32(max(canvas.client_width, 1)), F32(max(canvas.client_height, 1)))
   @viewpoint = @viewpoint.toward(zoom.goal, F32(1.0 - (seconds * -10.0).exp()))
   camera = @viewpoint.camera(size, F32(@turn))
 
-  if hand.take_touch(camera, now) is some(touch) { @planet.touch(touch, seconds) }
+  for (touch, felt_for) in hand.take_touches(camera, seconds) { @planet.touch(touch, felt_for) }
   @advance(edit scene, seconds)
   @take_readings(camera, seconds)
   scene.draw(canvas, camera, @planet.seconds(), hand.halo(camera))

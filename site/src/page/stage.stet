@@ -44,11 +44,14 @@ task play {
 fn play_on(canvas: HTMLCanvasElement, edit show: Show) {
   gpu_number = @gpus_found
   var scene = Scene(show.planet)
+
+  // Whatever was pressed until now, it wasn't on this picture.
+  hand.forget_presses()
   var last_frame = await Window.next_frame()
   loop {
     now = await Window.next_frame()
     if @has_gpu != true or @gpus_found != gpu_number { return }
-    show.play_frame(edit scene, canvas, now, min((now - last_frame) / 1000.0, longest_frame))
+    show.play_frame(edit scene, canvas, min((now - last_frame) / 1000.0, longest_frame))
     last_frame = now
   }
 }
