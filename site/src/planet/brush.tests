@@ -42,3 +42,37 @@ test "stirring takes the fluid the way that the hand goes" {
   currents = after(touch, Chart.filled(:hold)).currents
   expect currents.along(90, 24) > 0.1 and currents.down(90, 24) < -0.1
 }
+
+// How fast the currents rise and sink in the quarter of the planet that's opposite sector 64.
+fn far_side_speed(planet: Planet) -> F64 {
+  List.filled_by(64, k => planet.currents.down(160 + k, 24).abs()).sum() / 64.0
+}
+
+// The far side's speed just after a hand has circled sector 64 for two seconds, by `stride` cells
+// in each thirtieth of one.
+fn after_circling(take planet: Planet, stride: F64, reach: F64, is_paused: Bool) -> F64 {
+  chart = Preset.showers.chart()
+  for k in 0..60 {
+    angle = F64(k) * stride / 8.0
+    touch = Touch {
+      tool: :stir,
+      sector: 64.0 + 8.0 * angle.cos(),
+      layer: 20.0 + 8.0 * angle.sin(),
+      reach,
+      along: -angle.sin() * stride,
+      down: angle.cos() * stride,
+    }
+
+    planet.touch(touch, 1.0 / 30.0)
+    if not is_paused { planet.step(chart) }
+  }
+
+  for _ in 0..10 { planet.step(chart) }
+  far_side_speed(planet)
+}
+
+test "stirring one side of the planet doesn't stop the currents on the other" {
+  set_time_limit(2m)
+  planet = Planet.stirring(Preset.showers.chart(), 0)
+  expect after_circling(planet, 3.0, 8.0, false) > after_circling(planet, 0.0, 8.0, false) * 0.8
+}
