@@ -76,3 +76,17 @@ test "stirring one side of the planet doesn't stop the currents on the other" {
   planet = Planet.stirring(Preset.showers.chart(), 0)
   expect after_circling(planet, 3.0, 8.0, false) > after_circling(planet, 0.0, 8.0, false) * 0.8
 }
+
+test "no hand stops the far side, whatever its speed and size, even in a pause" {
+  set_time_limit(10m)
+  planet = Planet.stirring(Preset.showers.chart(), 0)
+  for is_paused in [false, true] {
+    usual = after_circling(planet, 0.0, 8.0, is_paused)
+    for stride in [0.3, 2.0, 12.0] {
+      // These are the least and the most that the hand reaches, and what's usual.
+      for reach in [1.0, 6.0, 17.0] {
+        expect after_circling(planet, stride, reach, is_paused) > usual * 0.8
+      }
+    }
+  }
+}
