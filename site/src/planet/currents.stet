@@ -11,6 +11,9 @@ const drag = 0.011
 // Any faster, and carrying things from cell to cell would be unstable.
 pub const speed_limit = 0.45
 
+// Going over that limit slows the whole planet, so stirring stops well short of it.
+const fastest_stir = 0.22
+
 // `spin` is the vorticity. Both fields stay zero along the cloud tops and the core, so nothing
 // flows through those.
 pub type Currents { spin: Field, stream: Field }
@@ -50,6 +53,26 @@ pub fn Currents.push(edit self, patch: Field, along: F64, down: F64) {
       @spin.add(sector, row, down * rightward - along * downward)
     }
   }
+}
+
+// Pushes a patch, but only until it's moving that way as fast as stirring can make it.
+pub fn Currents.stir(edit self, patch: Field, along: F64, down: F64) {
+  force = along.hypot(down)
+  if force == 0.0 { return }
+  var speed = 0.0
+  for sector in 0..sectors {
+    for layer in 0..layers {
+      if patch.at(sector, layer) > 0.0 {
+        speed = max(speed, (@along(sector, layer) * along + @down(sector, layer) * down) / force)
+      }
+    }
+  }
+
+  share = ((fastest_stir - speed) / force).clamp(0.0, 1.0)
+  @push(patch, along * share, down * share)
+
+  // The next push has to feel this one, even if no step comes between them.
+  for _ in 0..6 { @relax_stream() }
 }
 
 // A corner is turned by any difference in lift between its two sides. Its spin also drifts with the

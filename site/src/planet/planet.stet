@@ -89,7 +89,7 @@ pub fn Planet.touch(edit self, touch: Touch, seconds: F64) {
   match touch.tool {
     :cool => touch.pull(edit @mantle, -1500.0, seconds)
     :warm => touch.pull(edit @mantle, 2800.0, seconds)
-    :stir => @currents.push(touch.footprint(), touch.along * grip, touch.down * grip)
+    :stir => @currents.stir(touch.footprint(), touch.along * grip, touch.down * grip)
   }
 }
 
