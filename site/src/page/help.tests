@@ -25,3 +25,10 @@ test "the dialog says that the planet is made up, and lists the keys" {
   tab.click("Close")
   expect not tab.is_visible(role(:dialog))
 }
+
+test "holding P leaves the planet paused" {
+  tab = open_tab("/")
+  tab.key_down("p")
+  tab.key_repeat("p")
+  expect tab.attribute("Pause", "aria-pressed") == "true"
+}
