@@ -32,3 +32,14 @@ test "holding P leaves the planet paused" {
   tab.key_repeat("p")
   expect tab.attribute("Pause", "aria-pressed") == "true"
 }
+
+test "a shortcut that's held does no more than it did when it went down" {
+  key = commands[each(0..commands.size)].keys
+  tab = open_tab("/")
+  tab.key_down(key)
+  once = tab.screen()
+  for _ in 0..3 {
+    tab.key_repeat(key)
+    expect tab.screen() == once
+  }
+}
