@@ -23,6 +23,7 @@ var is_open = false
 
 pub fn press(event: KeyEvent) {
   chosen = @listener.press(event, commands) else return
+  if event.repeat { return }
   match chosen {
     :cool => hand.pick_up(:cool)
     :warm => hand.pick_up(:warm)
