@@ -98,3 +98,15 @@ test "the dots and the ledger's bar are those of the planet" {
   filled = tab.bounding_box(css(".bar div")).width / tab.bounding_box(css(".bar")).width
   expect filled.is_near(F64(survey.count_carbon(twin.mantle).crystal) / 2_457_600_000.0, 0.001)
 }
+
+test "a reading's three shares add up to 100%" {
+  set_time_limit(3m)
+  (tab, _) = open_with_twin()
+  for layer in 10..20 {
+    (out, hour) = middle_of(64, layer, 0)
+    point_at(tab, out, hour)
+    wait(400ms)
+    shares = tab.texts(css(".cell-reading p"))[1].replace("%", "").words()
+    expect shares.filter_map(word => word.utf8_lossy().to_int()).sum() == 100
+  }
+}
