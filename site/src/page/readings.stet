@@ -2,7 +2,7 @@
 import shading { Vec2 }
 import ../planet/climate { Season }
 import ../planet/planet { Planet }
-import ../rules/cell { Cell, capacity }
+import ../rules/cell { Cell }
 import ../rules/chart { Pressure, Tile, gigapascal, kelvin, tile_for }
 import ../rules/column { Layer }
 import ../rules/mantle { Mantle, sectors, total_carbon }
@@ -69,13 +69,14 @@ pub view CellReading() {
   <div class="cell-reading">
     if @probe is some(probe) {
       cell = probe.cell
+      shares = survey.percentages(cell)
       verdict = chart_editor.label_of(chart_editor.current.at(probe.tile()))
       <p>
         "{probe.pressure / gigapascal} GPa and {(cell.heat / kelvin).with_commas()} K: "
         <strong>{verdict}</strong>
       </p>
       <p class="muted">
-        "{share(cell.crystal)} diamond, {share(cell.dissolved)} dissolved, {share(cell.fluid())} fluid"
+        "{shares.crystal}% diamond, {shares.dissolved}% dissolved, {shares.fluid}% fluid"
       </p>
     } else {
       <p class="muted">
@@ -84,5 +85,3 @@ pub view CellReading() {
     }
   </div>
 }
-
-fn share(parts: Int) -> Text { "{percent(parts, capacity).to_fixed(0)}%" }

@@ -1,4 +1,5 @@
 // Counts what's in the mantle, for the page to show.
+import ./cell { Cell, Parts, capacity }
 import ./chart { Tile, columns, rows }
 import ./column { Column, layers }
 import ./mantle { Mantle, total_carbon }
@@ -30,6 +31,27 @@ pub fn count_carbon(mantle: Mantle) -> Carbon {
 pub fn deep_carbon(mantle: Mantle) -> Int {
   mantle.columns.sum(column => column.cells[layers / 2..].sum(cell => cell.carbon()))
 }
+
+pub data Percentages { crystal: Int, dissolved: Int, fluid: Int }
+
+spec fn is_within_a_point(percent: Int, parts: Int) -> Bool {
+  -10_000 < percent * 10_000 - parts < 10_000
+}
+
+pub fn percentages(cell: Cell) -> Percentages {
+  claim result.crystal + result.dissolved + result.fluid == 100
+  claim is_within_a_point(result.crystal, cell.crystal)
+  claim is_within_a_point(result.dissolved, cell.dissolved)
+  claim is_within_a_point(result.fluid, 1_000_000 - cell.crystal - cell.dissolved)
+
+  Percentages {
+    crystal: nearest_percent(cell.crystal),
+    dissolved: nearest_percent(cell.dissolved),
+    fluid: nearest_percent(cell.fluid()),
+  }
+}
+
+fn nearest_percent(parts: Parts) -> Int { (parts * 100 + capacity / 2) / capacity }
 
 spec fn cells_on(column: Column, tile: Tile) -> Int { column.tiles().count(other => other == tile) }
 
