@@ -70,16 +70,15 @@ test "a reading gives the pressure, heat, verdict and shares of the very cell th
     Cell { dissolved, crystal, heat } = cells[layer]
     pressure = cells[..layer].sum(above => 8_000_000 + 12 * (above.dissolved + above.crystal))
     verdict = shown.at(Tile { row: pressure / 30_000_000, column: heat / 250_000 }).name
-    fluid = 1_000_000 - crystal - dissolved
+    (diamond, both) = (whole_percent(crystal), whole_percent(crystal + dissolved))
     expect tab.texts(css(".cell-reading p")).map(line => line.lower_ascii()) == [
       "{pressure / 1_000_000} gpa and {(heat / 1000).with_commas()} k: {verdict}",
-      "{whole_percent(crystal)}% diamond, {whole_percent(dissolved)}% dissolved, "
-        + "{whole_percent(fluid)}% fluid",
+      "{diamond}% diamond, {both - diamond}% dissolved, {100 - both}% fluid",
     ]
     expect number(tab, ".probe", "cx").is_near(F64(heat) / 250_000.0, 0.001)
     expect number(tab, ".probe", "cy").is_near(F64(pressure) / 30_000_000.0, 0.001)
     verdicts.add(verdict)
-    most_diamond = max(most_diamond, whole_percent(crystal))
+    most_diamond = max(most_diamond, diamond)
   }
 
   // The cells that were chosen have to tell the verdicts and the shares apart.

@@ -44,11 +44,9 @@ pub fn percentages(cell: Cell) -> Percentages {
   claim is_within_a_point(result.dissolved, cell.dissolved)
   claim is_within_a_point(result.fluid, 1_000_000 - cell.crystal - cell.dissolved)
 
-  Percentages {
-    crystal: nearest_percent(cell.crystal),
-    dissolved: nearest_percent(cell.dissolved),
-    fluid: nearest_percent(cell.fluid()),
-  }
+  // Rounding each share by itself could give 99 or 101, so this rounds the edges between them.
+  (crystal, carbon) = (nearest_percent(cell.crystal), nearest_percent(cell.carbon()))
+  Percentages { crystal, dissolved: carbon - crystal, fluid: 100 - carbon }
 }
 
 fn nearest_percent(parts: Parts) -> Int { (parts * 100 + capacity / 2) / capacity }
