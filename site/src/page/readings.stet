@@ -1,6 +1,6 @@
 // What the page says about the planet, and about the cell under the pointer.
 import shading { Vec2 }
-import ../planet/climate { Season }
+import ../planet/climate
 import ../planet/planet { Planet }
 import ../rules/cell { Cell }
 import ../rules/chart { Pressure, Tile, gigapascal, kelvin, tile_for }
@@ -17,14 +17,12 @@ pub fn Probe.tile(self) -> Tile { tile_for(@pressure, @cell.heat) }
 pub var census: List<(Tile, Int)> = []
 pub var probe: Probe? = none
 var carbon = Carbon { dissolved: total_carbon, crystal: 0 }
-var deep_carbon = total_carbon / 2
-var season = Season.autumn
+var weather_report = ""
 
 pub fn survey_planet(planet: Planet) {
   @census = survey.census(planet.mantle)
   @carbon = survey.count_carbon(planet.mantle)
-  @deep_carbon = survey.deep_carbon(planet.mantle)
-  @season = climate.season(planet.age)
+  @weather_report = weather.describe(climate.season(planet.age), planet.mantle)
 }
 
 pub fn probe_place(mantle: Mantle, place: Vec2?) { @probe = probe_at(mantle, place) }
@@ -39,13 +37,7 @@ fn probe_at(mantle: Mantle, place: Vec2?) -> Probe? {
 fn percent(part: Int, whole: Int) -> F64 { F64(part) * 100.0 / F64(whole) }
 
 pub view Weather() {
-  <p class="weather">
-    {weather.report(
-      @season,
-      percent(@carbon.crystal, total_carbon),
-      percent(@deep_carbon, total_carbon),
-    )}
-  </p>
+  <p class="weather">{@weather_report}</p>
 }
 
 pub view Ledger() {

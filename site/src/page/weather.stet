@@ -1,8 +1,16 @@
 // The planet's weather, in a sentence.
 import ../planet/climate { Season }
+import ../rules/mantle { Mantle, total_carbon }
+import ../rules/survey
+
+pub fn describe(season: Season, mantle: Mantle) -> Text {
+  report(season, percent(survey.count_carbon(mantle).crystal), percent(survey.deep_carbon(mantle)))
+}
+
+fn percent(carbon: Int) -> F64 { F64(carbon) * 100.0 / F64(total_carbon) }
 
 // `diamond` and `deep` are percentages of all the carbon.
-pub fn report(season: Season, diamond: F64, deep: F64) -> Text {
+fn report(season: Season, diamond: F64, deep: F64) -> Text {
   if diamond >= 30.0 and deep >= 95.0 {
     return "{name_of(season)}. Diamond lies in drifts on the core."
   }
