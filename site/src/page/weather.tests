@@ -9,3 +9,33 @@ test "it isn't raining once all the diamond has landed on the core" {
   for _ in 0..48 { let_fall(edit mantle) }
   expect describe(:spring, mantle) == "Spring. No rain."
 }
+
+fn crystals(mantle: Mantle) -> List<Int> { mantle.columns[0].cells.map(cell => Int(cell.crystal)) }
+
+// All the carbon is in a rich band, deep down but clear of the core.
+fn banded() -> Mantle {
+  var mantle = Mantle.new(0)
+  for sector in 0..256 {
+    for _ in 0..12 {
+      for layer in 0..36 { mantle.pass_down(sector, layer, 1_000_000) }
+      for layer in reverse 37..47 { mantle.pass_down(sector, layer, -1_000_000) }
+    }
+  }
+
+  mantle
+}
+
+test "all through any shower, it rains just while crystals fall, and drifts are on the core" {
+  set_time_limit(5m)
+  var mantle = if each(false, true) { banded() } else { Mantle.new(0) }
+  for _ in 0..each(1, 10, 200) { mantle.react(Chart.filled(:form)) }
+  for _ in 0..50 {
+    (said, before) = (describe(:winter, mantle), crystals(mantle))
+    let_fall(edit mantle)
+    if said.contains("drifts") {
+      expect before[47] > 500_000
+    } else {
+      expect said.contains("No rain") == (crystals(mantle) == before)
+    }
+  }
+}
