@@ -1,3 +1,5 @@
+import ../planet/planet { Planet }
+import ../planet/presets { Preset }
 import ../rules/chart { Chart }
 
 // Every crystal that can fall drops by a layer.
@@ -38,4 +40,23 @@ test "all through any shower, it rains just while crystals fall, and drifts are 
       expect said.contains("No rain") == (crystals(mantle) == before)
     }
   }
+}
+
+test "drifts stay drifts while the currents sweep them about" {
+  set_time_limit(5m)
+  var planet = Planet()
+  blizzard = Preset.blizzard.chart()
+  for step in 0..1800 {
+    planet.step(blizzard)
+    if step >= 900 {
+      expect describe(:winter, planet.mantle) == "Winter. Diamond lies in drifts on the core."
+    }
+  }
+}
+
+test "the rain ends on a planet whose chart holds everything" {
+  set_time_limit(5m)
+  var planet = Planet.stirring(Preset.showers.chart(), 0)
+  for _ in 0..1800 { planet.step(Chart.filled(:hold)) }
+  expect describe(:winter, planet.mantle) == "Winter. No rain."
 }

@@ -32,6 +32,15 @@ pub fn deep_carbon(mantle: Mantle) -> Int {
   mantle.columns.sum(column => column.cells[layers / 2..].sum(cell => cell.carbon()))
 }
 
+// The crystals that the core holds up: those that lie on it, or on cells that are full all the way
+// down to it.
+pub fn landed_crystals(mantle: Mantle) -> Int {
+  mantle.columns.sum(column => {
+    top = column.cells.find_last_where(cell => cell.fluid() > 0) else 0
+    column.cells[top..].sum(cell => Int(cell.crystal))
+  })
+}
+
 pub data Percentages { crystal: Int, dissolved: Int, fluid: Int }
 
 spec fn is_within_a_point(percent: Int, parts: Int) -> Bool {
