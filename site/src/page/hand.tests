@@ -160,3 +160,14 @@ test "a tap on the blank stage, while the GPU is missing, isn't felt when it's b
   wait(3s)
   expect heat_at(tab, 0.8, 3.0) == before
 }
+
+test "the keyboard can read a cell and cool it" {
+  set_time_limit(10m)
+  tab = open_still_world()
+  tab.press_in(css("canvas"), "down")
+  wait(400ms)
+  before = probed_heat(tab)
+  tab.press("enter")
+  wait(1s)
+  expect probed_heat(tab) < before - 500.0
+}
