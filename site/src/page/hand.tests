@@ -171,3 +171,61 @@ test "the keyboard can read a cell and cool it" {
   wait(1s)
   expect probed_heat(tab) < before - 500.0
 }
+
+test "with every tool, the keyboard leaves the same planet and reading as the mouse" {
+  set_time_limit(10m)
+  tool_key = each("c", "w", "s")
+  var screens = List<Text>()
+  for uses_keys in [true, false] {
+    (tab, _) = open_with_twin()
+    tab.press(tool_key)
+
+    // The hand begins at (450, 120), and each arrow moves it by 10 pixels.
+    for k, (key, x, y) in [
+      ("down", 450.0, 130.0), ("left", 440.0, 130.0), ("up", 440.0, 120.0), ("up", 440.0, 110.0),
+      ("right", 450.0, 110.0),
+    ] {
+      if uses_keys {
+        tab.press_in(css("canvas"), key)
+        if k == 0 { tab.key_down("enter") }
+      } else {
+        tab.point_at(css("canvas"), x, y)
+        if k == 0 { tab.pointer_down() }
+      }
+
+      wait(200ms)
+    }
+
+    if uses_keys { tab.key_up("enter") } else { tab.pointer_up() }
+    for time in [1s, 400ms] {
+      tab.press("p")
+      wait(time)
+    }
+
+    screens.push(tab.screen())
+    tab.close()
+  }
+
+  expect screens[0] == screens[1] and screens[0].contains(" GPa and ")
+}
+
+test "the keyboard zooms in on the cell under the hand, and lets go of it on leaving" {
+  set_time_limit(10m)
+  tab = open_still_world()
+  for _ in 0..9 { tab.press_in(css("canvas"), "left") }
+  wait(400ms)
+  before = probed_heat(tab)
+  for _ in 0..3 { tab.press("+") }
+  wait(2s)
+  expect tab.is_visible("Whole planet") and probed_heat(tab) == before
+  for _ in 0..3 { tab.press("-") }
+  expect tab.is_visible("Close up")
+
+  tab.key_down("enter")
+  tab.press("tab")
+  wait(1s)
+  expect tab.count(css(".probe")) == 0
+  let_go = heat_at(tab, 0.76, 11.1)
+  wait(1s)
+  expect probed_heat(tab) == let_go
+}
