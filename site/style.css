@@ -13,6 +13,9 @@ main { display: grid; grid-template: 100dvh / minmax(0, 1fr) 340px; }
 
 .stage { position: relative; overflow: hidden; user-select: none; }
 .stage canvas { position: absolute; inset: 0; width: 100%; height: 100%; touch-action: none; cursor: crosshair; }
+.stage canvas:focus-visible { outline: 2px solid #a8e2ff; outline-offset: -2px; }
+#stage-keys { display: none; position: absolute; top: 3.6rem; right: 1rem; max-width: 9rem; margin: 0; color: #c8d6ee; font-size: 0.88rem; text-align: right; pointer-events: none; text-shadow: 0 1px 4px #03040c; }
+canvas:focus-visible + #stage-keys { display: block; }
 .stage hgroup { position: absolute; top: 1.1rem; left: 1.4rem; pointer-events: none; text-shadow: 0 1px 8px #03040c; }
 .stage h1 { font: 400 1.75rem/1.2 Georgia, serif; letter-spacing: 0.02em; }
 .stage hgroup p { color: #9fadc9; }

@@ -36,15 +36,24 @@ pub fn pick_up(chosen: Tool) {
   }
 }
 
-pub fn press(event: PointerEvent) {
-  if event.button != 0 { return }
-  move(event)
-  pixel = @pointer else return
-  @presses.push(Press { tool: @tool, from: pixel, to: pixel })
+// Where the hand is on a stage of this size. If it's away, the keys find it over the upper mantle.
+pub fn position(size: Vec2) -> Vec2 {
+  @pointer else (size / 2 - vec2(0, min(size.x, size.y) * 0.3))
 }
 
-pub fn move(event: PointerEvent) {
-  pixel = vec2(F32(event.x), F32(event.y))
+pub fn press(pixel: Vec2) {
+  move(pixel)
+  if not @is_down { @presses.push(Press { tool: @tool, from: pixel, to: pixel }) }
+}
+
+// Moves the hand as far as one press of an arrow key does, which is about a cell at the closest
+// zoom.
+pub fn nudge(way: Vec2, size: Vec2) {
+  pixel = position(size) + way * (min(size.x, size.y) / 60)
+  move(vec2(pixel.x.clamp(0, size.x), pixel.y.clamp(0, size.y)))
+}
+
+pub fn move(pixel: Vec2) {
   @pointer = pixel
   for edit made in @presses {
     if made.is_held { made.to = pixel }

@@ -1,7 +1,7 @@
 // What happens in each frame: the planet is touched, stepped, read and drawn.
 import browser
 import graphics
-import shading { vec2 }
+import shading { Vec2, vec2 }
 import ../picture/camera { Camera }
 import ../picture/maps { Maps }
 import ../picture/scene { Scene }
@@ -36,12 +36,16 @@ pub fn Show.new(number: Size) -> Show {
   Show { planet: Planet.stirring(chart_editor.current, number), viewpoint: zoom.goal }
 }
 
+// In CSS pixels.
+pub fn size_of(canvas: HTMLCanvasElement) -> Vec2 {
+  vec2(F32(max(canvas.client_width, 1)), F32(max(canvas.client_height, 1)))
+}
+
 // `seconds` is how long it has been since the last frame.
 pub fn Show.play_frame(edit self, edit scene: Scene, canvas: HTMLCanvasElement, seconds: F64) {
   graphics.resize_to_display(canvas)
-  size = vec2(F32(max(canvas.client_width, 1)), F32(max(canvas.client_height, 1)))
   @viewpoint = @viewpoint.toward(zoom.goal, F32(1.0 - (seconds * -10.0).exp()))
-  camera = @viewpoint.camera(size, F32(@turn))
+  camera = @viewpoint.camera(size_of(canvas), F32(@turn))
 
   for (touch, felt_for) in hand.take_touches(camera, seconds) { @planet.touch(touch, felt_for) }
   @advance(edit scene, seconds)

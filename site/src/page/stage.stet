@@ -1,10 +1,11 @@
 // The canvas, and the loop that steps the planet and draws it there.
 import browser
 import gpu
+import shading { Vec2, vec2 }
 import ../picture/scene { Scene }
 import ./controls
 import ./hand
-import ./show { Show }
+import ./show { Show, size_of }
 import ./zoom
 
 // A hidden tab gets no frames, so the time from one to the next is limited.
@@ -56,18 +57,35 @@ fn play_on(canvas: HTMLCanvasElement, edit show: Show) {
   }
 }
 
+fn pixel_of(event: PointerEvent) -> Vec2 { vec2(F32(event.x), F32(event.y)) }
+
+fn press_key(event: KeyEvent) {
+  if event.ctrl or event.alt or event.meta { return }
+  size = size_of(@screen else return)
+  match event.key {
+    "ArrowUp" => hand.nudge(vec2(0, -1), size)
+    "ArrowDown" => hand.nudge(vec2(0, 1), size)
+    "ArrowLeft" => hand.nudge(vec2(-1, 0), size)
+    "ArrowRight" => hand.nudge(vec2(1, 0), size)
+    "Enter" => hand.press(hand.position(size))
+    else => zoom.press_key(event, size, hand.position(size))
+  }
+}
+
 pub view Stage() {
   <canvas
-    role="img"
+    role="application"
     aria-label="A cutaway of an ice giant, in which diamonds form, fall and dissolve"
+    aria-describedby="stage-keys"
+    tabindex="0"
     on.mount={@screen = element}
     on.pointerdown={
       zoom.press(event)
-      if zoom.is_pinching { hand.cancel() } else { hand.press(event) }
+      if zoom.is_pinching { hand.cancel() } else { hand.press(pixel_of(event)) }
     }
     on.pointermove={
       zoom.move(event)
-      if not zoom.is_pinching { hand.move(event) }
+      if not zoom.is_pinching { hand.move(pixel_of(event)) }
     }
     on.pointerup={
       zoom.lift(event)
@@ -80,7 +98,11 @@ pub view Stage() {
     on.pointerleave={hand.leave()}
     on.wheel.prevent={zoom.wheel(event)}
     on.contextmenu={event.prevent_default()}
+    on.keydown={press_key(event)}
+    on.keyup={if event.key == "Enter" { hand.lift() }}
+    on.blur={hand.leave()}
   ></canvas>
+  <p id="stage-keys">"Arrow keys move, Enter presses, and + and − zoom."</p>
   if @has_gpu == false {
     <p class="notice" role="alert">
       if @gpus_found > 0 {

@@ -1,7 +1,7 @@
-// Zooming and panning: by the wheel, by two fingers, by a drag with the right button, or by a
-// button.
+// Zooming and panning: by the wheel, by two fingers, by a drag with the right button, by keys
+// or by a button.
 import icons { Icon }
-import shading { vec2 }
+import shading { Vec2, vec2 }
 import extra/gestures { Motion }
 import ../picture/viewpoint { Viewpoint, close_up, whole_planet }
 
@@ -27,6 +27,12 @@ pub fn move(event: PointerEvent) {
 pub fn lift(event: PointerEvent) { @pointers.cancel(event) }
 
 pub fn wheel(event: PointerEvent) { follow(gestures.wheel(event, always_zooms: true), event) }
+
+// + and - zoom about a pixel, as the wheel does.
+pub fn press_key(event: KeyEvent, size: Vec2, pixel: Vec2) {
+  motion = gestures.key(event, size.x, size.y) else return
+  @goal = @goal.moved(size, pixel, Vec2.zero(), F32(motion.scale))
+}
 
 fn follow(motion: Motion, event: PointerEvent) {
   @goal = @goal.moved(
