@@ -97,3 +97,12 @@ test "two fingers each paint the tiles under them, and none in between" {
   expect tab.count(css(".tile.form")) == 25
   expect shown(tab, 3, 6) == "tile form" and shown(tab, 15, 24) == "tile form"
 }
+
+test "a drawing can be had back after trying a ready-made chart" {
+  tab = open_tab("/")
+  tab.click("Thaw")
+  draw(tab, "Form", (3.5, 15.5), (12.5, 15.5))
+  tab.click("Blizzard")
+  tab.click("My drawing")
+  expect tab.count(css(".tile.form")) == 32
+}
