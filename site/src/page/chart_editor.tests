@@ -1,6 +1,6 @@
 import test_tabs
-import test_tabs { BrowserTab, css, open_tab }
-import ../helpers { draw }
+import test_tabs { BrowserTab, css, open_tab, role }
+import ../helpers { draw, visible_chart }
 
 with test_tabs
 
@@ -105,4 +105,25 @@ test "a drawing can be had back after trying a ready-made chart" {
   tab.click("Blizzard")
   tab.click("My drawing")
   expect tab.count(css(".tile.form")) == 32
+}
+
+test "no button loses a drawing, and nor does a reload or closing the tab" {
+  set_time_limit(10m)
+  tab = open_tab("/")
+  draw(tab, "Hold", (3.5, 2.5), (20.5, 15.5))
+  tab.click("Form")
+  for key in ["right", "right", "right", "right", "enter"] { tab.press_in(css(".chart"), key) }
+  drawn = visible_chart(tab)
+  holding = tab.count(css(".tile.hold"))
+  for button in tab.texts(css("aside button")) {
+    tab.click(role(:button, button))
+    tab.click("My drawing")
+    expect tab.count(css(".tile.hold")) == holding
+  }
+
+  tab.reload()
+  tab.close()
+  later = open_tab("/")
+  later.click("My drawing")
+  expect visible_chart(later) == drawn
 }
