@@ -30,5 +30,7 @@
 .cursor { display: none; fill: none; stroke: white; stroke-width: 0.2; }
 .chart:focus-visible .cursor { display: inline; }
 
+.drawing { grid-column: 1 / -1; }
+
 /* On a phone, this leaves room at the sides to scroll the panel without drawing. */
 .axes { width: min(100%, 308px); justify-self: center; }

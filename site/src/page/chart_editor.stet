@@ -1,4 +1,5 @@
 // The chart, and the ways to reshape it. The var here is the very chart that the planet obeys.
+import storage
 import ../picture/inks { ink_of }
 import ../planet/presets { Preset }
 import ../rules/chart { Chart, Tile, Verdict, columns, rows }
@@ -15,7 +16,12 @@ pub var current = Preset.showers.chart()
 var preset: Preset? = Preset.showers
 var ink = Verdict.form
 
+// The chart as the viewer last painted it, which the browser keeps.
+live drawing = storage.slot("drawing", Preset.showers.chart())
+
 fn choose(chosen: Preset) { (@current, @preset) = (chosen.chart(), chosen) }
+
+fn return_to_drawing() { (@current, @preset) = (@drawing.value, none) }
 
 fn paint(tiles: [Tile]) {
   claim every tile: Tile {
@@ -24,6 +30,11 @@ fn paint(tiles: [Tile]) {
 
   for tile in tiles { @current.paint(tile, @ink) }
   @preset = none
+}
+
+fn paint_and_keep(tiles: [Tile]) {
+  paint(tiles)
+  @drawing.set(@current)
 }
 
 pub table label_of(verdict: Verdict) -> Str {
@@ -65,6 +76,15 @@ pub view ChartEditor() {
           {choice.label}
         </button>
       }
+      <button
+        class="small drawing"
+        aria-pressed={@preset is none}
+        data-tip="The chart as you last drew it"
+        disabled={@drawing.found is none}
+        on.click={if @preset is not none { return_to_drawing() }}
+      >
+        "My drawing"
+      </button>
     </div>
   </section>
 }
@@ -83,7 +103,7 @@ view Tiles() {
 
   fn draw_to(event: PointerEvent) {
     spot = spot_of(event)
-    paint(chart_brush.tiles_along(@stroke_ends.get(event.id) else spot, spot))
+    paint_and_keep(chart_brush.tiles_along(@stroke_ends.get(event.id) else spot, spot))
     @stroke_ends[event.id] = spot
   }
 
@@ -110,7 +130,7 @@ view Tiles() {
     on.keydown.down.prevent={move_cursor(1, 0)}
     on.keydown.left.prevent={move_cursor(0, -1)}
     on.keydown.right.prevent={move_cursor(0, 1)}
-    on.keydown.enter={paint([@cursor])}
+    on.keydown.enter={paint_and_keep([@cursor])}
   >
     for row in 0..rows {
       for column in 0..columns {

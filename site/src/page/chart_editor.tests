@@ -127,3 +127,20 @@ test "no button loses a drawing, and nor does a reload or closing the tab" {
   later.click("My drawing")
   expect visible_chart(later) == drawn
 }
+
+test "a saved drawing that can't be read isn't offered" {
+  tab = test_tabs.open_blank_tab()
+  tab.store(:local, "drawing", each("", "[", `{"verdicts":["form"]}`))
+  tab.visit("/")
+  expect tab.is_disabled("My drawing") and tab.count(css(".tile")) == 560
+}
+
+test "a drawing that the browser has no room for is still kept while the page is open" {
+  tab = open_tab("/")
+  tab.set_storage_full(true)
+  tab.click("Thaw")
+  tab.press_in(css(".chart"), "enter")
+  tab.click("Blizzard")
+  tab.click("My drawing")
+  expect tab.count(css(".tile.form")) == 1
+}

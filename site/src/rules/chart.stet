@@ -1,6 +1,7 @@
 // The chart that says where crystals form and dissolve. It's a grid of tiles, with a row for each
 // band of pressure and a column for each band of heat. The page draws these same tiles, so there's
 // no finer curve hidden behind them.
+import json { Json }
 
 pub const rows = 20
 pub const columns = 28
@@ -18,6 +19,7 @@ pub type Row = Int where 0 <= it < rows
 pub type HeatColumn = Int where 0 <= it < columns
 
 pub type Verdict = form | hold | dissolve
+Verdict is Json
 
 pub data Tile { row: Row, column: HeatColumn }
 
@@ -31,6 +33,7 @@ pub fn tile_for(pressure: Pressure, heat: Heat) -> Tile {
 }
 
 pub type Chart { verdicts: List<Verdict> } where verdicts.size == rows * columns
+pub Chart is Json
 
 pub fn Chart.filled(verdict: Verdict) -> Chart {
   claim every tile: Tile { result.at(tile) == verdict }
