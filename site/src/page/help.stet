@@ -62,5 +62,7 @@ view Story() {
     "Try Sealed for a minute, and then Showers, and watch the layer erupt. Scroll or pinch "
     "to zoom, and drag with two fingers or the right button to look around."
   </p>
-  <p>"With a keyboard, Tab to the planet. Then the arrows move, Enter presses, and + and − zoom."</p>
+  <p>
+    "With a keyboard, Tab to the planet. Then the arrows move, Enter presses, and + and − zoom."
+  </p>
 }

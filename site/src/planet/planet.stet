@@ -3,7 +3,9 @@ import math { tau }
 import ../rules/cell { capacity }
 import ../rules/chart { Chart, never_says }
 import ../rules/column { layers }
-import ../rules/mantle { Mantle, all_crystals, falls_one_layer_at_most, has_same_carbon, sectors }
+import ../rules/mantle {
+  Mantle, all_crystals, falls_one_layer_at_most, has_same_carbon, keeps_crystals_in_layers, sectors,
+}
 import ./brush { Touch }
 import ./climate { Climate }
 import ./currents { Currents }
@@ -65,6 +67,11 @@ pub fn Planet.step(edit self, chart: Chart, forcing: Climate = Climate {}) {
   // The whole step, currents and all, takes no crystal past a layer, and ends with that reaction.
   claim before Mantle.react(moved, _) { falls_one_layer_at_most(old @mantle, moved) }
   claim every Mantle.react(reacted, _) returned _ { identical(reacted, @mantle) }
+
+  // The fall isn't thrown away: each layer comes to the reaction with the crystals that it left.
+  claim before Mantle.react(moved, _) {
+    every Mantle.sink(sunk, _) returned _ { keeps_crystals_in_layers(sunk, moved) }
+  }
 
   // Diamond never appears or vanishes unless the chart says so somewhere.
   claim if never_says(chart, :form) { all_crystals(@mantle) <= all_crystals(old @mantle) }

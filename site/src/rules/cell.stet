@@ -36,12 +36,14 @@ pub fn Cell.warm(edit self, change: Int) { @heat += change.clamp(-@heat, max_hea
 
 // Crystals grow if and only if the verdict is to form and there's carbon for them, and shrink if
 // and only if it's to dissolve and there are some. Forming never cools, and dissolving never warms.
+// Forming more than a single part releases heat, unless the cell is already as hot as it can be.
 pub spec fn obeys(before: Cell, after: Cell, verdict: Verdict) -> Bool {
   after.carbon() == before.carbon()
     and (after.crystal > before.crystal) == (verdict == :form and before.dissolved > 0)
     and (after.crystal < before.crystal) == (verdict == :dissolve and before.crystal > 0)
     and (verdict == :form or after.heat <= before.heat)
     and (verdict == :dissolve or after.heat >= before.heat)
+    and (after.crystal <= before.crystal + 1 or after.heat > before.heat or after.heat == max_heat)
 }
 
 pub fn Cell.react(edit self, verdict: Verdict) {

@@ -69,6 +69,10 @@ pub fn Mantle.pass_down(edit self, sector: Sector, layer: Layer, dissolved: Int)
 
 // Moves carbon of both kinds to the next cell clockwise.
 pub fn Mantle.pass_along(edit self, sector: Sector, layer: Layer, dissolved: Int, crystal: Int) {
+  claim every k in 0..sectors {
+    k == sector or k == (sector + 1) % sectors or @columns[k] == (old @columns)[k]
+  }
+
   next = (sector + 1) % sectors
   var from = @columns[sector].cells[layer], to = @columns[next].cells[layer]
   carried = allowed(dissolved, from.dissolved, to.dissolved, from.fluid(), to.fluid())
