@@ -1,8 +1,8 @@
 import test_tabs
 import test_tabs { BrowserTab, becomes_true, css, wait }
 import ../helpers {
-  arc, color_at, is_diamond, ledger, open_still_world, open_with_twin, open_world, point_at,
-  probed_heat, watch,
+  arc, color_at, is_diamond, ledger, open_still_world, open_with_twin, open_world, pixel_at,
+  point_at, probed_heat, watch,
 }
 import ../planet/presets { Preset }
 import ../rules/survey
@@ -228,4 +228,19 @@ test "the keyboard zooms in on the cell under the hand, and lets go of it on lea
   let_go = heat_at(tab, 0.76, 11.1)
   wait(1s)
   expect probed_heat(tab) == let_go
+}
+
+test "a finger's tap cools the planet, but a pinch doesn't" {
+  set_time_limit(10m)
+  tab = open_still_world()
+  (before, (x, y)) = (heat_at(tab, 0.7, 3.0), pixel_at(0.7, 3.0))
+  tab.finger_down(css("canvas"), x, y)
+  tab.finger_down(css("canvas"), x + 20.0, y, finger: 2)
+  wait(500ms)
+  for finger in [1, 2] { tab.finger_up(finger: finger) }
+  expect heat_at(tab, 0.7, 3.0) == before
+
+  tab.finger_down(css("canvas"), x, y)
+  tab.finger_up()
+  expect heat_at(tab, 0.7, 3.0) < before - 500.0
 }

@@ -1,7 +1,7 @@
 import test_tabs
 import test_tabs { BrowserTab, TestColor, css, wait }
 import ../helpers {
-  arc, color_at, draw, middle_of, open_still_world, open_world, visible_chart, watch,
+  arc, color_at, draw, middle_of, open_still_world, open_world, pixel_at, visible_chart, watch,
 }
 import ../planet/planet { Planet }
 import ../rules/chart { Verdict }
@@ -57,8 +57,8 @@ test "in the chart's view of a planet that has turned, each cell has the color o
   tab.click("Chart")
   watch(tab)
 
-  // The glow shifts every color, but by less than half the way to another verdict's. The last three
-  // layers are left out, since the core's glare is stronger than that.
+  // The glow shifts every color, but by less than half the way to another verdict's. The core's
+  // glare is stronger than that, so the last three layers have a test of their own.
   var seen = List<Verdict>()
   shown = visible_chart(tab)
   for k in 0..450 {
@@ -70,6 +70,31 @@ test "in the chart's view of a planet that has turned, each cell has the color o
   }
 
   expect Verdict.all.all(verdict => seen.count(other => other == verdict) >= 50)
+}
+
+// The core's glare adds mostly red, so blue tells Form from Dissolve even there.
+test "the chart's view shows each cell's verdict right down to the core" {
+  set_time_limit(10m)
+  tab = open_still_world()
+  twin = Planet.stirring(visible_chart(tab), 1)
+  draw(tab, "Form", (19.5, 12.5), (19.5, 19.5))
+  tab.click("Chart")
+
+  // This doubles the stage. At its usual size, the core's soft edge covers half of the last layer.
+  tab.resize(2140, 1200)
+  watch(tab)
+  shown = visible_chart(tab)
+  var forming = 0
+  for k in 0..120 {
+    (sector, layer) = (k * 37 % 256, 45 + k % 3)
+    forms = shown.at(twin.mantle.columns[sector].tiles()[layer]) == :form
+    (out, hour) = middle_of(sector, layer, 0)
+    (x, y) = pixel_at(out, hour)
+    expect (tab.color_at(css("canvas"), x * 2.0, y * 2.0).b > 125) == forms
+    if forms { forming += 1 }
+  }
+
+  expect 20 <= forming <= 100
 }
 
 test "the heat's view runs from cold clouds to a hot core, and the carbon's finds the plumes" {

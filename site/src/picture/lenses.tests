@@ -62,3 +62,19 @@ test "the carbon's view counts crystals as carbon" with test_tabs {
 
   expect greens.size > 100 and greens.all(green => green > 100)
 }
+
+test "with no glitter, each cell shows a heat that's in it or beside it" with test_tabs {
+  set_time_limit(10m)
+  (tab, twin) = open_with_twin(preset: "Thaw")
+  tab.click("Heat")
+  watch(tab)
+  for k in 0..450 {
+    (sector, layer) = (k * 37 % 256, k % 45)
+    nearby = List.filled_by(9, n => ((sector + 255 + n / 3) % 256, max(layer + n % 3 - 1, 0)))
+    kelvins = nearby.map(at => twin.mantle.at(at.0, at.1).heat / 1000).sorted()
+    lights = List.filled_by(kelvins[8] - kelvins[0] + 1, n => heat_color(F32(kelvins[0] + n)))
+    (out, hour) = middle_of(sector, layer, 0)
+    pixel = color_at(tab, out, hour)
+    expect lights.any(light => distance(pixel, light) < 25)
+  }
+}
