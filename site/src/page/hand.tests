@@ -244,3 +244,11 @@ test "a finger's tap cools the planet, but a pinch doesn't" {
   tab.finger_up()
   expect heat_at(tab, 0.7, 3.0) < before - 500.0
 }
+
+test "the right button, which looks around, doesn't touch the planet" {
+  set_time_limit(10m)
+  tab = open_still_world()
+  before = heat_at(tab, 0.7, 3.0)
+  tab.right_click(css("canvas"))
+  expect heat_at(tab, 0.7, 3.0) == before
+}
