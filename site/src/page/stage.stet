@@ -81,7 +81,11 @@ pub view Stage() {
     on.mount={@screen = element}
     on.pointerdown={
       zoom.press(event)
-      if zoom.is_pinching { hand.cancel() } else { hand.press(pixel_of(event)) }
+      if zoom.is_pinching {
+        hand.cancel()
+      } else if event.button == 0 {
+        hand.press(pixel_of(event))
+      }
     }
     on.pointermove={
       zoom.move(event)
