@@ -144,3 +144,45 @@ test "a drawing that the browser has no room for is still kept while the page is
   tab.click("My drawing")
   expect tab.count(css(".tile.form")) == 1
 }
+
+fn tap(tab: BrowserTab, x: F64, y: F64) {
+  tab.point_at(css(".chart"), x, y)
+  tab.pointer_down()
+  tab.pointer_up()
+}
+
+fn draw_line_on_thaw(tab: BrowserTab) {
+  tab.click("Thaw")
+  draw(tab, "Form", (3.5, 15.5), (12.5, 15.5))
+}
+
+// How many tiles say Form, and which chart's button is lit.
+fn summary(tab: BrowserTab) -> (Int, Text) {
+  lit = tab.texts(css("[aria-label='Charts to try'] [aria-pressed=true]"))
+  (tab.count(css(".tile.form")), lit.join(" and "))
+}
+
+test "undoing a stray tap on a ready-made chart brings back the drawing that it replaced" {
+  tab = open_tab("/")
+  draw_line_on_thaw(tab)
+  expect summary(tab) == (32, "My drawing")
+  tab.click("Blizzard")
+  expect summary(tab) == (424, "Blizzard")
+  tap(tab, 26.5, 3.5)
+  expect summary(tab) == (429, "My drawing")
+  tab.click("Undo")
+  expect summary(tab) == (424, "Blizzard")
+  tab.reload()
+  tab.click("My drawing")
+  expect summary(tab) == (32, "My drawing")
+}
+
+test "a tap that alters no tile isn't a change, and doesn't replace the drawing" {
+  tab = open_tab("/")
+  draw_line_on_thaw(tab)
+  tab.click("Blizzard")
+  tap(tab, 3.5, 5.5)
+  expect summary(tab) == (424, "Blizzard")
+  tab.click("Undo")
+  expect summary(tab) == (32, "My drawing")
+}
