@@ -1,3 +1,5 @@
+import json
+import random
 import test_tabs
 import test_tabs { BrowserTab, css, open_tab, role }
 import ../helpers { draw, visible_chart }
@@ -185,4 +187,108 @@ test "a tap that alters no tile isn't a change, and doesn't replace the drawing"
   expect summary(tab) == (424, "Blizzard")
   tab.click("Undo")
   expect summary(tab) == (32, "My drawing")
+}
+
+// A plain model of the editor: each state that it has been in, and which of them it's in now.
+data State { tiles: Chart, lit: Text, kept: Chart? }
+data Model { states: List<State>, at: Int = 0 }
+
+fn Model.new(kept: Chart?) -> Model {
+  Model { states: [State { tiles: Preset.showers.chart(), lit: "Showers", kept }] }
+}
+
+fn Model.now(self) -> State { @states[@at] }
+
+fn Model.change(edit self, next: State) {
+  @states.truncate(@at + 1)
+  @states.push(next)
+  @at += 1
+}
+
+fn Model.choose(edit self, lit: Str, tiles: Chart) {
+  if lit != @now().lit { @change(State { ..@now(), tiles, lit }) }
+}
+
+fn Model.paint(edit self, painted: [(Int, Int)], verdict: Verdict) {
+  var tiles = @now().tiles
+  for (column, row) in painted { tiles.paint(Tile { row, column }, verdict) }
+  if tiles != @now().tiles { @change(State { tiles, lit: "My drawing", kept: tiles }) }
+}
+
+fn dot_at(x: Int, y: Int) -> List<(Int, Int)> {
+  [(x, y), (x - 1, y), (x + 1, y), (x, y - 1), (x, y + 1)]
+}
+
+// This looks at every tile in one question, which is far quicker than `visible_chart`.
+fn shows(tab: BrowserTab, tiles: Chart) -> Bool {
+  selectors = List.filled_by(560, k => {
+    ".{tiles.at(Tile { row: k / 28, column: k % 28 }).name}[x='{k % 28}'][y='{k / 28}']"
+  })
+
+  tab.count(css(selectors.join(","))) == 560
+}
+
+type Move = preset | my_drawing | click | two_fingers | enter | undo | redo | new_planet | reload
+
+test "whatever is done to the chart, Undo and Redo go through just the states that it was in" {
+  set_time_limit(10m)
+  var dice = random.new(each(1, 2, 3))
+  tab = open_tab("/")
+  var model = Model(none)
+
+  // Undo and Redo come up more often than the rest, so that there are runs of them.
+  moves = Move.all[..] + [Move.undo, :undo, :undo, :undo, :redo, :redo, :preset, :click]
+  for _ in 0..80 {
+    (x, verdict) = ([3, 24][dice.below(2)], [Verdict.form, :dissolve][dice.below(2)])
+    match moves[dice.below(moves.size)] {
+      :preset => {
+        choice = [Preset.thaw, :blizzard][dice.below(2)]
+        tab.click(choice.label)
+        model.choose(choice.label, choice.chart())
+      }
+      :my_drawing => if model.now().kept is some(kept) {
+        tab.click("My drawing")
+        model.choose("My drawing", kept)
+      }
+      :click => {
+        tab.click(label_of(verdict))
+        tap(tab, F64(x) + 0.5, 3.5)
+        model.paint(dot_at(x, 3), verdict)
+      }
+      :two_fingers => {
+        tab.click(label_of(verdict))
+        tab.finger_down(css(".chart"), F64(x) + 0.5, 3.5)
+        tab.finger_down(css(".chart"), 12.5, 15.5, finger: 2)
+        tab.finger_up()
+        tab.finger_move(css(".chart"), 13.5, 15.5, finger: 2)
+        tab.finger_up(finger: 2)
+        model.paint(dot_at(x, 3) + dot_at(12, 15) + dot_at(13, 15), verdict)
+      }
+      :enter => {
+        tab.click(label_of(verdict))
+        tab.press_in(css(".chart"), "enter")
+        model.paint([(14, 10)], verdict)
+      }
+      :undo => {
+        tab.press(["ctrl+z", "meta+z"][dice.below(2)])
+        model.at = max(model.at - 1, 0)
+      }
+      :redo => {
+        tab.press(["ctrl+shift+z", "meta+shift+z"][dice.below(2)])
+        model.at = min(model.at + 1, model.states.size - 1)
+      }
+      :new_planet => tab.click("New planet")
+      :reload => {
+        tab.reload()
+        model = Model(model.now().kept)
+      }
+    }
+
+    now = model.now()
+    expect shows(tab, now.tiles) and summary(tab).1 == now.lit
+    expect json.try_decode<Chart>(tab.stored(:local, "drawing") else "") == now.kept
+    expect tab.is_disabled("My drawing") == (now.kept is none)
+    expect tab.is_disabled("Undo") == (model.at == 0)
+    expect tab.is_disabled("Redo") == (model.at == model.states.size - 1)
+  }
 }
