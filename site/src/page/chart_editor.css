@@ -1,3 +1,7 @@
+.chart-heading { display: flex; align-items: center; gap: 4px; }
+.chart-heading h2 { flex: 1; flex-direction: column; line-height: 1.25; }
+.chart-heading button { padding-inline: 0.5rem; }
+
 .axes {
   display: grid;
   grid-template: ". heat" auto "pressure chart" auto / auto 1fr;

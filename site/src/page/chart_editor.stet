@@ -1,40 +1,78 @@
-// The chart, and the ways to reshape it. The var here is the very chart that the planet obeys.
-import storage
+// The chart, and the ways to reshape it. `current` is the very chart that the planet obeys.
+import icons { Icon }
 import ../picture/inks { ink_of }
 import ../planet/presets { Preset }
 import ../rules/chart { Chart, Tile, Verdict, columns, rows }
 import ./chart_brush { Spot }
+import ./chart_history { ChartHistory, Version, is_painted }
+import ./my_drawing
 import ./readings { CellReading }
 
 // The far ends of the axes.
 const top_kelvins = columns * chart.column_span / chart.kelvin
 const top_gigapascals = rows * chart.row_span / chart.gigapascal
 
-pub var current = Preset.showers.chart()
-
-// This is none once the viewer has drawn on it.
-var preset: Preset? = Preset.showers
+pub var history = ChartHistory(ready_made(:showers))
 var ink = Verdict.form
 
-// The chart as the viewer last painted it, which the browser keeps.
-live drawing = storage.slot("drawing", Preset.showers.chart())
+// Where each pointer that's down has drawn to, by its id. Together they make one stroke, which
+// becomes a change when it first alters a tile.
+var stroke_ends = Map<Int, Spot>()
+var has_stroke_painted = false
 
-fn choose(chosen: Preset) { (@current, @preset) = (chosen.chart(), chosen) }
+pub live current = @history.now.chart
 
-fn return_to_drawing() { (@current, @preset) = (@drawing.value, none) }
+// This is none once the viewer has drawn on it.
+live preset: Preset? = if @history.now.origin is :ready_made(chosen) { chosen } else { none }
 
-fn paint(tiles: [Tile]) {
-  claim every tile: Tile {
-    @current.at(tile) == (if tiles.has(tile) { @ink } else { (old @current).at(tile) })
-  }
-
-  for tile in tiles { @current.paint(tile, @ink) }
-  @preset = none
+fn ready_made(chosen: Preset) -> Version {
+  Version { chart: chosen.chart(), origin: :ready_made(chosen) }
 }
 
-fn paint_and_keep(tiles: [Tile]) {
-  paint(tiles)
-  @drawing.set(@current)
+// A stroke that went on after another change, or after Undo or Redo, would be two changes.
+fn end_stroke() {
+  @stroke_ends.clear()
+  @has_stroke_painted = false
+}
+
+fn choose(chosen: Preset) {
+  if @preset == chosen { return }
+  end_stroke()
+  @history.change(ready_made(chosen))
+}
+
+fn return_to_drawing() {
+  if @preset is none { return }
+  kept = my_drawing.kept else return
+  end_stroke()
+  @history.change(Version { chart: kept, origin: :kept })
+}
+
+// Returns whether any tile was altered.
+fn paint(tiles: [Tile], joins_last_change: Bool) -> Bool {
+  claim is_painted(old @history.now.chart, @history.now.chart, tiles, @ink)
+
+  @history.paint(tiles, @ink, my_drawing.kept, joins_last_change)
+}
+
+fn paint_and_keep(tiles: [Tile], joins_last_change: Bool = false) -> Bool {
+  is_altered = paint(tiles, joins_last_change)
+  if is_altered { my_drawing.keep(@current) }
+  is_altered
+}
+
+pub fn undo() {
+  if not @history.can_undo() { return }
+  end_stroke()
+  if @history.now.origin is :painted(replaced) { my_drawing.exchange(@current, replaced) }
+  @history.undo()
+}
+
+pub fn redo() {
+  if not @history.can_redo() { return }
+  end_stroke()
+  @history.redo()
+  if @history.now.origin is :painted(replaced) { my_drawing.exchange(replaced, @current) }
 }
 
 pub table label_of(verdict: Verdict) -> Str {
@@ -45,7 +83,15 @@ pub table label_of(verdict: Verdict) -> Str {
 
 pub view ChartEditor() {
   <section aria-labelledby="chart-title">
-    <h2 id="chart-title">"Where crystals form" <small>"Draw on the chart"</small></h2>
+    <div class="chart-heading">
+      <h2 id="chart-title">"Where crystals form" <small>"Draw on the chart"</small></h2>
+      <button class="small" disabled={not @history.can_undo()} on.click={undo()}>
+        <Icon name={icons.undo_2}/>"Undo"
+      </button>
+      <button class="small" disabled={not @history.can_redo()} on.click={redo()}>
+        <Icon name={icons.redo_2}/>"Redo"
+      </button>
+    </div>
     <div class="axes">
       <div class="heat-axis" aria-hidden="true">
         <span>"0"</span><span>"Heat →"</span><span>"{top_kelvins.with_commas()} K"</span>
@@ -80,8 +126,8 @@ pub view ChartEditor() {
         class="small drawing"
         aria-pressed={@preset is none}
         data-tip="The chart as you last drew it"
-        disabled={@drawing.found is none}
-        on.click={if @preset is not none { return_to_drawing() }}
+        disabled={my_drawing.kept is none}
+        on.click={return_to_drawing()}
       >
         "My drawing"
       </button>
@@ -97,17 +143,19 @@ fn spot_of(event: PointerEvent) -> Spot {
 }
 
 view Tiles() {
-  // Where each pointer that's down has drawn to, by its id, since every finger has its own stroke.
-  var stroke_ends = Map<Int, Spot>()
   var cursor = Tile { row: rows / 2, column: columns / 2 }
 
   fn draw_to(event: PointerEvent) {
     spot = spot_of(event)
-    paint_and_keep(chart_brush.tiles_along(@stroke_ends.get(event.id) else spot, spot))
+    tiles = chart_brush.tiles_along(@stroke_ends.get(event.id) else spot, spot)
+    if paint_and_keep(tiles, joins_last_change: @has_stroke_painted) { @has_stroke_painted = true }
     @stroke_ends[event.id] = spot
   }
 
-  fn lift(event: PointerEvent) { _ = @stroke_ends.swap_remove(event.id) }
+  fn lift(event: PointerEvent) {
+    _ = @stroke_ends.swap_remove(event.id)
+    if @stroke_ends.is_empty() { end_stroke() }
+  }
 
   fn move_cursor(down: Int, across: Int) {
     @cursor = Tile {
@@ -130,7 +178,7 @@ view Tiles() {
     on.keydown.down.prevent={move_cursor(1, 0)}
     on.keydown.left.prevent={move_cursor(0, -1)}
     on.keydown.right.prevent={move_cursor(0, 1)}
-    on.keydown.enter={paint_and_keep([@cursor])}
+    on.keydown.enter={if paint_and_keep([@cursor]) { end_stroke() }}
   >
     for row in 0..rows {
       for column in 0..columns {

@@ -117,7 +117,9 @@ test "no button loses a drawing, and nor does a reload or closing the tab" {
   for key in ["right", "right", "right", "right", "enter"] { tab.press_in(css(".chart"), key) }
   drawn = visible_chart(tab)
   holding = tab.count(css(".tile.hold"))
-  for button in tab.texts(css("aside button")) {
+  tab.click("Undo")
+  tab.click("Redo")
+  for button in tab.texts(css("aside button")).filter(name => name != "Undo" and name != "Redo") {
     tab.click(role(:button, button))
     tab.click("My drawing")
     expect tab.count(css(".tile.hold")) == holding
@@ -187,6 +189,98 @@ test "a tap that alters no tile isn't a change, and doesn't replace the drawing"
   expect summary(tab) == (424, "Blizzard")
   tab.click("Undo")
   expect summary(tab) == (32, "My drawing")
+}
+
+test "Undo goes back through strokes and choices to the start, and a new change empties Redo" {
+  tab = open_tab("/")
+  expect summary(tab) == (158, "Showers") and tab.is_disabled("Undo") and tab.is_disabled("Redo")
+  draw_line_on_thaw(tab)
+  tap(tab, 20.5, 3.5)
+  expect summary(tab) == (37, "My drawing")
+  for (button, forming, lit) in [
+    ("Undo", 32, "My drawing"), ("Undo", 0, "Thaw"), ("Undo", 158, "Showers"), ("Redo", 0, "Thaw"),
+    ("Redo", 32, "My drawing"),
+  ] {
+    tab.click(button)
+    expect summary(tab) == (forming, lit)
+    expect tab.is_disabled("My drawing") == (lit != "My drawing")
+    expect tab.is_disabled("Undo") == (lit == "Showers") and tab.is_enabled("Redo")
+  }
+
+  tab.click("Blizzard")
+  expect tab.is_disabled("Redo")
+}
+
+test "the last hundred changes can be undone and redone" {
+  set_time_limit(10m)
+  tab = open_tab("/")
+  tab.click("Thaw")
+  tab.focus(css(".chart"))
+  for way in ["left", "right", "left", "right", "left", "right", "left", "right", "left", "right"] {
+    for k in 0..10 {
+      tab.press("enter")
+      tab.press(if k < 9 { way } else { "down" })
+    }
+  }
+
+  expect summary(tab) == (100, "My drawing")
+  for _ in 0..100 { tab.press("ctrl+z") }
+  expect summary(tab) == (0, "Thaw")
+  for _ in 0..100 { tab.press("ctrl+shift+z") }
+  expect summary(tab) == (100, "My drawing")
+}
+
+test "the keys still work when the button that had the focus has nothing left to do" {
+  tab = open_tab("/")
+  draw_line_on_thaw(tab)
+  for _ in 0..2 { tab.click("Undo") }
+  tab.press("ctrl+shift+z")
+  expect summary(tab) == (0, "Thaw")
+}
+
+test "a stroke that begins where it alters nothing is still one change" {
+  tab = open_tab("/")
+  tab.click("Blizzard")
+  draw(tab, "Form", (3.5, 5.5), (26.5, 5.5))
+  expect summary(tab).0 > 424
+  tab.click("Undo")
+  expect summary(tab) == (424, "Blizzard") and tab.is_disabled("My drawing")
+}
+
+test "Undo in the middle of a stroke takes it back and ends it" {
+  tab = open_tab("/")
+  tab.click("Thaw")
+  tab.point_at(css(".chart"), 3.5, 15.5)
+  tab.pointer_down()
+  tab.point_at(css(".chart"), 12.5, 15.5)
+  tab.press("ctrl+z")
+  tab.point_at(css(".chart"), 20.5, 15.5)
+  tab.pointer_up()
+  expect summary(tab) == (0, "Thaw") and tab.is_disabled("My drawing")
+  tab.click("Redo")
+  expect summary(tab) == (32, "My drawing")
+}
+
+test "Undo and Redo leave alone a drawing that another tab has made since" {
+  (tab, other) = (open_tab("/"), open_tab("/"))
+  for page in [tab, other] { page.click("Thaw") }
+  tab.press_in(css(".chart"), "enter")
+  for key in ["enter", "left", "enter"] { other.press_in(css(".chart"), key) }
+  for (button, forming) in [("Undo", 0), ("Undo", 158), ("Redo", 0), ("Redo", 1)] {
+    tab.click(button)
+    expect summary(tab).0 == forming
+    expect json.try_decode<Chart>(tab.stored(:local, "drawing") else "") == visible_chart(other)
+  }
+}
+
+test "Undo and Redo restore the drawing even if the browser has no room for it" {
+  tab = open_tab("/")
+  tab.set_storage_full(true)
+  tab.click("Thaw")
+  for key in ["enter", "left", "enter", "ctrl+z", "ctrl+z"] { tab.press_in(css(".chart"), key) }
+  expect tab.is_disabled("My drawing")
+  for button in ["Redo", "Blizzard", "My drawing"] { tab.click(button) }
+  expect summary(tab) == (1, "My drawing")
 }
 
 // A plain model of the editor: each state that it has been in, and which of them it's in now.

@@ -2,11 +2,12 @@
 import icons { Icon }
 import widgets/dialog { Dialog }
 import widgets/shortcuts { Command }
+import ./chart_editor
 import ./controls
 import ./hand
 import ./zoom
 
-type Action = cool | warm | stir | pause | faster | zoom | help
+type Action = cool | warm | stir | pause | faster | zoom | undo | redo | help
 
 const commands = [
   Command { id: Action.cool, label: "Cool", keys: "c" },
@@ -15,6 +16,8 @@ const commands = [
   Command { id: Action.pause, label: "Pause", keys: "p" },
   Command { id: Action.faster, label: "Faster", keys: "f" },
   Command { id: Action.zoom, label: "Close up, or back", keys: "z" },
+  Command { id: Action.undo, label: "Undo a change to the chart", keys: "mod+z" },
+  Command { id: Action.redo, label: "Redo it", keys: "mod+shift+z" },
   Command { id: Action.help, label: "About", keys: "?" },
 ]
 
@@ -31,6 +34,8 @@ pub fn press(event: KeyEvent) {
     :pause => controls.toggle(:paused)
     :faster => controls.toggle(:fast)
     :zoom => zoom.toggle()
+    :undo => chart_editor.undo()
+    :redo => chart_editor.redo()
     :help => @is_open = true
   }
 }

@@ -21,7 +21,7 @@ test "the dialog says that the planet is made up, and lists the keys" {
   tab = open_tab("/")
   tab.click("About")
   expect tab.has_text(role(:dialog), "This planet is made up")
-  expect tab.count(css("dl.shortcuts dt")) == 7
+  expect tab.count(css("dl.shortcuts dt")) == 9
   tab.click("Close")
   expect not tab.is_visible(role(:dialog))
 }
@@ -34,9 +34,13 @@ test "holding P leaves the planet paused" {
 }
 
 test "a shortcut that's held does no more than it did when it went down" {
-  key = commands[each(0..commands.size)].keys
+  keys = commands[each(0..commands.size)].keys.replace("mod", "ctrl").split('+').list()
+  key = keys[keys.size - 1]
   tab = open_tab("/")
-  tab.key_down(key)
+
+  // This leaves two changes to undo, and two to redo.
+  for button in ["Sealed", "Thaw", "Blizzard", "Sealed", "Undo", "Undo"] { tab.click(button) }
+  for held in keys { tab.key_down(held) }
   once = tab.screen()
   for _ in 0..3 {
     tab.key_repeat(key)

@@ -31,7 +31,7 @@ pub type Show {
 }
 
 pub fn Show.new(number: Size) -> Show {
-  claim before Planet.step(_, used) { used == old chart_editor.current }
+  claim before Planet.step(_, used) { used == old chart_editor.history.now.chart }
 
   Show { planet: Planet.stirring(chart_editor.current, number), viewpoint: zoom.goal }
 }
@@ -55,8 +55,8 @@ pub fn Show.play_frame(edit self, edit scene: Scene, canvas: HTMLCanvasElement, 
 
 fn Show.advance(edit self, edit scene: Scene, seconds: F64) {
   // The planet is stepped and colored by the very chart that the page shows.
-  claim before Planet.step(_, used) { used == old chart_editor.current }
-  claim before Maps.copy_verdicts(_, _, used) { used == old chart_editor.current }
+  claim before Planet.step(_, used) { used == old chart_editor.history.now.chart }
+  claim before Maps.copy_verdicts(_, _, used) { used == old chart_editor.history.now.chart }
 
   steps = seconds * F64(steps_per_second) * controls.speed_of(controls.pace)
   @turn += steps * turning_speed

@@ -1,7 +1,8 @@
 import test_tabs
-import test_tabs { BrowserTab, wait }
-import ../helpers { draw, ledger, open_still_world, visible_chart }
+import test_tabs { BrowserTab, css, wait }
+import ../helpers { draw, ledger, open_still_world, open_world, visible_chart }
 import ../planet/climate { Climate }
+import ../planet/presets { Preset }
 
 with test_tabs
 
@@ -41,4 +42,40 @@ test "the page's planet keeps step with a twin that follows the chart as it's dr
   tab.click("New planet")
   wait(400ms)
   expect ledger(tab) == ledger_of(Planet.stirring(visible_chart(tab), 2))
+}
+
+test "after Undo and Redo, the planet carries on from where it was, by the chart that's restored" {
+  set_time_limit(10m)
+  tab = open_still_world()
+  var twin = Planet.stirring(visible_chart(tab), 1)
+  draw(tab, "Form", (2.5, 2.5), (22.5, 12.5))
+  drawn = visible_chart(tab)
+  play_both(tab, edit twin)
+  for (button, restored) in [("Undo", Preset.thaw.chart()), ("Redo", drawn)] {
+    tab.click(button)
+    expect visible_chart(tab) == restored
+    play_both(tab, edit twin)
+    expect ledger(tab) == ledger_of(twin)
+  }
+}
+
+test "one Ctrl+Z takes back two fingers' strokes, and leaves the zoom and the planet alone" {
+  set_time_limit(10m)
+  tab = open_world()
+  for button in ["Pause", "Thaw"] { tab.click(button) }
+  wait(400ms)
+  before = ledger(tab)
+  tab.finger_down(css(".chart"), 3.5, 3.5)
+  tab.finger_down(css(".chart"), 20.5, 15.5, finger: 2)
+  tab.finger_move(css(".chart"), 5.5, 3.5)
+  tab.finger_move(css(".chart"), 23.5, 15.5, finger: 2)
+  for finger in [1, 2] { tab.finger_up(finger: finger) }
+  expect tab.count(css(".tile.form")) == 25
+  for preset in [Preset.thaw, :showers] {
+    tab.press("ctrl+z")
+    wait(400ms)
+    expect visible_chart(tab) == preset.chart()
+    expect tab.attribute(preset.label, "aria-pressed") == "true"
+    expect tab.is_visible("Close up") and ledger(tab) == before
+  }
 }

@@ -1,0 +1,86 @@
+// The chart as it is now, and the versions of it that Undo and Redo go to.
+import extra/undo { History }
+import ../planet/presets { Preset }
+import ../rules/chart { Chart, Tile, Verdict }
+
+// How a version came about. `kept` is My drawing, and `replaced` is what that was before the paint.
+pub type Origin = ready_made(Preset) | kept | painted(replaced: Chart?)
+
+pub data Version { chart: Chart, origin: Origin }
+
+pub type ChartHistory { pub readonly now: Version, steps: History<Version> }
+  claim @steps.max_steps >= 100
+
+pub fn ChartHistory.new(first: Version) -> ChartHistory {
+  ChartHistory { now: first, steps: History<Version>.new() }
+}
+
+pub fn ChartHistory.can_undo(self) -> Bool { @steps.can_undo() }
+
+pub fn ChartHistory.can_redo(self) -> Bool { @steps.can_redo() }
+
+// One Undo takes it back exactly, and there's nothing to redo.
+spec fn is_one_change(before: ChartHistory, after: ChartHistory) -> Bool {
+  after.can_undo() and undone(after).now == before.now and not after.can_redo()
+}
+
+pub fn ChartHistory.change(edit self, next: Version) {
+  claim @now == next and is_one_change(old self, self)
+
+  @steps.record(@now)
+  @now = next
+}
+
+pub spec fn is_painted(before: Chart, after: Chart, tiles: [Tile], ink: Verdict) -> Bool {
+  every tile: Tile {
+    after.at(tile) == (if tiles.has(tile) { ink } else { before.at(tile) })
+  }
+}
+
+// Returns whether any tile was altered. All but the first part of a stroke joins the last change.
+pub fn ChartHistory.paint(
+  edit self,
+  tiles: [Tile],
+  ink: Verdict,
+  replaced: Chart?,
+  joins_last_change: Bool,
+) -> Bool {
+  claim is_painted(old @now.chart, @now.chart, tiles, ink)
+  claim result == (any tile in tiles { (old @now.chart).at(tile) != ink })
+  claim if not result { identical(self, old self) }
+  claim if result and not joins_last_change { is_one_change(old self, self) }
+  claim if joins_last_change { identical(@steps, old @steps) }
+
+  if tiles.all(tile => @now.chart.at(tile) == ink) { return false }
+  if not joins_last_change {
+    @change(Version { chart: @now.chart, origin: :painted(replaced) })
+  }
+
+  for tile in tiles { @now.chart.paint(tile, ink) }
+  true
+}
+
+pub fn ChartHistory.undo(edit self) {
+  claim identical(self, undone(old self))
+  claim if old @can_undo() { @can_redo() and redone(self).now == old @now }
+
+  @steps.undo(edit @now)
+}
+
+pub fn ChartHistory.redo(edit self) {
+  claim identical(self, redone(old self))
+  claim if old @can_redo() { @can_undo() and undone(self).now == old @now }
+
+  @steps.redo(edit @now)
+}
+
+// These two are for the claims, to say where Undo or Redo would lead.
+fn undone(take history: ChartHistory) -> ChartHistory {
+  history.steps.undo(edit history.now)
+  history
+}
+
+fn redone(take history: ChartHistory) -> ChartHistory {
+  history.steps.redo(edit history.now)
+  history
+}
