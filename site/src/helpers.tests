@@ -114,3 +114,35 @@ pub fn open_with_twin(preset: Str = "Showers") -> (BrowserTab, Planet) {
   wait(400ms)
   (tab, Planet.stirring(visible_chart(tab), 1))
 }
+
+// A phone that shows the first new planet, paused.
+pub fn open_phone(width: Int, height: Int) -> BrowserTab {
+  tab = open_blank_tab()
+  tab.add_gpu()
+  tab.add_touch_screen()
+  tab.resize(width, height)
+  tab.set_frame_rate(10)
+  tab.set_gpu_drawing(false)
+  tab.visit("/")
+  for button in ["Pause", "New planet"] { tab.click(button) }
+  wait(400ms)
+  tab
+}
+
+// Like `pixel_at`, for a stage of any size. `spot` is an `out` and an `hour`.
+pub fn pixel_on(tab: BrowserTab, spot: (F64, F64)) -> (F64, F64) {
+  stage = tab.bounding_box(css("canvas"))
+  (far, angle) = (spot.0 * min(stage.width, stage.height) * 0.44, spot.1 / 12.0 * tau)
+  (stage.width / 2.0 + angle.sin() * far, stage.height / 2.0 - angle.cos() * far)
+}
+
+pub fn tap_planet(tab: BrowserTab, spot: (F64, F64)) {
+  (x, y) = pixel_on(tab, spot)
+  tab.finger_down(css("canvas"), x, y)
+  tab.finger_up()
+}
+
+pub fn is_on_screen(tab: BrowserTab, target: Str) -> Bool {
+  (box, screen) = (tab.bounding_box(target), tab.bounding_box(css("html")))
+  0.0 <= box.x <= screen.width - box.width + 0.5 and 0.0 <= box.y <= screen.height - box.height + 0.5
+}
