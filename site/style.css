@@ -11,7 +11,7 @@ main { display: grid; grid-template: 100dvh / minmax(0, 1fr) 340px; }
 
 /* The stage */
 
-.stage { position: relative; overflow: hidden; user-select: none; }
+.stage { position: relative; overflow: clip; user-select: none; }
 .stage canvas { position: absolute; inset: 0; width: 100%; height: 100%; touch-action: none; cursor: crosshair; }
 .stage canvas:focus-visible { outline: 2px solid #a8e2ff; outline-offset: -2px; }
 #stage-keys { display: none; position: absolute; top: 3.6rem; right: 1rem; max-width: 9rem; margin: 0; color: #c8d6ee; font-size: 0.88rem; text-align: right; pointer-events: none; text-shadow: 0 1px 4px #03040c; }
@@ -39,6 +39,7 @@ aside {
   border-left: 1px solid #1b2440;
 }
 
+aside:has(.in-sight) { scroll-padding-block: 3.5rem; }
 aside section { display: grid; gap: 0.5rem; }
 aside h2 { display: flex; justify-content: space-between; align-items: baseline; font-size: 0.95rem; }
 aside h2 small { font-weight: 400; }

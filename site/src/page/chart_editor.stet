@@ -101,7 +101,11 @@ pub view ChartEditor() {
       </div>
       <Tiles/>
     </div>
-    <CellReading/>
+  </section>
+
+  // This is outside both sections, so that it can stay in sight all the way down the panel.
+  <CellReading/>
+  <section>
     <div class="segmented" role="group" aria-label="Ink">
       for verdict in Verdict.all {
         color = ink_of(verdict)

@@ -68,7 +68,7 @@ fn slide(tab: BrowserTab, from: (F64, F64), to: (F64, F64)) {
   tab.finger_move(css("canvas"), end.0, end.1)
 }
 
-// What may come after a finger has tapped a cell.
+// What may come after a finger has tapped a cell. A new planet is last, since it has no twin.
 type Sequel =
   | nothing
   | other_buttons
@@ -80,11 +80,11 @@ type Sequel =
   | tap_space
   | interrupted_touch
   | pinch
-  | new_planet
   | mouse
   | mouse_on_core
   | mouse_click_and_leave
   | arrow_key
+  | new_planet
 
 type Outcome = kept(sector: Int, layer: Int) | pointed(sector: Int, layer: Int) | cleared
 
@@ -145,22 +145,25 @@ fn Sequel.happen(self, tab: BrowserTab) -> Outcome {
 
 test "whatever follows a tap, the right cell is read, and it's marked only if a finger left it" {
   set_time_limit(10m)
-  sequel = Sequel.all[each(0..Sequel.all.size)]
   tab = open_phone(390, 664)
   twin = Planet.stirring(Preset.showers.chart(), 1)
 
   // Stirring changes no cell while the planet is paused.
   tab.tap("Stir")
-  tap_planet(tab, middle_of(70, 14, 0))
-  wait(400ms)
-  outcome = sequel.happen(tab)
-  wait(400ms)
-  match outcome {
-    :kept(sector, layer) =>
-      expect reads(tab, twin, sector, layer) and is_marked(tab, middle_of(sector, layer, 0))
-    :pointed(sector, layer) =>
-      expect reads(tab, twin, sector, layer) and tab.count(css(".mark")) == 0
-    :cleared => expect tab.count(css(".mark, .probe")) == 0 and not reading(tab)[0].contains("GPa")
+  for sequel in Sequel.all {
+    tap_planet(tab, middle_of(70, 14, 0))
+    wait(400ms)
+    expect reads(tab, twin, 70, 14)
+    outcome = sequel.happen(tab)
+    wait(400ms)
+    match outcome {
+      :kept(sector, layer) =>
+        expect reads(tab, twin, sector, layer) and is_marked(tab, middle_of(sector, layer, 0))
+      :pointed(sector, layer) =>
+        expect reads(tab, twin, sector, layer) and tab.count(css(".mark")) == 0
+      :cleared =>
+        expect tab.count(css(".mark, .probe")) == 0 and not reading(tab)[0].contains("GPa")
+    }
   }
 }
 

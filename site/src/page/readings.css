@@ -6,5 +6,18 @@
 .ledger dd { margin: 0; text-align: right; }
 
 /* It keeps its height, so that the buttons below don't jump as the pointer moves. */
-.cell-reading { height: 2.8em; font-size: 0.82rem; line-height: 1.4; font-variant-numeric: tabular-nums; }
+.cell-reading {
+  flex: none;
+  box-sizing: content-box;
+  height: 2.8em;
+  margin: -1.1rem -1rem;
+  padding: 0.5rem 1rem;
+  font-size: 0.82rem;
+  line-height: 1.4;
+  font-variant-numeric: tabular-nums;
+}
+
 .cell-reading p { margin: 0; }
+
+/* A finger's reading stops at the panel's edges, which are past its padding. */
+.in-sight { position: sticky; inset-block: -1rem; z-index: 1; background: #151d38; }

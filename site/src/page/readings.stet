@@ -1,4 +1,4 @@
-// What the page says about the planet, and about the cell under the pointer.
+// What the page says about the planet, and about the cell under the pointer or the mark.
 import shading { Vec2 }
 import ../planet/climate
 import ../planet/planet { Planet }
@@ -8,6 +8,7 @@ import ../rules/column { Layer }
 import ../rules/mantle { Mantle, sectors, total_carbon }
 import ../rules/survey { Carbon }
 import ./chart_editor
+import ./finger
 import ./weather
 
 pub data Probe { cell: Cell, pressure: Pressure }
@@ -58,7 +59,7 @@ pub view Ledger() {
 }
 
 pub view CellReading() {
-  <div class="cell-reading">
+  <div class="cell-reading" class.in-sight={finger.is_reading and @probe is not none}>
     if @probe is some(probe) {
       cell = probe.cell
       shares = survey.percentages(cell)

@@ -10,6 +10,7 @@ import ../planet/climate { steps_per_second }
 import ../planet/planet { Planet }
 import ./chart_editor
 import ./controls
+import ./finger
 import ./hand
 import ./lens_picker
 import ./readings
@@ -22,12 +23,14 @@ const seconds_between_readings = 0.15
 const turning_speed = 0.00035
 
 // `steps_due` is what's left over after the last whole step. `next_reading` is in seconds from now.
+// `marked` is the cell that a finger had left at the last reading.
 pub type Show {
   pub readonly planet: Planet,
   steps_due: F64 = 0.0,
   viewpoint: Viewpoint,
   turn: F64 = 0.0,
   next_reading: F64 = 0.0,
+  marked: Vec2? = none,
 }
 
 pub fn Show.new(number: Size) -> Show {
@@ -46,6 +49,7 @@ pub fn Show.play_frame(edit self, edit scene: Scene, canvas: HTMLCanvasElement, 
   graphics.resize_to_display(canvas)
   @viewpoint = @viewpoint.toward(zoom.goal, F32(1.0 - (seconds * -10.0).exp()))
   camera = @viewpoint.camera(size_of(canvas), F32(@turn))
+  finger.follow(camera)
 
   for (touch, felt_for) in hand.take_touches(camera, seconds) { @planet.touch(touch, felt_for) }
   @advance(edit scene, seconds)
@@ -75,8 +79,10 @@ fn Show.advance(edit self, edit scene: Scene, seconds: F64) {
 
 fn Show.take_readings(edit self, camera: Camera, seconds: F64) {
   @next_reading -= seconds
-  if @next_reading > 0.0 { return }
-  @next_reading = seconds_between_readings
+
+  // One cell's figures mustn't linger beside another's mark.
+  if @next_reading > 0.0 and @marked == finger.kept { return }
+  (@next_reading, @marked) = (seconds_between_readings, finger.kept)
   readings.survey_planet(@planet)
-  readings.probe_place(@planet.mantle, hand.place(camera))
+  readings.probe_place(@planet.mantle, finger.kept else hand.place(camera))
 }

@@ -4,6 +4,7 @@ import gpu
 import shading { Vec2, vec2 }
 import ../picture/scene { Scene }
 import ./controls
+import ./finger { Mark }
 import ./hand
 import ./show { Show, size_of }
 import ./zoom
@@ -34,6 +35,7 @@ task play {
   run while @gpus_found > 0 and @screen is some(canvas)
   restart on controls.planet_number
 
+  finger.forget()
   var show = Show(controls.planet_number)
   loop {
     if @has_gpu == true { await play_on(canvas, edit show) }
@@ -68,8 +70,13 @@ fn press_key(event: KeyEvent) {
     "ArrowLeft" => hand.nudge(vec2(-1, 0), size)
     "ArrowRight" => hand.nudge(vec2(1, 0), size)
     "Enter" => hand.press(hand.position(size))
-    else => zoom.press_key(event, size, hand.position(size))
+    else => {
+      zoom.press_key(event, size, hand.position(size))
+      return
+    }
   }
+
+  finger.forget()
 }
 
 pub view Stage() {
@@ -81,23 +88,28 @@ pub view Stage() {
     on.mount={@screen = element}
     on.pointerdown={
       zoom.press(event)
+      finger.forget()
       if zoom.is_pinching {
         hand.cancel()
       } else if event.button == 0 {
         hand.press(pixel_of(event))
+        if event.touch { finger.press(pixel_of(event)) }
       }
     }
     on.pointermove={
       zoom.move(event)
       if not zoom.is_pinching { hand.move(pixel_of(event)) }
+      if event.touch { finger.move(pixel_of(event)) } else { finger.forget() }
     }
     on.pointerup={
       zoom.lift(event)
       hand.lift()
+      finger.lift(pixel_of(event))
     }
     on.pointercancel={
       zoom.lift(event)
       hand.cancel()
+      finger.forget()
     }
     on.pointerleave={hand.leave()}
     on.wheel.prevent={zoom.wheel(event)}
@@ -107,6 +119,7 @@ pub view Stage() {
     on.blur={hand.leave()}
   ></canvas>
   <p id="stage-keys">"Arrow keys move, Enter presses, and + and − zoom."</p>
+  <Mark/>
   if @has_gpu == false {
     <p class="notice" role="alert">
       if @gpus_found > 0 {
