@@ -1,6 +1,9 @@
 import test_tabs
-import test_tabs { css }
-import ./helpers { arc, color_at, is_diamond, open_still_world, open_world, watch }
+import test_tabs { BrowserTab, css, wait }
+import ./helpers {
+  arc, color_at, is_diamond, is_on_screen, open_phone, open_still_world, open_world, tap_planet,
+  watch,
+}
 
 with test_tabs
 
@@ -59,4 +62,43 @@ test "a phone has room for the planet, its buttons and the whole chart" {
   (stage, chart) = (tab.bounding_box(css("canvas")), tab.bounding_box(css(".chart")))
   expect stage.width == 390.0 and stage.height >= 390.0
   expect stage.y + stage.height <= chart.y and chart.y + chart.height <= 800.0
+}
+
+// The share of the whole planet, clouds and all, that has words or buttons over it.
+fn covered_share(tab: BrowserTab) -> F64 {
+  stage = tab.bounding_box(css("canvas"))
+  boxes = tab.bounding_boxes(css(".stage :not(canvas, .mark, footer, .tools)"))
+  radius = min(stage.width, stage.height) * 0.44 * 1.055
+  points = List
+    .filled_by(201 * 201, k => (F64(k / 201 - 100) / 100.0, F64(k % 201 - 100) / 100.0))
+    .filter(((x, y)) => x.hypot(y) <= 1.0)
+    .map(((x, y)) => (stage.width / 2.0 + x * radius, stage.height / 2.0 + y * radius))
+  covered = points.count(((x, y)) => {
+    boxes.any(box => 0.0 <= x - box.x <= box.width and 0.0 <= y - box.y <= box.height)
+  })
+
+  F64(covered) / F64(points.size)
+}
+
+test "a phone held sideways shows nine tenths of the planet, with its controls in reach" {
+  set_time_limit(10m)
+  tab = open_phone(667, 375)
+  stage = tab.bounding_box(css("canvas"))
+  expect stage.width >= 327.0 and stage.height == 375.0
+  tap_planet(tab, (0.7, 3.0))
+  wait(400ms)
+  expect tab.has_text(css(".cell-reading"), "GPa") and is_on_screen(tab, css(".cell-reading"))
+  expect covered_share(tab) <= 0.1
+
+  for tool in ["Warm", "Stir", "Cool"] {
+    tab.tap(tool)
+    expect tab.attribute(tool, "aria-pressed") == "true"
+  }
+
+  for button in ["Close up", "Whole planet", "About"] {
+    expect is_on_screen(tab, button)
+    tab.tap(button)
+  }
+
+  tab.tap("Close")
 }
