@@ -102,3 +102,34 @@ test "a phone held sideways shows nine tenths of the planet, with its controls i
 
   tab.tap("Close")
 }
+
+test "no sideways phone covers over a tenth of the planet, with any hint and the longest weather" {
+  set_time_limit(10m)
+  tab = open_phone(667, 375)
+  for button in ["Sealed", "New planet", "Faster"] { tab.click(button) }
+  wait(1500ms)
+  expect tab.is_visible("Autumn. Heavy diamond rain, over a carbon-rich layer.")
+  for (width, height) in [(667, 375), (640, 360), (740, 360), (844, 390), (932, 430)] {
+    tab.resize(width, height)
+    stage = tab.bounding_box(css("canvas"))
+    expect stage.width >= F64(width - 340) and stage.height == F64(height)
+    expect not tab.overflows_horizontally(css("aside"))
+    for tool in ["Cool", "Warm", "Stir"] {
+      tab.tap(tool)
+      expect covered_share(tab) <= 0.1
+    }
+
+    // Each button is whole, big enough for a finger, and clear of the words and the others.
+    for zoom in ["Close up", "Whole planet"] {
+      tab.tap(zoom)
+      parts = tab.bounding_boxes(css(".stage :is(button, hgroup, .tools p)"))
+      for k, part in parts {
+        expect 0.0 <= part.x <= stage.width - part.width
+        expect 0.0 <= part.y <= stage.height - part.height
+        expect not parts[..k].any(other => other.overlaps(part))
+      }
+
+      expect tab.bounding_boxes(css(".stage button")).all(box => min(box.width, box.height) >= 36.0)
+    }
+  }
+}
