@@ -62,3 +62,17 @@ aside .segmented button { flex: 1; }
   .tools { display: contents; }
   .tools p { width: 100%; max-width: none; padding: 0; background: none; text-shadow: 0 1px 4px #03040c; }
 }
+
+/* A phone held sideways has only thin strips above and below the planet, for the words and buttons. */
+@media (max-height: 500px) and (orientation: landscape) {
+  .stage hgroup { top: 0.25rem; left: 0.25rem; max-width: min(100% - 3.5rem, 17rem); font-size: 0.8rem; line-height: 1.2; }
+  .stage h1 { display: inline; margin-right: 0.5rem; font-size: 1rem; line-height: 1; }
+  .stage hgroup p { display: none; }
+  .stage hgroup .weather { display: inline; font: inherit; }
+  .stage .about { top: 0.25rem; right: 0.25rem; }
+  .stage > footer { inset: auto 0.25rem 0.25rem; gap: 0.15rem; }
+  .stage > footer button { padding-inline: 0.6rem; font-size: 0.88rem; }
+  .stage > footer svg { display: none; }
+  .tools { gap: 0.15rem; }
+  .tools p { position: absolute; bottom: calc(100% + 0.15rem); max-width: none; padding: 0.1rem 0.35rem; font-size: 0.8rem; line-height: 1.2; }
+}

@@ -103,7 +103,7 @@ test "a phone held sideways shows nine tenths of the planet, with its controls i
   tab.tap("Close")
 }
 
-test "no sideways phone covers over a tenth of the planet, with any hint and the longest weather" {
+test "five sideways phones show nine tenths of the planet, with any hint and the longest weather" {
   set_time_limit(10m)
   tab = open_phone(667, 375)
   for button in ["Sealed", "New planet", "Faster"] { tab.click(button) }
