@@ -20,4 +20,4 @@
 .cell-reading p { margin: 0; }
 
 /* A finger's reading stops at the panel's edges, which are past its padding. */
-.in-sight { position: sticky; inset-block: -1rem; z-index: 1; background: #151d38; }
+.in-sight { position: sticky; inset-block: -1rem; z-index: 1; background: #070b1a; box-shadow: 0 0 0 1px #2a4a80; }
