@@ -1,5 +1,5 @@
 // Opens the page in a frame of each size, and lists the words on the stage that are hard to read.
-const cases = [[390, 664, ".tools p"], [1240, 600, "hgroup p"]];
+const sizes = [[320, 568], [390, 664], [667, 375], [844, 390], [768, 1024], [1240, 600], [1920, 1080]];
 
 // WCAG's least contrast for small text.
 const leastContrast = 4.5;
@@ -42,12 +42,21 @@ async function openPage(width, height) {
   return frame.contentDocument;
 }
 
+// A paragraph counts even if it's empty or hidden now, as the weather and the keys' help are.
+function hasWords(element) {
+  const texts = [...element.childNodes].filter(node => node.nodeType == Node.TEXT_NODE);
+  return element.matches("p") || texts.some(text => text.data.trim());
+}
+
 const faults = [];
-for (const [width, height, selector] of cases) {
-  const element = (await openPage(width, height)).querySelector(selector);
-  const contrast = worstContrast(element);
-  if (contrast < leastContrast) {
-    faults.push(`${width}x${height}: "${element.textContent}" has a contrast of ${contrast.toFixed(1)}`);
+for (const [width, height] of sizes) {
+  const words = [...(await openPage(width, height)).querySelectorAll(".stage *")].filter(hasWords);
+  if (words.length < 10) faults.push(`${width}x${height}: only ${words.length} elements have words`);
+  for (const element of words) {
+    const [contrast, name] = [worstContrast(element), element.textContent || element.className];
+    if (contrast < leastContrast) {
+      faults.push(`${width}x${height}: "${name}" has a contrast of ${contrast.toFixed(1)}`);
+    }
   }
 }
 
