@@ -14,18 +14,22 @@ main { display: grid; grid-template: 100dvh / minmax(0, 1fr) 340px; }
 .stage { position: relative; overflow: clip; user-select: none; }
 .stage canvas { position: absolute; inset: 0; width: 100%; height: 100%; touch-action: none; cursor: crosshair; }
 .stage canvas:focus-visible { outline: 2px solid #a8e2ff; outline-offset: -2px; }
-#stage-keys { display: none; position: absolute; top: 3.6rem; right: 1rem; max-width: 9rem; margin: 0; color: #c8d6ee; font-size: 0.88rem; text-align: right; pointer-events: none; text-shadow: 0 1px 4px #03040c; }
+
+/* Any part of the picture can be bright, so words never lie straight on it. */
+.stage hgroup, .tools p, #stage-keys, .notice { padding: 0.25rem 0.55rem; border-radius: var(--radius); background: #070b1adb; }
+
+#stage-keys { display: none; position: absolute; top: 4rem; right: 1rem; max-width: 10rem; margin: 0; color: #c8d6ee; font-size: 0.88rem; text-align: right; pointer-events: none; }
 canvas:focus-visible + #stage-keys { display: block; }
-.stage hgroup { position: absolute; top: 1.1rem; left: 1.4rem; pointer-events: none; text-shadow: 0 1px 8px #03040c; }
+.stage hgroup { position: absolute; top: 1rem; left: 1rem; pointer-events: none; }
 .stage h1 { font: 400 1.75rem/1.2 Georgia, serif; letter-spacing: 0.02em; }
 .stage hgroup p { color: #9fadc9; }
 .stage hgroup .weather { max-width: 14rem; margin-top: 0.5rem; color: #dcebff; }
 .stage > footer { position: absolute; inset: auto 1rem 1rem; display: flex; flex-wrap: wrap; gap: 0.5rem; justify-content: space-between; align-items: end; pointer-events: none; }
 .stage > footer button { pointer-events: auto; }
 .tools { display: grid; gap: 0.4rem; justify-items: start; }
-.tools p { max-width: 15rem; margin: 0; padding: 0.25rem 0.55rem; border-radius: var(--radius); background: #070b1acc; color: #c8d6ee; font-size: 0.88rem; }
+.tools p { max-width: 15rem; margin: 0; color: #c8d6ee; font-size: 0.88rem; }
 .stage .about { position: absolute; top: 1rem; right: 1rem; }
-.notice { position: absolute; inset: 45% 1rem auto; text-align: center; }
+.notice { position: absolute; inset: 45% 1rem auto; width: fit-content; margin-inline: auto; text-align: center; }
 
 /* The panel */
 
@@ -53,19 +57,19 @@ aside .segmented button { flex: 1; }
 @media (max-width: 700px) and (orientation: portrait) {
   main { height: 100dvh; grid-template: min(135vw, 62dvh) minmax(0, 1fr) / 100%; }
   aside { border-left: 0; border-top: 1px solid #1b2440; }
-  .stage hgroup { top: 0.6rem; left: 0.8rem; }
+  .stage hgroup { top: 0.4rem; left: 0.5rem; padding: 0.15rem 0.4rem; }
   .stage h1 { font-size: 1.25rem; }
   .stage hgroup p { display: none; }
-  .stage hgroup .weather { display: block; max-width: calc(100vw - 5rem); margin: 0; font-size: 0.85rem; }
+  .stage hgroup .weather { display: block; max-width: calc(100vw - 5rem); margin: 0; font-size: 0.85rem; line-height: 1.2; }
   .stage .about { top: 0.6rem; right: 0.6rem; }
   .stage > footer { inset: auto 0.5rem 0.5rem; }
   .tools { display: contents; }
-  .tools p { width: 100%; max-width: none; padding: 0; background: none; text-shadow: 0 1px 4px #03040c; }
+  .tools p { position: absolute; bottom: calc(100% + 0.25rem); max-width: none; padding: 0.1rem 0.4rem; }
 }
 
 /* A phone held sideways has only thin strips above and below the planet, for the words and buttons. */
 @media (max-height: 500px) and (orientation: landscape) {
-  .stage hgroup { top: 0.25rem; left: 0.25rem; max-width: min(100% - 3.5rem, 17rem); font-size: 0.8rem; line-height: 1.2; }
+  .stage hgroup { top: 0.25rem; left: 0.25rem; max-width: min(100% - 3.5rem, 17rem); padding: 0.1rem 0.35rem; font-size: 0.8rem; line-height: 1.2; }
   .stage h1 { display: inline; margin-right: 0.5rem; font-size: 1rem; line-height: 1; }
   .stage hgroup p { display: none; }
   .stage hgroup .weather { display: inline; font: inherit; }
