@@ -78,5 +78,10 @@ aside .segmented button { flex: 1; }
   .stage > footer button { padding-inline: 0.6rem; font-size: 0.88rem; }
   .stage > footer svg { display: none; }
   .tools { gap: 0.15rem; }
-  .tools p { position: absolute; bottom: calc(100% + 0.15rem); max-width: none; padding: 0.1rem 0.35rem; font-size: 0.8rem; line-height: 1.2; }
+  .tools p { position: absolute; bottom: calc(100% + 0.15rem); }
+  .tools p, #stage-keys { max-width: none; padding: 0.1rem 0.35rem; font-size: 0.8rem; line-height: 1.2; }
+
+  /* The keys' help takes the hint's place. */
+  #stage-keys { inset: auto auto 3.15rem 0.25rem; }
+  canvas:focus-visible ~ footer p { display: none; }
 }

@@ -90,6 +90,9 @@ test "a phone held sideways shows nine tenths of the planet, with its controls i
   expect tab.has_text(css(".cell-reading"), "GPa") and is_on_screen(tab, css(".cell-reading"))
   expect covered_share(tab) <= 0.1
 
+  tab.press_in(css("canvas"), "left")
+  expect tab.is_visible(css("#stage-keys")) and covered_share(tab) <= 0.1
+
   for tool in ["Warm", "Stir", "Cool"] {
     tab.tap(tool)
     expect tab.attribute(tool, "aria-pressed") == "true"
