@@ -1,6 +1,7 @@
 import test_tabs
-import test_tabs { TestColor }
+import test_tabs { BrowserTab, TestColor }
 import ../helpers { color_at, middle_of, open_with_twin, watch }
+import ../planet/planet { Planet }
 
 // The numbers between 0 and `count` whose colors are far darker than their neighbors'.
 fn dark_lines(count: Int, color_of: fn(Int) -> Rgb) -> List<Int> {
@@ -77,4 +78,32 @@ test "with no glitter, each cell shows a heat that's in it or beside it" with te
     pixel = color_at(tab, out, hour)
     expect lights.any(light => distance(pixel, light) < 25)
   }
+}
+
+// The median brightness, from 0 to 765, of cells that have from `low` to `high` percent of carbon.
+// A median isn't swayed by the few that glitter.
+fn brightness(tab: BrowserTab, twin: Planet, low: Int, high: Int) -> Int {
+  cells = List
+    .filled_by(256 * 45, k => (k % 256, k / 256))
+    .filter(((sector, layer)) => low <= twin.mantle.at(sector, layer).carbon() / 10_000 <= high)
+  expect cells.size >= 41
+  colors = List.filled_by(41, k => {
+    (sector, layer) = cells[k * cells.size / 41]
+    (out, hour) = middle_of(sector, layer, 0)
+    color_at(tab, out, hour)
+  })
+
+  colors.map(color => color.r + color.g + color.b).sorted()[20]
+}
+
+test "in the carbon's view, richer is brighter right up into a carbon-rich layer" with test_tabs {
+  set_time_limit(10m)
+  (tab, twin) = open_with_twin(preset: "Sealed")
+  tab.click("Carbon")
+  watch(tab)
+  expect brightness(tab, twin, 70, 100) >= brightness(tab, twin, 43, 46) + 60
+
+  // The colors stop brightening at 70%, above which only the lines tell cells apart.
+  tenths = List.filled_by(7, k => brightness(tab, twin, k * 10, k * 10 + 9))
+  for k in 1..7 { expect tenths[k] >= tenths[k - 1] + 20 }
 }
