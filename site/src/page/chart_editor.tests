@@ -273,6 +273,16 @@ test "Undo and Redo leave alone a drawing that another tab has made since" {
   }
 }
 
+test "after Undo has left no drawing, another tab's next one is offered" {
+  (tab, other) = (open_tab("/"), open_tab("/"))
+  for page in [tab, other] { page.click("Thaw") }
+  for key in ["enter", "ctrl+z"] { tab.press_in(css(".chart"), key) }
+  expect tab.is_disabled("My drawing") and other.is_disabled("My drawing")
+  for key in ["enter", "left", "enter"] { other.press_in(css(".chart"), key) }
+  tab.click("My drawing")
+  expect summary(tab) == (2, "My drawing")
+}
+
 test "Undo and Redo restore the drawing even if the browser has no room for it" {
   tab = open_tab("/")
   tab.set_storage_full(true)
