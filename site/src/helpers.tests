@@ -144,5 +144,6 @@ pub fn tap_planet(tab: BrowserTab, spot: (F64, F64)) {
 
 pub fn is_on_screen(tab: BrowserTab, target: Str) -> Bool {
   (box, screen) = (tab.bounding_box(target), tab.bounding_box(css("html")))
-  0.0 <= box.x <= screen.width - box.width + 0.5 and 0.0 <= box.y <= screen.height - box.height + 0.5
+  0.0 <= box.x <= screen.width - box.width + 0.5
+    and 0.0 <= box.y <= screen.height - box.height + 0.5
 }
