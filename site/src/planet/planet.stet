@@ -17,6 +17,9 @@ const lift_per_kelvin = 0.000005
 // The speed that stirring gives the fluid, for each cell that the hand moves.
 const grip = 0.08
 
+// A planet has taken this many steps before it's first shown.
+pub const head_start = 6 * climate.steps_per_second
+
 // `age` is in steps.
 pub type Planet {
   pub readonly mantle: Mantle,
@@ -41,7 +44,7 @@ pub fn Planet.new(number: Size = 0) -> Planet {
 // A planet whose first plumes and showers are already under way.
 pub fn Planet.stirring(chart: Chart, number: Size) -> Planet {
   var planet = Planet(number: number)
-  for _ in 0..6 * climate.steps_per_second { planet.step(chart) }
+  for _ in 0..head_start { planet.step(chart) }
   planet
 }
 

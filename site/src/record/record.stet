@@ -1,0 +1,110 @@
+// The planet's last five minutes, second by second. Times are by the clock, which begins at 0:00
+// when the planet is first shown.
+import ../planet/climate { steps_per_second }
+import ../planet/planet { Planet, head_start }
+import ../planet/presets { Preset }
+import ../rules/chart { Chart }
+import ./figures { Figures, LayerMean, are_true_of, layer_means }
+
+pub const longest_span = 5 * 60
+const seconds_between_moments = 5
+
+// All that the viewer sets. `preset` is none for a drawn chart, and the climate is in percentages.
+pub data Settings { chart: Chart, preset: Preset?, sky: Int, core: Int }
+
+// A moment has the whole planet, currents and all, so that it can carry on exactly as it did.
+pub data Snapshot { planet: Planet, settings: Settings }
+
+pub data Second { figures: Figures, means: Frozen<List<LayerMean>>, moment: Frozen<Snapshot>? }
+
+pub fn age_at(time: Size) -> Int { head_start + time * steps_per_second }
+
+pub fn is_on_a_second(planet: Planet) -> Bool { planet.age % steps_per_second == 0 }
+
+fn Second.new(time: Size, planet: Planet, settings: Settings) -> Second {
+  Second {
+    figures: Figures(planet.mantle),
+    means: Frozen.of(layer_means(planet.mantle)),
+    moment: if time % seconds_between_moments == 0 {
+      Frozen.of(Snapshot { planet, settings })
+    } else {
+      none
+    },
+  }
+}
+
+// Every fifth second is a moment, whose planet is of that very time and has that second's figures.
+spec fn belongs_at(second: Second, time: Int) -> Bool {
+  if second.moment is some(moment) {
+    time % 5 == 0
+      and moment.planet.age == 180 + time * 30
+      and are_true_of(second.figures, moment.planet.mantle)
+  } else {
+    time % 5 != 0
+  }
+}
+
+// `first` is the time of the first of the seconds.
+pub type Record { pub readonly first: Size, pub readonly seconds: List<Second> }
+  // It never holds more than five minutes, and it always has a moment.
+  claim (5 - @first % 5) % 5 < @seconds.size <= 301
+  claim every k in 0..@seconds.size { belongs_at(@seconds[k], @first + k) }
+
+pub fn Record.new(planet: Planet, settings: Settings) -> Record {
+  require planet.age == head_start
+
+  Record { first: 0, seconds: [Second(0, planet, settings)] }
+}
+
+pub fn Record.latest(self) -> Size { @first + @seconds.size - 1 }
+
+pub fn Record.at(self, time: Int) -> read Second {
+  require @first <= time <= @latest()
+
+  @seconds[time - @first]
+}
+
+pub fn Record.has_moment(self, time: Int) -> Bool {
+  @first <= time <= @latest() and time % seconds_between_moments == 0
+}
+
+pub fn Record.moment_at(self, time: Int) -> Frozen<Snapshot> {
+  require @has_moment(time)
+  claim result.planet.age == 180 + time * 30
+  claim are_true_of(@at(time).figures, result.planet.mantle)
+  claim never panics
+
+  @at(time).moment else panic("every fifth second is a moment")
+}
+
+// Of two that are equally near, this gives the later.
+pub fn Record.moment_nearest(self, time: Int) -> Size {
+  claim @has_moment(result)
+  claim every other: Size {
+    if @has_moment(other) { (result - time).abs() <= (other - time).abs() }
+  }
+
+  gap = seconds_between_moments
+  (oldest, newest) = (@first.ceil_div(gap) * gap, @latest() / gap * gap)
+  (time.clamp(oldest, newest) + gap / 2) / gap * gap
+}
+
+// Adds the next second, given the planet just after the step that reached it.
+pub fn Record.add(edit self, planet: Planet, settings: Settings) {
+  require planet.age == age_at(@latest() + 1)
+  claim @latest() == old @latest() + 1 and @first == max(old @first, @latest() - 300)
+  claim are_true_of(@at(@latest()).figures, planet.mantle)
+  claim if @at(@latest()).moment is some(moment) {
+    identical(moment.planet, planet) and moment.settings == settings
+  }
+
+  claim every time in @first..@latest() { identical(@at(time), (old self).at(time)) }
+
+  next = Second(@latest() + 1, planet, settings)
+  if @seconds.size > longest_span {
+    _ = @seconds.remove(0)
+    @first += 1
+  }
+
+  @seconds.push(next)
+}
