@@ -7,11 +7,11 @@ main.dark { --secondary: #151d38; --muted: #151d38; --accent: #22305a; --popover
 main button[aria-pressed=true] { background: #2a4a80; color: white; }
 html, body { height: 100%; overflow: hidden; background: #03040c; }
 
-main { display: grid; grid-template: 100dvh / minmax(0, 1fr) 340px; }
+main { --panel-width: 340px; --timeline-height: 200px; position: relative; height: 100dvh; display: grid; grid-template: 100% / minmax(0, 1fr) var(--panel-width); }
 
 /* The stage */
 
-.stage { position: relative; overflow: clip; user-select: none; }
+.stage { position: relative; margin-bottom: var(--timeline-height); overflow: clip; user-select: none; }
 .stage canvas { position: absolute; inset: 0; width: 100%; height: 100%; touch-action: none; cursor: crosshair; }
 .stage canvas:focus-visible { outline: 2px solid #a8e2ff; outline-offset: -2px; }
 
@@ -36,7 +36,7 @@ canvas:focus-visible + #stage-keys { display: block; }
 aside {
   display: flex;
   flex-direction: column;
-  gap: 1.1rem;
+  gap: 0.7rem;
   padding: 1rem;
   overflow-y: auto;
   background: #070b1a;
@@ -44,18 +44,31 @@ aside {
 }
 
 aside:has(.in-sight) { scroll-padding-block: 3.5rem; }
-aside section { display: grid; gap: 0.5rem; }
+aside section { display: grid; gap: 0.35rem; }
 aside h2 { display: flex; justify-content: space-between; align-items: baseline; font-size: 0.95rem; }
 aside h2 small { font-weight: 400; }
 aside .segmented { display: flex; width: 100%; }
 aside .segmented button { flex: 1; }
-.legend { min-height: 2.8em; margin: 0; font-size: 0.82rem; line-height: 1.4; }
+.lenses { grid-template-columns: auto 1fr; align-items: center; column-gap: 0.8rem; }
+.legend { grid-column: 1 / -1; min-height: 2.8em; margin: 0; font-size: 0.82rem; line-height: 1.4; }
 .button-row { display: grid; grid-template-columns: repeat(3, 1fr); gap: 4px; }
 .slider { display: grid; grid-template-columns: 5.6rem minmax(0, 1fr) 2.6rem; align-items: center; gap: 0.4rem; }
 .slider .number { text-align: right; color: var(--muted-foreground); }
 
+/* A phone has no room for the timeline under the planet, so there it scrolls with the panel. */
+@media (max-width: 700px) and (orientation: portrait), (max-height: 500px) and (orientation: landscape) {
+  .stage { margin-bottom: 0; }
+  aside .timeline { position: static; flex: none; width: auto; margin: -1rem -1rem 0; border-width: 0 0 1px; }
+}
+
+/* A tall one can show the whole chart under the planet, so the timeline comes after that. */
+@media (max-width: 700px) and (orientation: portrait) and (min-height: 780px) {
+  aside .timeline { order: 1; margin-top: 0; border-width: 1px 0; }
+  aside > :nth-last-child(-n + 3) { order: 2; }
+}
+
 @media (max-width: 700px) and (orientation: portrait) {
-  main { height: 100dvh; grid-template: min(135vw, 62dvh) minmax(0, 1fr) / 100%; }
+  main { grid-template: min(135vw, 62dvh) minmax(0, 1fr) / 100%; }
   aside { border-left: 0; border-top: 1px solid #1b2440; }
   .stage hgroup { top: 0.4rem; left: 0.5rem; padding: 0.15rem 0.4rem; }
   .stage h1 { font-size: 1.25rem; }

@@ -8,6 +8,7 @@ import ./page/lens_picker { LensPicker }
 import ./page/readings { Ledger, Weather }
 import ./page/show { Show }
 import ./page/stage { Stage }
+import ./page/timeline { Timeline }
 import ./page/zoom { ZoomButton }
 import ./planet/planet { Planet }
 import ./rules/mantle { Mantle }
@@ -32,6 +33,7 @@ view Page() {
       <footer><Tools/><ZoomButton/></footer>
     </div>
     <aside>
+      <Timeline/>
       <ChartEditor/>
       <ClimateControls/>
       <LensPicker/>

@@ -4,7 +4,7 @@ import test_tabs { BrowserTab, TestColor, css, open_blank_tab, wait }
 import ./planet/planet { Planet }
 import ./rules/chart { Chart, Tile, Verdict, columns, rows }
 
-// The panel leaves a stage of 900 by 600, where the whole planet is drawn around this center, at
+// The panel and the timeline leave a stage of 900 by 600, where the whole planet is drawn around this center, at
 // this radius.
 const center_x = 450.0
 const center_y = 300.0
@@ -13,7 +13,7 @@ const radius = 264.0
 pub fn open_world() -> BrowserTab {
   tab = open_blank_tab()
   tab.add_gpu()
-  tab.resize(1240, 600)
+  tab.resize(1240, 800)
   tab.set_frame_rate(10)
   tab.set_gpu_drawing(false)
   tab.visit("/")
@@ -146,4 +146,25 @@ pub fn is_on_screen(tab: BrowserTab, target: Str) -> Bool {
   (box, screen) = (tab.bounding_box(target), tab.bounding_box(css("html")))
   0.0 <= box.x <= screen.width - box.width + 0.5
     and 0.0 <= box.y <= screen.height - box.height + 0.5
+}
+
+// What the timeline says: the clock, and then the two figures.
+pub fn figures(tab: BrowserTab) -> List<Text> { tab.texts(css(".clock, .figure")) }
+
+pub fn clock(tab: BrowserTab) -> Text { figures(tab)[0] }
+
+// Hurries a paused planet on, and pauses it again. Each frame is a tenth of a second and nine steps,
+// so this stops up to three tenths of a second late.
+pub fn hurry(tab: BrowserTab, time: Duration) {
+  tab.press("f")
+  wait(100ms * time.ms().ceil_div(300))
+  tab.press("p")
+}
+
+// The first planet of a fresh page, paused at 0:00.
+pub fn open_paused() -> BrowserTab {
+  tab = open_world()
+  tab.click("Pause")
+  wait(400ms)
+  tab
 }

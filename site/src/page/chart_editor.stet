@@ -23,7 +23,7 @@ var has_stroke_painted = false
 pub live current = @history.now.chart
 
 // This is none once the viewer has drawn on it.
-live preset: Preset? = if @history.now.origin is :ready_made(chosen) { chosen } else { none }
+pub live preset: Preset? = if @history.now.origin is :ready_made(chosen) { chosen } else { none }
 
 fn ready_made(chosen: Preset) -> Version {
   Version { chart: chosen.chart(), origin: :ready_made(chosen) }

@@ -15,8 +15,8 @@ pub var pace: Pace = if Window.matches_media("(prefers-reduced-motion: reduce)")
 pub var planet_number: Size = 0
 
 // These are percentages of the usual.
-var sky = 100
-var core = 100
+pub var sky = 100
+pub var core = 100
 
 pub live forcing = Climate { sky: F64(@sky) / 100.0, core: F64(@core) / 100.0 }
 

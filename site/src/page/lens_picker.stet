@@ -18,7 +18,7 @@ table legend_for(choice: Lens) -> Str {
 }
 
 pub view LensPicker() {
-  <section aria-labelledby="lens-title">
+  <section class="lenses" aria-labelledby="lens-title">
     <h2 id="lens-title">"View"</h2>
     <div class="segmented" role="group" aria-labelledby="lens-title">
       for choice in Lens.all {

@@ -81,7 +81,7 @@ test "the chart's view shows each cell's verdict right down to the core" {
   tab.click("Chart")
 
   // This doubles the stage. At its usual size, the core's soft edge covers half of the last layer.
-  tab.resize(2140, 1200)
+  tab.resize(2140, 1400)
   watch(tab)
   shown = visible_chart(tab)
   var forming = 0

@@ -10,7 +10,7 @@
   flex: none;
   box-sizing: content-box;
   height: 2.8em;
-  margin: -1.1rem -1rem;
+  margin: -0.7rem -1rem;
   padding: 0.5rem 1rem;
   font-size: 0.82rem;
   line-height: 1.4;

@@ -8,11 +8,13 @@ import ../picture/scene { Scene }
 import ../picture/viewpoint { Viewpoint }
 import ../planet/climate { steps_per_second }
 import ../planet/planet { Planet }
+import ../record/record { is_on_a_second }
 import ./chart_editor
 import ./controls
 import ./finger
 import ./hand
 import ./lens_picker
+import ./past
 import ./readings
 import ./zoom
 
@@ -36,7 +38,9 @@ pub type Show {
 pub fn Show.new(number: Size) -> Show {
   claim before Planet.step(_, used) { used == old chart_editor.history.now.chart }
 
-  Show { planet: Planet.stirring(chart_editor.current, number), viewpoint: zoom.goal }
+  planet = Planet.stirring(chart_editor.current, number)
+  past.begin(planet)
+  Show { planet, viewpoint: zoom.goal }
 }
 
 // In CSS pixels.
@@ -67,7 +71,10 @@ fn Show.advance(edit self, edit scene: Scene, seconds: F64) {
   @steps_due += steps
   whole_steps = @steps_due.to_int_clamped(0, 100)
   @steps_due -= F64(whole_steps)
-  for _ in 0..whole_steps { @planet.step(chart_editor.current, controls.forcing) }
+  for _ in 0..whole_steps {
+    @planet.step(chart_editor.current, controls.forcing)
+    if is_on_a_second(@planet) { past.add_second(@planet) }
+  }
 
   // A paused planet can still be touched.
   if whole_steps > 0 or controls.pace == :paused {

@@ -1,0 +1,25 @@
+// The record of the planet that's on the page. It's kept apart from the GPU, which may be lost.
+import ../planet/planet { Planet }
+import ../record/record { Record, Settings }
+import ./chart_editor
+import ./controls
+
+// This is none until there's a planet.
+pub var kept: Record? = none
+
+// What the clock says, in seconds.
+pub live time: Size = @kept?.latest() else 0
+
+live settings = Settings {
+  chart: chart_editor.current,
+  preset: chart_editor.preset,
+  sky: controls.sky,
+  core: controls.core,
+}
+
+pub fn begin(planet: Planet) { @kept = Record(planet, @settings) }
+
+pub fn add_second(planet: Planet) {
+  now = @settings
+  if edit @kept is some(record) { record.add(planet, now) }
+}

@@ -1,0 +1,36 @@
+// The timeline: the clock, the two figures, and a picture of the record.
+import ../record/figures { Figures }
+import ./past
+
+fn clock_text(time: Int) -> Text { "{time / 60}:{(time % 60).zero_pad(2)}" }
+
+fn diamond_text(figures: Figures) -> Text { "{figures.diamond / 10}.{figures.diamond % 10}%" }
+
+fn heat_text(figures: Figures) -> Text { "{figures.deep_heat.with_commas()} K" }
+
+expect [0, 59, 322, 3600].map(clock_text) == ["0:00", "0:59", "5:22", "60:00"]
+
+expect [0, 80, 1000].map(diamond => diamond_text(Figures { diamond, deep_heat: 0 }))
+  == ["0.0%", "8.0%", "100.0%"]
+
+pub view Timeline() {
+  <section class="timeline" aria-label="Timeline">
+    <header>
+      <p class="when"><span class="clock" role="timer">{clock_text(past.time)}</span></p>
+      if past.kept is some(record) {
+        figures = record.at(past.time).figures
+        <dl>
+          <Figure name="Carbon as diamond" now={diamond_text(figures)}/>
+          <Figure name="Heat of lowest 8 layers" now={heat_text(figures)}/>
+        </dl>
+      }
+    </header>
+  </section>
+}
+
+view Figure(name: Str, now: Str) {
+  <div>
+    <dt>{name}</dt>
+    <dd><span class="figure">{now}</span></dd>
+  </div>
+}
