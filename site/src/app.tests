@@ -59,14 +59,14 @@ test "a phone has room for the planet, its buttons and the whole chart" {
   tab.resize(390, 800)
   tab.visit("/")
   expect not tab.overflows_horizontally(css("aside"))
-  (stage, chart) = (tab.bounding_box(css("canvas")), tab.bounding_box(css(".chart")))
+  (stage, chart) = (tab.bounding_box(css(".stage canvas")), tab.bounding_box(css(".chart")))
   expect stage.width == 390.0 and stage.height >= 390.0
   expect stage.y + stage.height <= chart.y and chart.y + chart.height <= 800.0
 }
 
 // The share of the whole planet, clouds and all, that has words or buttons over it.
 fn covered_share(tab: BrowserTab) -> F64 {
-  stage = tab.bounding_box(css("canvas"))
+  stage = tab.bounding_box(css(".stage canvas"))
   boxes = tab.bounding_boxes(css(".stage :not(canvas, .mark, footer, .tools)"))
   radius = min(stage.width, stage.height) * 0.44 * 1.055
   points = List
@@ -83,14 +83,14 @@ fn covered_share(tab: BrowserTab) -> F64 {
 test "a phone held sideways shows nine tenths of the planet, with its controls in reach" {
   set_time_limit(10m)
   tab = open_phone(667, 375)
-  stage = tab.bounding_box(css("canvas"))
+  stage = tab.bounding_box(css(".stage canvas"))
   expect stage.width >= 327.0 and stage.height == 375.0
   tap_planet(tab, (0.7, 3.0))
   wait(400ms)
   expect tab.has_text(css(".cell-reading"), "GPa") and is_on_screen(tab, css(".cell-reading"))
   expect covered_share(tab) <= 0.1
 
-  tab.press_in(css("canvas"), "left")
+  tab.press_in(css(".stage canvas"), "left")
   expect tab.is_visible(css("#stage-keys")) and covered_share(tab) <= 0.1
 
   for tool in ["Warm", "Stir", "Cool"] {
@@ -114,7 +114,7 @@ test "five sideways phones show nine tenths of the planet, with any hint and the
   expect tab.is_visible("Autumn. Heavy diamond rain, over a carbon-rich layer.")
   for (width, height) in [(667, 375), (640, 360), (740, 360), (844, 390), (932, 430)] {
     tab.resize(width, height)
-    stage = tab.bounding_box(css("canvas"))
+    stage = tab.bounding_box(css(".stage canvas"))
     expect stage.width >= F64(width - 340) and stage.height == F64(height)
     expect not tab.overflows_horizontally(css("aside"))
     for tool in ["Cool", "Warm", "Stir"] {

@@ -4,8 +4,8 @@ import test_tabs { BrowserTab, TestColor, css, open_blank_tab, wait }
 import ./planet/planet { Planet }
 import ./rules/chart { Chart, Tile, Verdict, columns, rows }
 
-// The panel and the timeline leave a stage of 900 by 600, where the whole planet is drawn around this center, at
-// this radius.
+// The panel and the timeline leave a stage of 900 by 600, where the whole planet is drawn around
+// this center, at this radius.
 const center_x = 450.0
 const center_y = 300.0
 const radius = 264.0
@@ -36,7 +36,7 @@ pub fn pixel_at(out: F64, hour: F64) -> (F64, F64) {
 
 pub fn color_at(tab: BrowserTab, out: F64, hour: F64) -> TestColor {
   (x, y) = pixel_at(out, hour)
-  tab.color_at(css("canvas"), x, y)
+  tab.color_at(css(".stage canvas"), x, y)
 }
 
 // Colors that are evenly spaced along an arc, between two hours.
@@ -55,7 +55,7 @@ pub fn is_diamond(color: TestColor) -> Bool { color.g > 150 and color.b > 170 }
 
 pub fn point_at(tab: BrowserTab, out: F64, hour: F64) {
   (x, y) = pixel_at(out, hour)
-  tab.point_at(css("canvas"), x, y)
+  tab.point_at(css(".stage canvas"), x, y)
 }
 
 // The carbon that the page lists as diamond, as dissolved and in total.
@@ -131,14 +131,14 @@ pub fn open_phone(width: Int, height: Int) -> BrowserTab {
 
 // Like `pixel_at`, for a stage of any size. `spot` is an `out` and an `hour`.
 pub fn pixel_on(tab: BrowserTab, spot: (F64, F64)) -> (F64, F64) {
-  stage = tab.bounding_box(css("canvas"))
+  stage = tab.bounding_box(css(".stage canvas"))
   (far, angle) = (spot.0 * min(stage.width, stage.height) * 0.44, spot.1 / 12.0 * tau)
   (stage.width / 2.0 + angle.sin() * far, stage.height / 2.0 - angle.cos() * far)
 }
 
 pub fn tap_planet(tab: BrowserTab, spot: (F64, F64)) {
   (x, y) = pixel_on(tab, spot)
-  tab.finger_down(css("canvas"), x, y)
+  tab.finger_down(css(".stage canvas"), x, y)
   tab.finger_up()
 }
 
@@ -153,8 +153,8 @@ pub fn figures(tab: BrowserTab) -> List<Text> { tab.texts(css(".clock, .figure")
 
 pub fn clock(tab: BrowserTab) -> Text { figures(tab)[0] }
 
-// Hurries a paused planet on, and pauses it again. Each frame is a tenth of a second and nine steps,
-// so this stops up to three tenths of a second late.
+// Hurries a paused planet on, and pauses it again. Each frame is a tenth of a second and nine
+// steps, so this stops up to three tenths of a second late.
 pub fn hurry(tab: BrowserTab, time: Duration) {
   tab.press("f")
   wait(100ms * time.ms().ceil_div(300))
@@ -167,4 +167,11 @@ pub fn open_paused() -> BrowserTab {
   tab.click("Pause")
   wait(400ms)
   tab
+}
+
+// The timeline's color for a layer in a second, while it spans the first minute.
+pub fn layer_color(tab: BrowserTab, time: Int, layer: Int) -> TestColor {
+  (plot, picture) = (tab.bounding_box(css(".layers")), tab.bounding_box(css(".layers canvas")))
+  x = plot.x + plot.width * F64(time) / 60.0 - picture.x
+  tab.color_at(css(".layers canvas"), x, picture.height * (F64(layer) + 0.5) / 48.0)
 }

@@ -10,7 +10,7 @@ fn reading(tab: BrowserTab) -> List<Text> { tab.texts(css(".cell-reading p")) }
 
 fn point_mouse_at(tab: BrowserTab, spot: (F64, F64)) {
   (x, y) = pixel_on(tab, spot)
-  tab.point_at(css("canvas"), x, y)
+  tab.point_at(css(".stage canvas"), x, y)
 }
 
 fn play(tab: BrowserTab, time: Duration) {
@@ -64,8 +64,8 @@ fn is_marked(tab: BrowserTab, spot: (F64, F64)) -> Bool {
 
 fn slide(tab: BrowserTab, from: (F64, F64), to: (F64, F64)) {
   (start, end) = (pixel_on(tab, from), pixel_on(tab, to))
-  tab.finger_down(css("canvas"), start.0, start.1)
-  tab.finger_move(css("canvas"), end.0, end.1)
+  tab.finger_down(css(".stage canvas"), start.0, start.1)
+  tab.finger_move(css(".stage canvas"), end.0, end.1)
 }
 
 // What may come after a finger has tapped a cell. A new planet is last, since it has no twin.
@@ -115,10 +115,10 @@ fn Sequel.happen(self, tab: BrowserTab) -> Outcome {
     }
     :pinch => {
       (x, y) = pixel_on(tab, other)
-      tab.finger_down(css("canvas"), x, y)
-      tab.finger_down(css("canvas"), x - 20.0, y, finger: 2)
+      tab.finger_down(css(".stage canvas"), x, y)
+      tab.finger_down(css(".stage canvas"), x - 20.0, y, finger: 2)
       tab.finger_up()
-      tab.finger_move(css("canvas"), x - 30.0, y, finger: 2)
+      tab.finger_move(css(".stage canvas"), x - 30.0, y, finger: 2)
       tab.finger_up(finger: 2)
     }
     :new_planet => tab.tap("New planet")
@@ -130,7 +130,7 @@ fn Sequel.happen(self, tab: BrowserTab) -> Outcome {
       tab.pointer_up()
       tab.hover("Glow")
     }
-    :arrow_key => tab.press_in(css("canvas"), "left")
+    :arrow_key => tab.press_in(css(".stage canvas"), "left")
   }
 
   match self {
@@ -197,7 +197,7 @@ test "the mark stays on its cell as the planet turns and the picture zooms" {
   wait(2s)
   mark = tab.bounding_box(css(".mark"))
   expect reading(tab) == before and not is_marked(tab, middle_of(10, 14, 60))
-  tab.point_at(css("canvas"), mark.x + mark.width / 2.0, mark.y + mark.height / 2.0)
+  tab.point_at(css(".stage canvas"), mark.x + mark.width / 2.0, mark.y + mark.height / 2.0)
   wait(400ms)
   expect reading(tab) == before
 }

@@ -164,7 +164,7 @@ test "a tap on the blank stage, while the GPU is missing, isn't felt when it's b
 test "the keyboard can read a cell and cool it" {
   set_time_limit(10m)
   tab = open_still_world()
-  tab.press_in(css("canvas"), "down")
+  tab.press_in(css(".stage canvas"), "down")
   wait(400ms)
   before = probed_heat(tab)
   tab.press("enter")
@@ -186,10 +186,10 @@ test "with every tool, the keyboard leaves the same planet and reading as the mo
       ("right", 450.0, 110.0),
     ] {
       if uses_keys {
-        tab.press_in(css("canvas"), key)
+        tab.press_in(css(".stage canvas"), key)
         if k == 0 { tab.key_down("enter") }
       } else {
-        tab.point_at(css("canvas"), x, y)
+        tab.point_at(css(".stage canvas"), x, y)
         if k == 0 { tab.pointer_down() }
       }
 
@@ -212,7 +212,7 @@ test "with every tool, the keyboard leaves the same planet and reading as the mo
 test "the keyboard zooms in on the cell under the hand, and lets go of it on leaving" {
   set_time_limit(10m)
   tab = open_still_world()
-  for _ in 0..9 { tab.press_in(css("canvas"), "left") }
+  for _ in 0..9 { tab.press_in(css(".stage canvas"), "left") }
   wait(400ms)
   before = probed_heat(tab)
   for _ in 0..3 { tab.press("+") }
@@ -234,13 +234,13 @@ test "a finger's tap cools the planet, but a pinch doesn't" {
   set_time_limit(10m)
   tab = open_still_world()
   (before, (x, y)) = (heat_at(tab, 0.7, 3.0), pixel_at(0.7, 3.0))
-  tab.finger_down(css("canvas"), x, y)
-  tab.finger_down(css("canvas"), x + 20.0, y, finger: 2)
+  tab.finger_down(css(".stage canvas"), x, y)
+  tab.finger_down(css(".stage canvas"), x + 20.0, y, finger: 2)
   wait(500ms)
   for finger in [1, 2] { tab.finger_up(finger: finger) }
   expect heat_at(tab, 0.7, 3.0) == before
 
-  tab.finger_down(css("canvas"), x, y)
+  tab.finger_down(css(".stage canvas"), x, y)
   tab.finger_up()
   expect heat_at(tab, 0.7, 3.0) < before - 500.0
 }
@@ -249,6 +249,6 @@ test "the right button, which looks around, doesn't touch the planet" {
   set_time_limit(10m)
   tab = open_still_world()
   before = heat_at(tab, 0.7, 3.0)
-  tab.right_click(css("canvas"))
+  tab.right_click(css(".stage canvas"))
   expect heat_at(tab, 0.7, 3.0) == before
 }

@@ -90,7 +90,7 @@ test "the chart's view shows each cell's verdict right down to the core" {
     forms = shown.at(twin.mantle.columns[sector].tiles()[layer]) == :form
     (out, hour) = middle_of(sector, layer, 0)
     (x, y) = pixel_at(out, hour)
-    expect (tab.color_at(css("canvas"), x * 2.0, y * 2.0).b > 125) == forms
+    expect (tab.color_at(css(".stage canvas"), x * 2.0, y * 2.0).b > 125) == forms
     if forms { forming += 1 }
   }
 

@@ -1,8 +1,9 @@
 // The timeline: the clock, the two figures, and a picture of the record.
 import ../record/figures { Figures }
 import ./past
+import ./timeline_plot { Key, Plot }
 
-fn clock_text(time: Int) -> Text { "{time / 60}:{(time % 60).zero_pad(2)}" }
+pub fn clock_text(time: Int) -> Text { "{time / 60}:{(time % 60).zero_pad(2)}" }
 
 fn diamond_text(figures: Figures) -> Text { "{figures.diamond / 10}.{figures.diamond % 10}%" }
 
@@ -25,6 +26,10 @@ pub view Timeline() {
         </dl>
       }
     </header>
+    if past.kept is some(record) {
+      <Plot record={record}/>
+      <Key/>
+    }
   </section>
 }
 

@@ -21,7 +21,7 @@ fn report(season: Season, falling: F64, landed: F64, deep: F64) -> Text {
   "{name_of(season)}. {rainfall(falling)}{layer}."
 }
 
-table name_of(season: Season) -> Str {
+pub table name_of(season: Season) -> Str {
   :autumn => "Autumn"
   :winter => "Winter"
   :spring => "Spring"

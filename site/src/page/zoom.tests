@@ -13,11 +13,11 @@ test "a close-up has the clouds at the top and the core at the bottom, until the
   tab = open_world()
   tab.click("Close up")
   watch(tab, 2s)
-  expect is_cloud(tab.color_at(css("canvas"), 450.0, 47.0))
-  expect is_core(tab.color_at(css("canvas"), 450.0, 590.0))
+  expect is_cloud(tab.color_at(css(".stage canvas"), 450.0, 47.0))
+  expect is_core(tab.color_at(css(".stage canvas"), 450.0, 590.0))
   expect tab.is_visible("Whole planet")
 
-  for _ in 0..10 { tab.scroll_by(css("canvas"), 0.0, 200.0) }
+  for _ in 0..10 { tab.scroll_by(css(".stage canvas"), 0.0, 200.0) }
   watch(tab, 2s)
   expect is_core(color_at(tab, 0.0, 0.0)) and is_cloud(color_at(tab, 1.04, 9.0))
   expect tab.is_visible("Close up")
@@ -29,8 +29,8 @@ test "a pinch zooms in" {
   tab.add_touch_screen()
   tab.resize(390, 800)
   tab.visit("/")
-  tab.finger_down(css("canvas"), 170.0, 150.0)
-  tab.finger_down(css("canvas"), 220.0, 150.0, finger: 2)
-  tab.finger_move(css("canvas"), 320.0, 150.0, finger: 2)
+  tab.finger_down(css(".stage canvas"), 170.0, 150.0)
+  tab.finger_down(css(".stage canvas"), 220.0, 150.0, finger: 2)
+  tab.finger_move(css(".stage canvas"), 320.0, 150.0, finger: 2)
   expect tab.is_visible("Whole planet")
 }

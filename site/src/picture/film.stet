@@ -19,9 +19,12 @@ pub fn develop(take frame: Frame, scene: Texture) {
   })
 
   frame.render_to_screen(black, (edit pass) => pass.fill(pixel => {
-    light = scene.sample(pixel.uv).rgb() + pixel.sample(glow, pixel.uv).rgb() * 0.3
-    light.map(amount => (1 - exp(max(amount, 0) * -1.45)).pow(1.12))
+    expose(scene.sample(pixel.uv).rgb() + pixel.sample(glow, pixel.uv).rgb() * 0.3)
   }))
+}
+
+pub fn expose(light: Rgb) -> Rgb {
+  light.map(amount => (1 - exp(max(amount, 0) * -1.45)).pow(1.12))
 }
 
 // Farther samples come from blurrier copies, so that a point of light doesn't make a pattern.

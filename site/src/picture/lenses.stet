@@ -20,13 +20,14 @@ pub fn Lens.color_at(self, place: Vec2, maps: Maps, marbling: Marbling) -> Rgb {
 const top_temperature = F32(resting_temperature(0))
 const layer_step = F32(resting_temperature(1) - resting_temperature(0))
 
-fn heat_color(kelvins: F32) -> Rgb {
-  color = rgb(0.002, 0.01, 0.08)
+fn heat_color(kelvins: F32) -> Rgb { heat_light(kelvins) * contour(kelvins / 500) }
+
+pub fn heat_light(kelvins: F32) -> Rgb {
+  rgb(0.002, 0.01, 0.08)
     .mix(rgb(0.01, 0.12, 0.3), smoothstep(500, 2000, kelvins))
     .mix(rgb(0.25, 0.03, 0.2), smoothstep(2000, 3300, kelvins))
     .mix(rgb(0.9, 0.15, 0.02), smoothstep(3300, 4600, kelvins))
     .mix(rgb(1.8, 1.4, 0.5), smoothstep(4600, 6500, kelvins))
-  color * contour(kelvins / 500)
 }
 
 fn carbon_color(fraction: F32) -> Rgb {

@@ -1,0 +1,31 @@
+/* The axes line up with the layers, between the seasons above and the times below. */
+.graph { --above: 15px; --below: 16px; display: grid; grid-template: 100% / 1rem minmax(0, 1fr) 1.9rem; color: var(--muted-foreground); font-size: 0.7rem; line-height: 1; }
+.plot { position: relative; display: grid; grid-template: var(--above) minmax(0, 1fr) var(--below) / 100%; }
+.depth-axis, .diamond-axis { margin: var(--above) 0 var(--below); }
+.depth-axis { writing-mode: vertical-lr; text-align: center; }
+.diamond-axis { display: flex; flex-direction: column; justify-content: space-between; color: #dff4ff; text-align: right; }
+
+.seasons { display: flex; margin-bottom: 2px; }
+.seasons span { overflow: hidden; border-bottom: 2px solid; text-indent: 3px; line-height: 11px; }
+.seasons .autumn { color: #e0a070; }
+.seasons .winter { color: #8fb8f0; }
+.seasons .spring { color: #86cfa4; }
+.seasons .summer { color: #e6d27a; }
+
+.layers { position: relative; overflow: hidden; border-radius: 0 0 4px 4px; background: #03040c; box-shadow: 0 0 0 1px #1b2440; }
+.layers canvas { position: absolute; max-width: none; height: 100%; }
+.layers svg { position: absolute; width: 100%; height: calc(100% - 2px); top: 1px; overflow: visible; }
+.layers polyline { fill: none; stroke-linejoin: round; stroke-linecap: round; vector-effect: non-scaling-stroke; }
+.casing { stroke: #03040c99; stroke-width: 4; }
+.diamond-line { stroke: #eaf8ff; stroke-width: 1.6; }
+
+.ticks { position: relative; }
+.ticks span { position: absolute; bottom: 0; padding-top: 4px; translate: -50%; background: linear-gradient(#4a5878, #4a5878) top / 1px 3px no-repeat; }
+
+.key { display: flex; gap: 0 min(1.1rem, 2cqw); margin: 0; padding: 0; overflow: hidden; list-style: none; color: var(--muted-foreground); font-size: 0.7rem; line-height: 1.2; }
+.key li { display: flex; align-items: center; gap: 0.3em; margin: 0; }
+.key i { width: min(1.6rem, 3.5cqw); }
+.key .ramp { height: 7px; border-radius: 2px; }
+.key .rich { background: linear-gradient(to right, #1c1f63, #14767f, #4fbb62, #f2f29b); }
+.key .hot { background: linear-gradient(to right, #1560a0, #8a2c80, #d86020, #f5eebb); }
+.key .stroke { border-top: 2px solid #eaf8ff; }

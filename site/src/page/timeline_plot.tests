@@ -1,0 +1,61 @@
+import test_tabs
+import test_tabs { css }
+import ../helpers { hurry, layer_color, open_paused }
+import ../picture/film
+import ../picture/lenses
+import ../planet/planet { Planet }
+import ../planet/presets { Preset }
+import ../rules/cell { Cell }
+
+with test_tabs
+
+fn means(planet: Planet, value: fn(Cell) -> Int) -> List<Int> {
+  List.filled_by(48, layer => planet.mantle.columns.sum(column => value(column.cells[layer])) / 256)
+}
+
+test "each layer is colored by its heat in the Heat view, and otherwise by its carbon" {
+  set_time_limit(10m)
+  tab = open_paused()
+  hurry(tab, 3s)
+  var twin = Planet.stirring(Preset.showers.chart(), 0)
+  var shades = List<(Int, Int)>()
+  for time in 0..=3 {
+    tab.click("Heat")
+    for layer, heat in means(twin, cell => cell.heat) {
+      if layer % 8 != 7 { continue }
+      light = film.expose(lenses.heat_light(F32(heat) / 1000)).to_srgb() * 255
+      shown = layer_color(tab, time, layer)
+      for (wanted, found) in [(light.r, shown.r), (light.g, shown.g), (light.b, shown.b)] {
+        expect (wanted - F32(found)).abs() < 8
+      }
+    }
+
+    tab.click(["Glow", "Carbon", "Chart", "Glow"][time])
+    for layer, carbon in means(twin, cell => cell.carbon()) {
+      if layer % 8 == 7 { shades.push((carbon, layer_color(tab, time, layer).g)) }
+    }
+
+    for _ in 0..30 { twin.step(Preset.showers.chart()) }
+  }
+
+  greens = shades.sorted().map(((_, green)) => green)
+  expect greens == greens.sorted() and greens[23] > greens[0] + 60
+}
+
+test "the diamond's line, the seasons and the times are where the scales say" {
+  set_time_limit(10m)
+  tab = open_paused()
+  hurry(tab, 5s)
+  plot = tab.bounding_box(css(".layers"))
+  expect tab.texts(css(".diamond-axis span")) == ["10%", "0%"]
+    and tab.has_text(css(".key"), "Diamond")
+  points = (tab.attribute(css(".diamond-line"), "points") else "").split(' ').list()
+  expect points.size == 6 and points[0] == "0,23" and points[5] == "5,55"
+  expect tab.attribute(css(".layers svg"), "viewBox") == "0 0 60 100"
+
+  // The year was six seconds old at 0:00, and autumn ends at twenty.
+  expect tab.texts(css(".seasons span")) == ["Autumn", "Winter", "Spring"]
+  expect tab.bounding_box(css(".winter")).x.is_near(plot.x + plot.width * 14.0 / 60.0, 1.0)
+  tick = tab.bounding_box(css(".ticks span", text: "0:20"))
+  expect (tick.x + tick.width / 2.0).is_near(plot.x + plot.width / 3.0, 1.0)
+}
