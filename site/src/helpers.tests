@@ -175,3 +175,15 @@ pub fn layer_color(tab: BrowserTab, time: Int, layer: Int) -> TestColor {
   x = plot.x + plot.width * F64(time) / 60.0 - picture.x
   tab.color_at(css(".layers canvas"), x, picture.height * (F64(layer) + 0.5) / 48.0)
 }
+
+// The timeline's marks, such as "chart at 0:05", by kind and then by time.
+pub fn marks(tab: BrowserTab) -> List<Text> {
+  var found = List<Text>()
+  for k in 1..=tab.count(css(".deed")) {
+    mark = css(".deed:nth-child({k})")
+    kind = (tab.attribute(mark, "class") else "").replace("deed by-", "")
+    found.push("{kind} at {tab.attribute(mark, "data-time") else ""}")
+  }
+
+  found.sorted()
+}

@@ -6,6 +6,7 @@ import ../rules/chart { Chart, Tile, Verdict, columns, rows }
 import ./chart_brush { Spot }
 import ./chart_history { ChartHistory, Version, is_painted }
 import ./my_drawing
+import ./past
 import ./readings { CellReading }
 
 // The far ends of the axes.
@@ -39,6 +40,7 @@ fn choose(chosen: Preset) {
   if @preset == chosen { return }
   end_stroke()
   @history.change(ready_made(chosen))
+  past.mark(:chart)
 }
 
 fn return_to_drawing() {
@@ -46,6 +48,7 @@ fn return_to_drawing() {
   kept = my_drawing.kept else return
   end_stroke()
   @history.change(Version { chart: kept, origin: :kept })
+  past.mark(:chart)
 }
 
 // Returns whether any tile was altered.
@@ -56,9 +59,10 @@ fn paint(tiles: [Tile], joins_last_change: Bool) -> Bool {
 }
 
 fn paint_and_keep(tiles: [Tile], joins_last_change: Bool = false) -> Bool {
-  is_altered = paint(tiles, joins_last_change)
-  if is_altered { my_drawing.keep(@current) }
-  is_altered
+  if not paint(tiles, joins_last_change) { return false }
+  my_drawing.keep(@current)
+  past.mark(:chart)
+  true
 }
 
 pub fn undo() {
@@ -66,6 +70,7 @@ pub fn undo() {
   end_stroke()
   if @history.now.origin is :painted(replaced) { my_drawing.exchange(@current, replaced) }
   @history.undo()
+  past.mark(:chart)
 }
 
 pub fn redo() {
@@ -73,6 +78,7 @@ pub fn redo() {
   end_stroke()
   @history.redo()
   if @history.now.origin is :painted(replaced) { my_drawing.exchange(replaced, @current) }
+  past.mark(:chart)
 }
 
 pub table label_of(verdict: Verdict) -> Str {

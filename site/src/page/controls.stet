@@ -1,6 +1,7 @@
 // The controls for the planet as a whole: its climate, and how fast its time goes.
 import icons { Icon }
 import ../planet/climate { Climate }
+import ./past
 
 pub type Pace = paused | normal | fast
 
@@ -31,11 +32,17 @@ pub fn toggle(chosen: Pace) {
   @pace = if @pace == chosen { :normal } else { chosen }
 }
 
+fn set_climate(sky: Int, core: Int) {
+  if (sky, core) == (@sky, @core) { return }
+  (@sky, @core) = (sky, core)
+  past.mark(:climate)
+}
+
 pub view ClimateControls() {
   <section aria-labelledby="climate-title">
     <h2 id="climate-title">"Climate"</h2>
-    <Slider label="Sky cooling" percent={edit @sky}/>
-    <Slider label="Core heat" percent={edit @core}/>
+    <Slider label="Sky cooling" percent={@sky} on.slide={set_climate(value, @core)}/>
+    <Slider label="Core heat" percent={@core} on.slide={set_climate(@sky, value)}/>
     <div class="button-row">
       <button class="small" aria-pressed={@pace == :paused} on.click={toggle(:paused)}>
         <Icon name={icons.pause}/>"Pause"
@@ -48,10 +55,18 @@ pub view ClimateControls() {
   </section>
 }
 
-view Slider(label: Str, edit percent: Int) {
+view Slider(label: Str, percent: Int, on.slide: Int) {
   <div class="slider">
     <span>{label}</span>
-    <input type="range" aria-label={label} min="0" max="300" step="10" value={edit @percent}/>
-    <span class="number">"{@percent}%"</span>
+    <input
+      type="range"
+      aria-label={label}
+      min="0"
+      max="300"
+      step="10"
+      value={percent}
+      on.input={on.slide(value)}
+    />
+    <span class="number">"{percent}%"</span>
   </div>
 }

@@ -1,6 +1,6 @@
 // The record of the planet that's on the page. It's kept apart from the GPU, which may be lost.
 import ../planet/planet { Planet }
-import ../record/record { Record, Settings }
+import ../record/record { Deed, Record, Settings }
 import ./chart_editor
 import ./controls
 
@@ -22,4 +22,10 @@ pub fn begin(planet: Planet) { @kept = Record(planet, @settings) }
 pub fn add_second(planet: Planet) {
   now = @settings
   if edit @kept is some(record) { record.add(planet, now) }
+}
+
+pub fn mark(deed: Deed) {
+  // A hold is felt in every frame, and the timeline needn't be drawn again for each.
+  if @kept is some(record) and record.at(record.latest()).deeds.has(deed) { return }
+  if edit @kept is some(record) { record.mark(deed) }
 }

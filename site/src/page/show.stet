@@ -55,7 +55,11 @@ pub fn Show.play_frame(edit self, edit scene: Scene, canvas: HTMLCanvasElement, 
   camera = @viewpoint.camera(size_of(canvas), F32(@turn))
   finger.follow(camera)
 
-  for (touch, felt_for) in hand.take_touches(camera, seconds) { @planet.touch(touch, felt_for) }
+  for (touch, felt_for) in hand.take_touches(camera, seconds) {
+    @planet.touch(touch, felt_for)
+    if touch.is_on_mantle() { past.mark(:touch) }
+  }
+
   @advance(edit scene, seconds)
   @take_readings(camera, seconds)
   scene.draw(canvas, camera, @planet.seconds(), hand.halo(camera))

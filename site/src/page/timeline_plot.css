@@ -1,6 +1,6 @@
 /* The axes line up with the layers, between the seasons above and the times below. */
-.graph { --above: 15px; --below: 16px; display: grid; grid-template: 100% / 1rem minmax(0, 1fr) 1.9rem; color: var(--muted-foreground); font-size: 0.7rem; line-height: 1; }
-.plot { position: relative; display: grid; grid-template: var(--above) minmax(0, 1fr) var(--below) / 100%; }
+.graph { --above: 15px; --below: 27px; display: grid; grid-template: 100% / 1rem minmax(0, 1fr) 1.9rem; color: var(--muted-foreground); font-size: 0.7rem; line-height: 1; }
+.plot { position: relative; display: grid; grid-template: var(--above) minmax(0, 1fr) 12px 15px / 100%; }
 .depth-axis, .diamond-axis { margin: var(--above) 0 var(--below); }
 .depth-axis { writing-mode: vertical-lr; text-align: center; }
 .diamond-axis { display: flex; flex-direction: column; justify-content: space-between; color: #dff4ff; text-align: right; }
@@ -19,6 +19,13 @@
 .casing { stroke: #03040c99; stroke-width: 4; }
 .diamond-line { stroke: #eaf8ff; stroke-width: 1.6; }
 
+/* Each kind of deed has a lane of its own, so that one never hides another. */
+.deeds { position: relative; margin-top: 2px; border-radius: 2px; background: #ffffff0a; }
+.deed { position: absolute; min-width: 3px; height: 3.4px; translate: -50%; border-radius: 1px; }
+.by-chart { top: 0; background: #5cc4ff; }
+.by-climate { top: 3.3px; background: #ffa24d; }
+.by-touch { top: 6.6px; background: #ff7ac6; }
+
 .ticks { position: relative; }
 .ticks span { position: absolute; bottom: 0; padding-top: 4px; translate: -50%; background: linear-gradient(#4a5878, #4a5878) top / 1px 3px no-repeat; }
 
@@ -29,3 +36,9 @@
 .key .rich { background: linear-gradient(to right, #1c1f63, #14767f, #4fbb62, #f2f29b); }
 .key .hot { background: linear-gradient(to right, #1560a0, #8a2c80, #d86020, #f5eebb); }
 .key .stroke { border-top: 2px solid #eaf8ff; }
+.key [class^=by-] { width: 7px; height: 7px; border-radius: 1px; }
+.key .lead { margin-left: auto; }
+
+@container (width < 480px) {
+  .key .lead { display: none; }
+}

@@ -1,7 +1,7 @@
 // The picture of the record, with time across and the layers down.
 import browser
 import ../picture/strata
-import ../record/record { Record }
+import ../record/record { Deed, Record }
 import ../rules/column { layers }
 import ./lens_picker
 import ./timeline { clock_text }
@@ -30,6 +30,18 @@ pub view Plot(record: Record) {
           <polyline class="casing" points={points}/>
           <polyline class="diamond-line" points={points}/>
         </svg>
+      </div>
+      <div class="deeds">
+        for k, second in record.seconds key record.first + k {
+          for deed in second.deeds {
+            <i
+              class="deed by-{deed.name}"
+              data-time={clock_text(record.first + k)}
+              style.left="{@scale.percent(record.first + k)}%"
+              style.width="{@scale.width(1)}%"
+            ></i>
+          }
+        }
       </div>
       <div class="ticks">
         for time in @scale.ticks() {
@@ -70,6 +82,12 @@ view Layers(record: Record, scale: Scale) {
   ></canvas>
 }
 
+table label_of(deed: Deed) -> Str {
+  :chart   => "Chart"
+  :climate => "Climate"
+  :touch   => "Touch"
+}
+
 pub view Key() {
   <ul class="key">
     if lens_picker.lens == :heat {
@@ -78,5 +96,9 @@ pub view Key() {
       <li><i class="ramp rich"></i>"Carbon"</li>
     }
     <li><i class="stroke"></i>"Diamond"</li>
+    <li class="lead">"Your changes:"</li>
+    for deed in Deed.all {
+      <li><i class="by-{deed.name}"></i>{label_of(deed)}</li>
+    }
   </ul>
 }

@@ -1,6 +1,6 @@
 import test_tabs
-import test_tabs { css }
-import ../helpers { hurry, layer_color, open_paused }
+import test_tabs { css, wait }
+import ../helpers { draw, hurry, layer_color, marks, open_paused, point_at }
 import ../picture/film
 import ../picture/lenses
 import ../planet/planet { Planet }
@@ -58,4 +58,54 @@ test "the diamond's line, the seasons and the times are where the scales say" {
   expect tab.bounding_box(css(".winter")).x.is_near(plot.x + plot.width * 14.0 / 60.0, 1.0)
   tick = tab.bounding_box(css(".ticks span", text: "0:20"))
   expect (tick.x + tick.width / 2.0).is_near(plot.x + plot.width / 3.0, 1.0)
+}
+
+test "a second is marked just if the chart or the climate was changed, or the planet touched" {
+  set_time_limit(10m)
+  tab = open_paused()
+
+  // None of these alters anything.
+  for button in ["Showers", "Heat", "Warm"] { tab.click(button) }
+  draw(tab, "Dissolve", (25.5, 3.5), (25.5, 9.5))
+  tab.press("ctrl+z")
+  for out in [0.0, 1.4, 0.7] {
+    point_at(tab, out, 3.0)
+    if out != 0.7 {
+      tab.pointer_down()
+      tab.pointer_up()
+    }
+
+    wait(200ms)
+  }
+
+  expect marks(tab).is_empty()
+  for time in 0..7 {
+    match time {
+      0 => draw(tab, "Form", (25.5, 3.5), (25.5, 9.5))
+      1 => tab.type("Core heat", "50")
+      2 => {
+        tab.click("Thaw")
+        tab.type("Sky cooling", "50")
+      }
+      3 => tab.click("Undo")
+      4 => tab.click("Redo")
+      5 => tab.click("My drawing")
+      else => {
+        point_at(tab, 0.7, 3.0)
+        tab.pointer_down()
+        tab.pointer_up()
+        wait(500ms)
+      }
+    }
+
+    hurry(tab, if time % 3 == 0 { 1200ms } else { 900ms })
+  }
+
+  expect marks(tab) == [
+    "chart at 0:00", "chart at 0:02", "chart at 0:03", "chart at 0:04", "chart at 0:05",
+    "climate at 0:01", "climate at 0:02", "touch at 0:06",
+  ]
+
+  (plot, touch) = (tab.bounding_box(css(".layers")), tab.bounding_box(css(".deed.by-touch")))
+  expect (touch.x + touch.width / 2.0).is_near(plot.x + plot.width / 10.0, 1.0)
 }

@@ -25,6 +25,11 @@ fn Touch.strength(self, sector: Int, layer: Int) -> F64 {
   max(1.0 - (across * across + depth * depth) / (@reach * @reach), 0.0)
 }
 
+// Whether any cell is under the touch, which the nearest one would be.
+pub fn Touch.is_on_mantle(self) -> Bool {
+  @strength(@sector.to_int_clamped(0, sectors), @layer.to_int_clamped(0, layers - 1)) > 0.0
+}
+
 // Takes the cells under the touch toward a warmth, most of the way in a second.
 pub fn Touch.pull(self, edit mantle: Mantle, goal: F64, seconds: F64) {
   for sector in 0..sectors {

@@ -90,3 +90,16 @@ test "no hand stops the far side, whatever its speed and size, even in a pause" 
     }
   }
 }
+
+test "a touch is on the mantle just if some cell feels it" {
+  touch = Touch {
+    tool: :cool,
+    sector: each(0.0, 100.3, 256.0),
+    layer: each(-9.0, -4.6, -4.4, 20.0, 52.4, 52.6, 90.0),
+    reach: each(0.3, 5.0),
+  }
+
+  is_felt =
+    List.filled_by(sectors * layers, k => touch.strength(k / layers, k % layers)).max() != 0.0
+  expect touch.is_on_mantle() == is_felt
+}

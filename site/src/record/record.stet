@@ -15,7 +15,16 @@ pub data Settings { chart: Chart, preset: Preset?, sky: Int, core: Int }
 // A moment has the whole planet, currents and all, so that it can carry on exactly as it did.
 pub data Snapshot { planet: Planet, settings: Settings }
 
-pub data Second { figures: Figures, means: Frozen<List<LayerMean>>, moment: Frozen<Snapshot>? }
+// What the viewer can do that alters the planet's course.
+pub type Deed = chart | climate | touch
+
+// The deeds came while the clock showed this second, so they're after all the rest.
+pub data Second {
+  figures: Figures,
+  means: Frozen<List<LayerMean>>,
+  moment: Frozen<Snapshot>?,
+  deeds: List<Deed> = [],
+}
 
 pub fn age_at(time: Size) -> Int { head_start + time * steps_per_second }
 
@@ -107,4 +116,14 @@ pub fn Record.add(edit self, planet: Planet, settings: Settings) {
   }
 
   @seconds.push(next)
+}
+
+// Marks the latest second. That leaves its moment as it was.
+pub fn Record.mark(edit self, deed: Deed) {
+  claim @first == old @first and @latest() == old @latest() and @at(@latest()).deeds.has(deed)
+  claim every time in @first..@latest() { identical(@at(time), (old self).at(time)) }
+  claim identical(@at(@latest()).moment, (old self).at(@latest()).moment)
+
+  edit deeds = @seconds[@seconds.size - 1].deeds
+  if not deeds.has(deed) { deeds.push(deed) }
 }
