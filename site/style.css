@@ -5,9 +5,10 @@
 :root { --font-size: 14px; --spacing: 3.5px; }
 main.dark { --secondary: #151d38; --muted: #151d38; --accent: #22305a; --popover: #0d142b; --card: #0d142b; --muted-foreground: #9fadc9; }
 main button[aria-pressed=true] { background: #2a4a80; color: white; }
+main button[aria-pressed=true]:disabled { opacity: 0.85; }
 html, body { height: 100%; overflow: hidden; background: #03040c; }
 
-main { --panel-width: 340px; --timeline-height: 200px; position: relative; height: 100dvh; display: grid; grid-template: 100% / minmax(0, 1fr) var(--panel-width); }
+main { --past: #ffd166; --panel-width: 340px; --timeline-height: 200px; position: relative; height: 100dvh; display: grid; grid-template: 100% / minmax(0, 1fr) var(--panel-width); }
 
 /* The stage */
 
@@ -28,6 +29,8 @@ canvas:focus-visible + #stage-keys { display: block; }
 .stage > footer button { pointer-events: auto; }
 .tools { display: grid; gap: 0.4rem; justify-items: start; }
 .tools p { max-width: 15rem; margin: 0; color: #c8d6ee; font-size: 0.88rem; }
+.tools p.past { color: var(--past); }
+.stage.past::after { content: ""; position: absolute; inset: 0; box-shadow: inset 0 0 0 2px var(--past), inset 0 0 2.5rem #ffd16630; pointer-events: none; }
 .stage .about { position: absolute; top: 1rem; right: 1rem; }
 .notice { position: absolute; inset: 45% 1rem auto; width: fit-content; margin-inline: auto; text-align: center; }
 

@@ -5,6 +5,7 @@ import ./page/controls { ClimateControls }
 import ./page/hand { Tools }
 import ./page/help { About }
 import ./page/lens_picker { LensPicker }
+import ./page/past
 import ./page/readings { Ledger, Weather }
 import ./page/show { Show }
 import ./page/stage { Stage }
@@ -22,7 +23,7 @@ claim never uses Mantle.sink except [Planet.step]
 
 view Page() {
   <main class="dark" on.keydown={help.press(event)}>
-    <div class="stage">
+    <div class="stage" class.past={past.is_shown}>
       <Stage/>
       <hgroup>
         <h1>"Diamond Rain"</h1>

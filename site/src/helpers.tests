@@ -187,3 +187,23 @@ pub fn marks(tab: BrowserTab) -> List<Text> {
 
   found.sorted()
 }
+
+// Where a time is on the timeline, in pixels from its left edge.
+pub fn timeline_x(tab: BrowserTab, time: F64) -> F64 {
+  scale = (tab.attribute(css(".layers svg"), "viewBox") else "").words()
+  [first, _, span, _] =
+    scale.filter_map(word => word.utf8_lossy().to_float()) else panic("no scale")
+  tab.bounding_box("Timeline").width * (time - first) / span
+}
+
+pub fn go_to(tab: BrowserTab, time: F64) {
+  tab.point_at("Timeline", timeline_x(tab, time), 40.0)
+  tab.pointer_down()
+  tab.pointer_up()
+}
+
+// How many tiles say Form, and which chart's button is lit.
+pub fn summary(tab: BrowserTab) -> (Int, Text) {
+  lit = tab.texts(css("[aria-label='Charts to try'] [aria-pressed=true]"))
+  (tab.count(css(".tile.form")), lit.join(" and "))
+}

@@ -24,6 +24,8 @@
   touch-action: none;
 }
 
+.chart[aria-disabled=true] { cursor: not-allowed; }
+
 /* The tiles and swatches take their colors from picture/inks.stet. */
 .tile { stroke: #070b1a; stroke-opacity: 0.35; stroke-width: 0.06; }
 .swatch { width: 0.7rem; height: 0.7rem; border-radius: 2px; box-shadow: 0 0 0 1px #fff4; }

@@ -1,4 +1,5 @@
-// The chart, and the ways to reshape it. `current` is the very chart that the planet obeys.
+// The chart, and the ways to reshape it. `current` is the very chart that the planet obeys, and is
+// the one that's shown except while looking back.
 import icons { Icon }
 import ../picture/inks { ink_of }
 import ../planet/presets { Preset }
@@ -23,31 +24,38 @@ var has_stroke_painted = false
 
 pub live current = @history.now.chart
 
-// This is none once the viewer has drawn on it.
-pub live preset: Preset? = if @history.now.origin is :ready_made(chosen) { chosen } else { none }
+pub live displayed = if past.moment is some(moment) {
+  Version.recalled(moment.settings.chart, moment.settings.preset)
+} else {
+  @history.now
+}
+
+live shows_my_drawing = @displayed.is_my_drawing(my_drawing.kept)
+live can_undo = @history.can_undo() and not past.is_shown
+live can_redo = @history.can_redo() and not past.is_shown
 
 fn ready_made(chosen: Preset) -> Version {
-  Version { chart: chosen.chart(), origin: :ready_made(chosen) }
+  Version { chart: chosen.chart(), source: :ready_made(chosen) }
 }
 
 // A stroke that went on after another change, or after Undo or Redo, would be two changes.
-fn end_stroke() {
+pub fn end_stroke() {
   @stroke_ends.clear()
   @has_stroke_painted = false
 }
 
 fn choose(chosen: Preset) {
-  if @preset == chosen { return }
+  if past.is_shown or @displayed.preset() == chosen { return }
   end_stroke()
   @history.change(ready_made(chosen))
   past.mark(:chart)
 }
 
 fn return_to_drawing() {
-  if @preset is none { return }
+  if past.is_shown or @shows_my_drawing { return }
   kept = my_drawing.kept else return
   end_stroke()
-  @history.change(Version { chart: kept, origin: :kept })
+  @history.change(Version { chart: kept, source: :my_drawing })
   past.mark(:chart)
 }
 
@@ -59,14 +67,14 @@ fn paint(tiles: [Tile], joins_last_change: Bool) -> Bool {
 }
 
 fn paint_and_keep(tiles: [Tile], joins_last_change: Bool = false) -> Bool {
-  if not paint(tiles, joins_last_change) { return false }
+  if past.is_shown or not paint(tiles, joins_last_change) { return false }
   my_drawing.keep(@current)
   past.mark(:chart)
   true
 }
 
 pub fn undo() {
-  if not @history.can_undo() { return }
+  if not @can_undo { return }
   end_stroke()
   if @history.now.origin is :painted(replaced) { my_drawing.exchange(@current, replaced) }
   @history.undo()
@@ -74,7 +82,7 @@ pub fn undo() {
 }
 
 pub fn redo() {
-  if not @history.can_redo() { return }
+  if not @can_redo { return }
   end_stroke()
   @history.redo()
   if @history.now.origin is :painted(replaced) { my_drawing.exchange(replaced, @current) }
@@ -90,11 +98,16 @@ pub table label_of(verdict: Verdict) -> Str {
 pub view ChartEditor() {
   <section aria-labelledby="chart-title">
     <div class="chart-heading">
-      <h2 id="chart-title">"Where crystals form" <small>"Draw on the chart"</small></h2>
-      <button class="small" disabled={not @history.can_undo()} on.click={undo()}>
+      <h2 id="chart-title">
+        "Where crystals form"
+        <small>
+          if past.is_shown { "As it was then" } else { "Draw on the chart" }
+        </small>
+      </h2>
+      <button class="small" disabled={not @can_undo} on.click={undo()}>
         <Icon name={icons.undo_2}/>"Undo"
       </button>
-      <button class="small" disabled={not @history.can_redo()} on.click={redo()}>
+      <button class="small" disabled={not @can_redo} on.click={redo()}>
         <Icon name={icons.redo_2}/>"Redo"
       </button>
     </div>
@@ -125,8 +138,9 @@ pub view ChartEditor() {
       for choice in Preset.all {
         <button
           class="small"
-          aria-pressed={@preset == choice}
+          aria-pressed={@displayed.preset() == choice}
           data-tip={choice.hint}
+          disabled={past.is_shown}
           on.click={choose(choice)}
         >
           {choice.label}
@@ -134,9 +148,9 @@ pub view ChartEditor() {
       }
       <button
         class="small drawing"
-        aria-pressed={@preset is none}
+        aria-pressed={@shows_my_drawing}
         data-tip="The chart as you last drew it"
-        disabled={my_drawing.kept is none}
+        disabled={my_drawing.kept is none or past.is_shown}
         on.click={return_to_drawing()}
       >
         "My drawing"
@@ -179,8 +193,9 @@ view Tiles() {
     viewBox="0 0 {columns} {rows}"
     role="application"
     aria-label="Chart of pressure and heat. Arrow keys choose a tile, and Enter paints it."
+    aria-disabled={past.is_shown}
     tabindex="0"
-    on.pointerdown={if event.button == 0 { draw_to(event) }}
+    on.pointerdown={if event.button == 0 and not past.is_shown { draw_to(event) }}
     on.pointermove={if @stroke_ends.has(event.id) { draw_to(event) }}
     on.pointerup={lift(event)}
     on.pointercancel={lift(event)}
@@ -192,7 +207,7 @@ view Tiles() {
   >
     for row in 0..rows {
       for column in 0..columns {
-        verdict = @current.at(Tile { row, column })
+        verdict = @displayed.chart.at(Tile { row, column })
         color = ink_of(verdict)
         <rect
           class="tile {verdict.name}"

@@ -2,7 +2,7 @@ import json
 import random
 import test_tabs
 import test_tabs { BrowserTab, css, open_tab, role }
-import ../helpers { draw, visible_chart }
+import ../helpers { draw, summary, visible_chart }
 
 with test_tabs
 
@@ -158,12 +158,6 @@ fn tap(tab: BrowserTab, x: F64, y: F64) {
 fn draw_line_on_thaw(tab: BrowserTab) {
   tab.click("Thaw")
   draw(tab, "Form", (3.5, 15.5), (12.5, 15.5))
-}
-
-// How many tiles say Form, and which chart's button is lit.
-fn summary(tab: BrowserTab) -> (Int, Text) {
-  lit = tab.texts(css("[aria-label='Charts to try'] [aria-pressed=true]"))
-  (tab.count(css(".tile.form")), lit.join(" and "))
 }
 
 test "undoing a stray tap on a ready-made chart brings back the drawing that it replaced" {

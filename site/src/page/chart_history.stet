@@ -3,10 +3,29 @@ import extra/undo { History }
 import ../planet/presets { Preset }
 import ../rules/chart { Chart, Tile, Verdict }
 
-// How a version came about. `kept` is My drawing, and `replaced` is what that was before the paint.
-pub type Origin = ready_made(Preset) | kept | painted(replaced: Chart?)
+// Which button a chart lights. A drawing that's recalled from the past may not be the kept one.
+pub type Source = ready_made(Preset) | my_drawing | recalled_drawing
 
-pub data Version { chart: Chart, origin: Origin }
+// How a version came about. `replaced` is what My drawing was before the paint.
+pub type Origin = chosen | painted(replaced: Chart?)
+
+pub data Version { chart: Chart, source: Source, origin: Origin = :chosen }
+
+// A moment's chart, which is ready-made or else drawn.
+pub fn Version.recalled(chart: Chart, preset: Preset?) -> Version {
+  Version {
+    chart,
+    source: if preset is some(made) { :ready_made(made) } else { :recalled_drawing },
+  }
+}
+
+pub fn Version.preset(self) -> Preset? {
+  if @source is :ready_made(made) { made } else { none }
+}
+
+pub fn Version.is_my_drawing(self, kept: Chart?) -> Bool {
+  @source == :my_drawing or (@source == :recalled_drawing and kept == @chart)
+}
 
 pub type ChartHistory { pub readonly now: Version, steps: History<Version> }
   claim @steps.max_steps >= 100
@@ -53,7 +72,7 @@ pub fn ChartHistory.paint(
 
   if tiles.all(tile => @now.chart.at(tile) == ink) { return false }
   if not joins_last_change {
-    @change(Version { chart: @now.chart, origin: :painted(replaced) })
+    @change(Version { chart: @now.chart, source: :my_drawing, origin: :painted(replaced) })
   }
 
   for tile in tiles { @now.chart.paint(tile, ink) }

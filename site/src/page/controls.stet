@@ -29,11 +29,12 @@ pub table speed_of(chosen: Pace) -> F64 {
 
 // Choosing the pace that it already has goes back to the normal one.
 pub fn toggle(chosen: Pace) {
+  if past.is_shown { return }
   @pace = if @pace == chosen { :normal } else { chosen }
 }
 
 fn set_climate(sky: Int, core: Int) {
-  if (sky, core) == (@sky, @core) { return }
+  if past.is_shown or (sky, core) == (@sky, @core) { return }
   (@sky, @core) = (sky, core)
   past.mark(:climate)
 }
@@ -41,13 +42,31 @@ fn set_climate(sky: Int, core: Int) {
 pub view ClimateControls() {
   <section aria-labelledby="climate-title">
     <h2 id="climate-title">"Climate"</h2>
-    <Slider label="Sky cooling" percent={@sky} on.slide={set_climate(value, @core)}/>
-    <Slider label="Core heat" percent={@core} on.slide={set_climate(@sky, value)}/>
+    <Slider
+      label="Sky cooling"
+      percent={past.moment?.settings.sky else @sky}
+      on.slide={set_climate(value, @core)}
+    />
+    <Slider
+      label="Core heat"
+      percent={past.moment?.settings.core else @core}
+      on.slide={set_climate(@sky, value)}
+    />
     <div class="button-row">
-      <button class="small" aria-pressed={@pace == :paused} on.click={toggle(:paused)}>
+      <button
+        class="small"
+        aria-pressed={@pace == :paused}
+        disabled={past.is_shown}
+        on.click={toggle(:paused)}
+      >
         <Icon name={icons.pause}/>"Pause"
       </button>
-      <button class="small" aria-pressed={@pace == :fast} on.click={toggle(:fast)}>
+      <button
+        class="small"
+        aria-pressed={@pace == :fast}
+        disabled={past.is_shown}
+        on.click={toggle(:fast)}
+      >
         <Icon name={icons.fast_forward}/>"Faster"
       </button>
       <button class="small" on.click={@planet_number += 1}>"New planet"</button>
@@ -64,6 +83,7 @@ view Slider(label: Str, percent: Int, on.slide: Int) {
       min="0"
       max="300"
       step="10"
+      disabled={past.is_shown}
       value={percent}
       on.input={on.slide(value)}
     />

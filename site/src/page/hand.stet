@@ -4,18 +4,21 @@ import shading { Rgb, Vec2, rgb, vec2 }
 import ../picture/camera { Camera, cell_angle, core_radius }
 import ../picture/halo { Halo }
 import ../planet/brush { Tool, Touch }
+import ./past
 
 // A tap goes on for this many seconds, so that even the quickest does something.
 const shortest_press = 0.4
 
 // A press that the planet hasn't finished feeling. It was last felt at `from`, and has since moved
-// to `to`. Like the pointer, those are in CSS pixels.
+// to `to`. Like the pointer, those are in CSS pixels. If looking back has interrupted it, `made_on`
+// is the camera that they belong to.
 data Press {
   tool: Tool,
   from: Vec2,
   to: Vec2,
   is_held: Bool = true,
   seconds_left: F64 = shortest_press,
+  made_on: Camera? = none,
 }
 
 var tool = Tool.cool
@@ -43,7 +46,9 @@ pub fn position(size: Vec2) -> Vec2 {
 
 pub fn press(pixel: Vec2) {
   move(pixel)
-  if not @is_down { @presses.push(Press { tool: @tool, from: pixel, to: pixel }) }
+  if not @is_down and not past.is_shown {
+    @presses.push(Press { tool: @tool, from: pixel, to: pixel })
+  }
 }
 
 // Moves the hand as far as one press of an arrow key does, which is about a cell at the closest
@@ -77,13 +82,19 @@ pub fn cancel() {
 
 pub fn forget_presses() { @presses.clear() }
 
+// What's left of each press waits for the present, however the picture is zoomed meanwhile.
+pub fn suspend(camera: Camera) {
+  lift()
+  for edit made in @presses { made.made_on = made.made_on else camera }
+}
+
 // What the hand has done to the planet in a frame of this many seconds, and for how long.
 pub fn take_touches(camera: Camera, seconds: F64) -> List<(Touch, F64)> {
   // A frame of no length would use up a move without cooling or warming anything.
   if seconds <= 0.0 { return [] }
   var touches = List<(Touch, F64)>()
   for edit made in @presses {
-    path = made.path(camera)
+    path = made.path(Camera { ..(made.made_on else camera), turn: camera.turn })
     touches.append(path.map(touch => (touch, seconds / F64(path.size))))
     made.from = made.to
     made.seconds_left -= seconds
@@ -146,7 +157,13 @@ table hint_for(held: Tool) -> Str {
 
 pub view Tools() {
   <div class="tools">
-    <p>{hint_for(@tool)}</p>
+    <p class.past={past.is_shown}>
+      if past.is_shown {
+        "This is the past. Pressing the planet only reads it."
+      } else {
+        "{hint_for(@tool)}"
+      }
+    </p>
     <div class="segmented" role="group" aria-label="Tool">
       <button aria-pressed={@tool == :cool} on.click={pick_up(:cool)}>
         <Icon name={icons.snowflake}/>"Cool"

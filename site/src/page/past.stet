@@ -1,23 +1,39 @@
-// The record of the planet that's on the page. It's kept apart from the GPU, which may be lost.
+// The record of the planet that's on the page, and which of its moments is being looked at. They're
+// kept apart from the GPU, which may be lost.
 import ../planet/planet { Planet }
-import ../record/record { Deed, Record, Settings }
+import ../record/record { Deed, Record, Settings, Snapshot, moment_gap }
 import ./chart_editor
 import ./controls
 
 // This is none until there's a planet.
 pub var kept: Record? = none
 
+// The time of the moment that's shown, or none in the present.
+pub var viewed: Size? = none
+
+pub live is_shown = @viewed is not none
+
 // What the clock says, in seconds.
-pub live time: Size = @kept?.latest() else 0
+pub live time: Size = @viewed else (@kept?.latest() else 0)
+
+// Each part of the page shows this in place of the present, which is left as it was.
+pub live moment: Frozen<Snapshot>? = if @kept is some(record) and @viewed is some(at) {
+  record.moment_at(at)
+} else {
+  none
+}
 
 live settings = Settings {
   chart: chart_editor.current,
-  preset: chart_editor.preset,
+  preset: chart_editor.history.now.preset(),
   sky: controls.sky,
   core: controls.core,
 }
 
-pub fn begin(planet: Planet) { @kept = Record(planet, @settings) }
+pub fn begin(planet: Planet) {
+  @viewed = none
+  @kept = Record(planet, @settings)
+}
 
 pub fn add_second(planet: Planet) {
   now = @settings
@@ -29,3 +45,25 @@ pub fn mark(deed: Deed) {
   if @kept is some(record) and record.at(record.latest()).deeds.has(deed) { return }
   if edit @kept is some(record) { record.mark(deed) }
 }
+
+pub fn look_near(time: Int) {
+  claim identical(@kept, old @kept)
+
+  record = @kept else return
+  chart_editor.end_stroke()
+  @viewed = record.moment_nearest(time)
+}
+
+pub fn look_earlier() {
+  look_near(if @is_shown { @time - moment_gap } else { @time - @time % moment_gap })
+}
+
+pub fn look_later() {
+  if @kept?.has_moment(@time + moment_gap) == true {
+    look_near(@time + moment_gap)
+  } else {
+    return_to_present()
+  }
+}
+
+pub fn return_to_present() { @viewed = none }

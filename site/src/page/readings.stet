@@ -9,24 +9,54 @@ import ../rules/mantle { Mantle, sectors, total_carbon }
 import ../rules/survey { Carbon }
 import ./chart_editor
 import ./finger
+import ./past
 import ./weather
 
 pub data Probe { cell: Cell, pressure: Pressure }
 
 pub fn Probe.tile(self) -> Tile { tile_for(@pressure, @cell.heat) }
 
-pub var census: List<(Tile, Int)> = []
-pub var probe: Probe? = none
-var carbon = Carbon { dissolved: total_carbon, crystal: 0 }
-var weather_report = ""
+data Report { census: List<(Tile, Int)>, carbon: Carbon, weather: Text }
 
-pub fn survey_planet(planet: Planet) {
-  @census = survey.census(planet.mantle)
-  @carbon = survey.count_carbon(planet.mantle)
-  @weather_report = weather.describe(climate.season(planet.age), planet.mantle)
+fn Report.new(planet: Planet) -> Report {
+  Report {
+    census: survey.census(planet.mantle),
+    carbon: survey.count_carbon(planet.mantle),
+    weather: weather.describe(climate.season(planet.age), planet.mantle),
+  }
 }
 
-pub fn probe_place(mantle: Mantle, place: Vec2?) { @probe = probe_at(mantle, place) }
+var latest_report = Report {
+  census: [],
+  carbon: Carbon { dissolved: total_carbon, crystal: 0 },
+  weather: "",
+}
+
+var latest_probe: Probe? = none
+var probed_place: Vec2? = none
+
+// A moment's readings don't wait for a frame, so they never lag behind its clock and its chart.
+live report = if past.moment is some(moment) { Report(moment.planet) } else { @latest_report }
+
+pub live probe = if past.moment is some(moment) {
+  probe_at(moment.planet.mantle, @probed_place)
+} else {
+  @latest_probe
+}
+
+pub live census = @report.census
+live carbon = @report.carbon
+
+// `place` is that of the cell to read.
+pub fn read_present(planet: Planet, place: Vec2?) {
+  @probed_place = place
+  catch_up(planet)
+}
+
+pub fn catch_up(planet: Planet) {
+  @latest_report = Report(planet)
+  @latest_probe = probe_at(planet.mantle, @probed_place)
+}
 
 fn probe_at(mantle: Mantle, place: Vec2?) -> Probe? {
   at = try place
@@ -38,7 +68,7 @@ fn probe_at(mantle: Mantle, place: Vec2?) -> Probe? {
 fn percent(part: Int, whole: Int) -> F64 { F64(part) * 100.0 / F64(whole) }
 
 pub view Weather() {
-  <p class="weather">{@weather_report}</p>
+  <p class="weather">{@report.weather}</p>
 }
 
 pub view Ledger() {
@@ -63,7 +93,7 @@ pub view CellReading() {
     if @probe is some(probe) {
       cell = probe.cell
       shares = survey.percentages(cell)
-      verdict = chart_editor.label_of(chart_editor.current.at(probe.tile()))
+      verdict = chart_editor.label_of(chart_editor.displayed.chart.at(probe.tile()))
       <p>
         "{probe.pressure / gigapascal} GPa and {(cell.heat / kelvin).with_commas()} K: "
         <strong>{verdict}</strong>

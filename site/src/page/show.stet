@@ -8,7 +8,7 @@ import ../picture/scene { Scene }
 import ../picture/viewpoint { Viewpoint }
 import ../planet/climate { steps_per_second }
 import ../planet/planet { Planet }
-import ../record/record { is_on_a_second }
+import ../record/record { Snapshot, is_on_a_second }
 import ./chart_editor
 import ./controls
 import ./finger
@@ -25,7 +25,8 @@ const seconds_between_readings = 0.15
 const turning_speed = 0.00035
 
 // `steps_due` is what's left over after the last whole step. `next_reading` is in seconds from now.
-// `marked` is the cell that a finger had left at the last reading.
+// `marked` is the cell that a finger had left at the last reading. The scene is stale if it was
+// last shown some other planet than this one.
 pub type Show {
   pub readonly planet: Planet,
   steps_due: F64 = 0.0,
@@ -33,6 +34,7 @@ pub type Show {
   turn: F64 = 0.0,
   next_reading: F64 = 0.0,
   marked: Vec2? = none,
+  is_scene_stale: Bool = false,
 }
 
 pub fn Show.new(number: Size) -> Show {
@@ -40,6 +42,7 @@ pub fn Show.new(number: Size) -> Show {
 
   planet = Planet.stirring(chart_editor.current, number)
   past.begin(planet)
+  readings.catch_up(planet)
   Show { planet, viewpoint: zoom.goal }
 }
 
@@ -55,14 +58,30 @@ pub fn Show.play_frame(edit self, edit scene: Scene, canvas: HTMLCanvasElement, 
   camera = @viewpoint.camera(size_of(canvas), F32(@turn))
   finger.follow(camera)
 
+  if past.moment is some(moment) {
+    hand.suspend(camera)
+    @recall(edit scene, moment)
+  } else {
+    @feel_hand(camera, seconds)
+    @advance(edit scene, seconds)
+  }
+
+  @take_readings(camera, seconds)
+  time = past.moment?.planet.seconds() else @planet.seconds()
+  scene.draw(canvas, camera, time, hand.halo(camera))
+}
+
+fn Show.recall(edit self, edit scene: Scene, moment: Snapshot) {
+  scene.show(moment.planet, 0, moment.settings.chart, lens_picker.lens)
+  scene.animate(0)
+  @is_scene_stale = true
+}
+
+fn Show.feel_hand(edit self, camera: Camera, seconds: F64) {
   for (touch, felt_for) in hand.take_touches(camera, seconds) {
     @planet.touch(touch, felt_for)
     if touch.is_on_mantle() { past.mark(:touch) }
   }
-
-  @advance(edit scene, seconds)
-  @take_readings(camera, seconds)
-  scene.draw(canvas, camera, @planet.seconds(), hand.halo(camera))
 }
 
 fn Show.advance(edit self, edit scene: Scene, seconds: F64) {
@@ -81,8 +100,9 @@ fn Show.advance(edit self, edit scene: Scene, seconds: F64) {
   }
 
   // A paused planet can still be touched.
-  if whole_steps > 0 or controls.pace == :paused {
+  if whole_steps > 0 or controls.pace == :paused or @is_scene_stale {
     scene.show(@planet, whole_steps, chart_editor.current, lens_picker.lens)
+    @is_scene_stale = false
   }
 
   scene.animate(F32(steps))
@@ -94,6 +114,5 @@ fn Show.take_readings(edit self, camera: Camera, seconds: F64) {
   // One cell's figures mustn't linger beside another's mark.
   if @next_reading > 0.0 and @marked == finger.kept { return }
   (@next_reading, @marked) = (seconds_between_readings, finger.kept)
-  readings.survey_planet(@planet)
-  readings.probe_place(@planet.mantle, finger.kept else hand.place(camera))
+  readings.read_present(@planet, finger.kept else hand.place(camera))
 }

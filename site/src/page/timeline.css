@@ -18,6 +18,11 @@
 .when { grid-area: when; display: flex; align-items: baseline; gap: 0.6rem; margin: 0; white-space: nowrap; }
 .clock { font-size: 1.9rem; font-weight: 300; line-height: 1; }
 
+.when small { color: var(--muted-foreground); font-size: 0.8rem; }
+.past .when, .past .when small { color: var(--past); }
+.buttons { grid-area: buttons; display: flex; gap: 4px; }
+.buttons button { min-height: 2.25rem; padding-inline: 0.75rem; }
+
 .timeline dl { grid-area: figures; display: grid; grid-template-columns: repeat(2, minmax(0, 11.5rem)); gap: 0; margin: 0; white-space: nowrap; }
 .timeline dt { color: var(--muted-foreground); font: inherit; font-size: 0.72rem; line-height: 1.1; }
 .timeline dd { margin: 0; line-height: 1.25; }

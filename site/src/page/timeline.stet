@@ -14,10 +14,21 @@ expect [0, 59, 322, 3600].map(clock_text) == ["0:00", "0:59", "5:22", "60:00"]
 expect [0, 80, 1000].map(diamond => diamond_text(Figures { diamond, deep_heat: 0 }))
   == ["0.0%", "8.0%", "100.0%"]
 
+// The button that was pressed is disabled in the present, so it hands on the focus.
+fn leave_past() {
+  past.return_to_present()
+  Window.focus("plot")
+}
+
 pub view Timeline() {
-  <section class="timeline" aria-label="Timeline">
+  <section class="timeline" class.past={past.is_shown} aria-label="The record">
     <header>
-      <p class="when"><span class="clock" role="timer">{clock_text(past.time)}</span></p>
+      <p class="when">
+        <span class="clock" role="timer">{clock_text(past.time)}</span>
+        <small>
+          if past.is_shown { "In the past" } else { "Drag to look back" }
+        </small>
+      </p>
       if past.kept is some(record) {
         figures = record.at(past.time).figures
         <dl>
@@ -25,6 +36,9 @@ pub view Timeline() {
           <Figure name="Heat of lowest 8 layers" now={heat_text(figures)}/>
         </dl>
       }
+      <div class="buttons">
+        <button class="small" disabled={not past.is_shown} on.click={leave_past()}>"Now"</button>
+      </div>
     </header>
     if past.kept is some(record) {
       <Plot record={record}/>

@@ -1,6 +1,6 @@
 /* The axes line up with the layers, between the seasons above and the times below. */
 .graph { --above: 15px; --below: 27px; display: grid; grid-template: 100% / 1rem minmax(0, 1fr) 1.9rem; color: var(--muted-foreground); font-size: 0.7rem; line-height: 1; }
-.plot { position: relative; display: grid; grid-template: var(--above) minmax(0, 1fr) 12px 15px / 100%; }
+.plot { position: relative; display: grid; grid-template: var(--above) minmax(0, 1fr) 12px 15px / 100%; border-radius: 4px; cursor: ew-resize; touch-action: pan-y; }
 .depth-axis, .diamond-axis { margin: var(--above) 0 var(--below); }
 .depth-axis { writing-mode: vertical-lr; text-align: center; }
 .diamond-axis { display: flex; flex-direction: column; justify-content: space-between; color: #dff4ff; text-align: right; }
@@ -28,6 +28,11 @@
 
 .ticks { position: relative; }
 .ticks span { position: absolute; bottom: 0; padding-top: 4px; translate: -50%; background: linear-gradient(#4a5878, #4a5878) top / 1px 3px no-repeat; }
+
+.needle { position: absolute; inset-block: var(--above) 15px; width: 1px; translate: -50%; background: currentcolor; color: #eaf8ff; }
+.needle::before { content: ""; position: absolute; top: -4px; left: 50%; width: 7px; height: 7px; translate: -50%; rotate: 45deg; background: currentcolor; box-shadow: 0 0 0 1px #03040c; }
+.needle.past { width: 2px; color: var(--past); box-shadow: 0 0 0 1px #03040c99, 0 0 10px 1px #ffd16699; }
+.needle.past::before { top: -5px; width: 10px; height: 10px; }
 
 .key { display: flex; gap: 0 min(1.1rem, 2cqw); margin: 0; padding: 0; overflow: hidden; list-style: none; color: var(--muted-foreground); font-size: 0.7rem; line-height: 1.2; }
 .key li { display: flex; align-items: center; gap: 0.3em; margin: 0; }

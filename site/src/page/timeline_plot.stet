@@ -1,21 +1,75 @@
 // The picture of the record, with time across and the layers down.
 import browser
+import widgets/list_keys
 import ../picture/strata
 import ../record/record { Deed, Record }
 import ../rules/column { layers }
 import ./lens_picker
+import ./past
 import ./timeline { clock_text }
 import ./timeline_scale { Scale, diamond_ceiling }
 import ./weather
+
+fn press_key(event: KeyEvent) {
+  if event.ctrl or event.alt or event.meta { return }
+  match list_keys.move_for(event.key, :row) {
+    some(:previous) => past.look_earlier()
+    some(:next) => past.look_later()
+    some(:first) => past.look_near(0)
+    some(:last) => past.return_to_present()
+    else => return
+  }
+
+  event.prevent_default()
+}
+
+// The pointer that's dragging, and the moment that was shown before it came down.
+data Drag { pointer: Int, began_at: Size? }
 
 pub view Plot(record: Record) {
   live scale = Scale(record.first, record.latest())
   live diamonds = record.seconds.map(second => second.figures.diamond)
   live ceiling = diamond_ceiling(@diamonds.max() else 0)
+  var drag: Drag? = none
+
+  fn press(event: PointerEvent) {
+    if event.button != 0 { return }
+    @drag = Drag { pointer: event.id, began_at: past.viewed }
+    move(event)
+  }
+
+  fn move(event: PointerEvent) {
+    if @drag?.pointer == event.id {
+      past.look_near(@scale.time_at(event.x / max(event.width, 1.0)))
+    }
+  }
+
+  // The browser takes over a swipe that turns out to be a scroll of the panel.
+  fn cancel(event: PointerEvent) {
+    if @drag is some(drag) and drag.pointer == event.id {
+      if drag.began_at is some(time) { past.look_near(time) } else { past.return_to_present() }
+      @drag = none
+    }
+  }
 
   <div class="graph">
     <div class="depth-axis" aria-hidden="true">"Depth →"</div>
-    <div class="plot">
+    <div
+      id="plot"
+      class="plot"
+      role="slider"
+      aria-label="Timeline"
+      aria-valuemin={record.first}
+      aria-valuemax={record.latest()}
+      aria-valuenow={past.time}
+      aria-valuetext="{clock_text(past.time)}, {if past.is_shown { "in the past" } else { "now" }}"
+      tabindex="0"
+      on.pointerdown={press(event)}
+      on.pointermove={move(event)}
+      on.pointerup={if @drag?.pointer == event.id { @drag = none }}
+      on.pointercancel={cancel(event)}
+      on.keydown={press_key(event)}
+    >
       <div class="seasons">
         for spell in @scale.seasons() key spell.until {
           <span class={spell.season.name} style.width="{@scale.width(spell.until - spell.from)}%">
@@ -48,6 +102,11 @@ pub view Plot(record: Record) {
           <span style.left="{@scale.percent(time)}%">{clock_text(time)}</span>
         }
       </div>
+      <div
+        class="needle"
+        class.past={past.is_shown}
+        style.left="{@scale.percent(past.time)}%"
+      ></div>
     </div>
     <div class="diamond-axis" aria-hidden="true"><span>"{@ceiling}%"</span><span>"0%"</span></div>
   </div>

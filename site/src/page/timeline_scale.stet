@@ -15,6 +15,11 @@ pub fn Scale.percent(self, time: Int) -> F64 { @width(time - @first) }
 
 pub fn Scale.width(self, seconds: Int) -> F64 { F64(seconds) * 100.0 / F64(@span) }
 
+// The nearest second to a place, which is from 0 at the left edge to 1 at the right.
+pub fn Scale.time_at(self, across: F64) -> Int {
+  @first + (across * F64(@span)).round().to_int_clamped(0, @span)
+}
+
 fn Scale.times(self) -> List<Size> { List.filled_by(@span + 1, k => @first + k) }
 
 // The times that are labelled.
@@ -54,3 +59,6 @@ expect Scale(0, 3).ticks() == [0, 10, 20, 30, 40, 50, 60]
 
 expect Scale(22, 100).seasons().map(spell => (spell.season, spell.from, spell.until))
   == [(:winter, 22, 54), (:spring, 54, 94), (:summer, 94, 134), (:autumn, 134, 142)]
+
+expect [-0.5, 0.008, 0.009, 0.5, 7.0].map(across => Scale(20, 30).time_at(across))
+  == [20, 20, 21, 50, 80]

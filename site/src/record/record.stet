@@ -6,8 +6,9 @@ import ../planet/presets { Preset }
 import ../rules/chart { Chart }
 import ./figures { Figures, LayerMean, are_true_of, layer_means }
 
-pub const longest_span = 5 * 60
-const seconds_between_moments = 5
+// These are in seconds.
+const longest_span = 5 * 60
+pub const moment_gap = 5
 
 // All that the viewer sets. `preset` is none for a drawn chart, and the climate is in percentages.
 pub data Settings { chart: Chart, preset: Preset?, sky: Int, core: Int }
@@ -34,11 +35,7 @@ fn Second.new(time: Size, planet: Planet, settings: Settings) -> Second {
   Second {
     figures: Figures(planet.mantle),
     means: Frozen.of(layer_means(planet.mantle)),
-    moment: if time % seconds_between_moments == 0 {
-      Frozen.of(Snapshot { planet, settings })
-    } else {
-      none
-    },
+    moment: if time % moment_gap == 0 { Frozen.of(Snapshot { planet, settings }) } else { none },
   }
 }
 
@@ -74,7 +71,7 @@ pub fn Record.at(self, time: Int) -> read Second {
 }
 
 pub fn Record.has_moment(self, time: Int) -> Bool {
-  @first <= time <= @latest() and time % seconds_between_moments == 0
+  @first <= time <= @latest() and time % moment_gap == 0
 }
 
 pub fn Record.moment_at(self, time: Int) -> Frozen<Snapshot> {
@@ -93,7 +90,7 @@ pub fn Record.moment_nearest(self, time: Int) -> Size {
     if @has_moment(other) { (result - time).abs() <= (other - time).abs() }
   }
 
-  gap = seconds_between_moments
+  gap = moment_gap
   (oldest, newest) = (@first.ceil_div(gap) * gap, @latest() / gap * gap)
   (time.clamp(oldest, newest) + gap / 2) / gap * gap
 }
