@@ -169,10 +169,10 @@ pub fn open_paused() -> BrowserTab {
   tab
 }
 
-// The timeline's color for a layer in a second, while it spans the first minute.
+// The timeline's color for a layer in a second.
 pub fn layer_color(tab: BrowserTab, time: Int, layer: Int) -> TestColor {
-  (plot, picture) = (tab.bounding_box(css(".layers")), tab.bounding_box(css(".layers canvas")))
-  x = plot.x + plot.width * F64(time) / 60.0 - picture.x
+  (plot, picture) = (tab.bounding_box("Timeline"), tab.bounding_box(css(".layers canvas")))
+  x = plot.x + timeline_x(tab, F64(time)) - picture.x
   tab.color_at(css(".layers canvas"), x, picture.height * (F64(layer) + 0.5) / 48.0)
 }
 

@@ -59,6 +59,13 @@ fn return_to_drawing() {
   past.mark(:chart)
 }
 
+pub fn recall(tiles: Chart, preset: Preset?) {
+  claim @history.now.chart == tiles
+  claim my_drawing.keep never called
+
+  @history.recall(Version.recalled(tiles, preset))
+}
+
 // Returns whether any tile was altered.
 fn paint(tiles: [Tile], joins_last_change: Bool) -> Bool {
   claim is_painted(old @history.now.chart, @history.now.chart, tiles, @ink)

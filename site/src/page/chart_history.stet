@@ -50,6 +50,17 @@ pub fn ChartHistory.change(edit self, next: Version) {
   @now = next
 }
 
+// If the tiles are the same already, only the lit button changes, and there's nothing more to undo.
+pub fn ChartHistory.recall(edit self, version: Version) {
+  claim @now.chart == version.chart and @now.source == version.source
+  claim if version.chart != old @now.chart { is_one_change(old self, self) and @now == version }
+  claim if version.chart == old @now.chart {
+    identical(@steps, old @steps) and @now.origin == old @now.origin
+  }
+
+  if version.chart == @now.chart { @now.source = version.source } else { @change(version) }
+}
+
 pub spec fn is_painted(before: Chart, after: Chart, tiles: [Tile], ink: Verdict) -> Bool {
   every tile: Tile {
     after.at(tile) == (if tiles.has(tile) { ink } else { before.at(tile) })

@@ -39,6 +39,8 @@ fn set_climate(sky: Int, core: Int) {
   past.mark(:climate)
 }
 
+pub fn pause_with(sky: Int, core: Int) { (@pace, @sky, @core) = (:paused, sky, core) }
+
 pub view ClimateControls() {
   <section aria-labelledby="climate-title">
     <h2 id="climate-title">"Climate"</h2>

@@ -4,12 +4,17 @@ import ../planet/planet { Planet }
 import ../record/record { Deed, Record, Settings, Snapshot, moment_gap }
 import ./chart_editor
 import ./controls
+import ./hand
+import ./readings
 
 // This is none until there's a planet.
 pub var kept: Record? = none
 
 // The time of the moment that's shown, or none in the present.
 pub var viewed: Size? = none
+
+// The moment that has been started from, until the next frame takes its planet.
+var chosen_start: Frozen<Snapshot>? = none
 
 pub live is_shown = @viewed is not none
 
@@ -31,7 +36,7 @@ live settings = Settings {
 }
 
 pub fn begin(planet: Planet) {
-  @viewed = none
+  (@viewed, @chosen_start) = (none, none)
   @kept = Record(planet, @settings)
 }
 
@@ -67,3 +72,17 @@ pub fn look_later() {
 }
 
 pub fn return_to_present() { @viewed = none }
+
+pub fn start_from_here() {
+  start = @viewed else return
+  chosen = @moment else return
+  @viewed = none
+  @chosen_start = chosen
+  if edit @kept is some(record) { record.start_from(start) }
+  chart_editor.recall(chosen.settings.chart, chosen.settings.preset)
+  controls.pause_with(chosen.settings.sky, chosen.settings.core)
+  hand.forget_presses()
+  readings.catch_up(chosen.planet)
+}
+
+pub fn take_start() -> Frozen<Snapshot>? { @chosen_start.take() }

@@ -1,9 +1,10 @@
 import test_tabs
 import test_tabs { BrowserTab, TestColor, css, wait }
 import ../helpers {
-  clock, color_at, draw, figures, go_to, hurry, ledger, marks, middle_of, open_paused, point_at,
-  summary, timeline_x, visible_chart, watch,
+  clock, color_at, draw, figures, go_to, hurry, layer_color, ledger, marks, middle_of, open_paused,
+  point_at, summary, timeline_x, visible_chart, watch,
 }
+import ../rules/survey
 
 with test_tabs
 
@@ -194,4 +195,143 @@ test "a second finger that looks back ends the first one's stroke" {
   tab.press_in("Timeline", "right")
   tab.finger_move(css(".chart"), 12.5, 15.5)
   expect summary(tab) == (5, "My drawing")
+}
+
+fn start_from(tab: BrowserTab, time: F64) {
+  go_to(tab, time)
+  tab.click("Start from here")
+}
+
+fn before(tab: BrowserTab) -> List<Text> { tab.texts(css(".before")) }
+
+test "started from a moment, the planet does just what it did, whatever had been done since" {
+  set_time_limit(20m)
+  tab = open_paused()
+  hurry(tab, 31s)
+  for button in ["Blizzard", "Stir"] { tab.click(button) }
+  tab.type("Sky cooling", "300")
+  point_at(tab, 0.7, 3.0)
+  tab.pointer_down()
+  point_at(tab, 0.7, 4.0)
+  tab.pointer_up()
+  hurry(tab, 5s)
+
+  // The rest of this tap has to be forgotten.
+  tab.click("Cool")
+  point_at(tab, 0.7, 9.0)
+  tab.pointer_down()
+  tab.pointer_up()
+  go_to(tab, 10.0)
+  expect summary(tab) == (158, "Showers") and tab.value("Sky cooling") == "100"
+  tab.click("Start from here")
+  expect account(tab) == "0:10 | 8.0% | 4,984 K | 196,405,656" and marks(tab).is_empty()
+  hurry(tab, 21s)
+  go_to(tab, 30.0)
+  expect account(tab) == "0:30 | 1.6% | 5,059 K | 38,113,910"
+  expect before(tab) == ["Before 1.6%", "Before 5,059 K"]
+
+  for button in ["Now", "Undo"] { tab.click(button) }
+  expect summary(tab) == (424, "Blizzard") and clock(tab) == "0:31"
+  expect tab.value("Sky cooling") == "100" and marks(tab) == ["chart at 0:31"]
+}
+
+test "Sealed from 0:10 builds a layer that traps warmth, which Before shows" {
+  set_time_limit(30m)
+  tab = open_paused()
+  hurry(tab, 61s)
+  expect before(tab).is_empty()
+  start_from(tab, 10.0)
+  tab.click("Sealed")
+  hurry(tab, 51s)
+  expect before(tab).size == 2
+  hurry(tab, 1s)
+  expect clock(tab) == "1:02" and before(tab).is_empty()
+  go_to(tab, 60.0)
+  expect account(tab) == "1:00 | 3.1% | 5,437 K | 76,175,148"
+  expect before(tab) == ["Before 2.3%", "Before 4,902 K"] and summary(tab).1 == "Sealed"
+  expect layer_color(tab, 30, 43).g > layer_color(tab, 10, 43).g + 60
+  expect layer_color(tab, 30, 43).r > layer_color(tab, 10, 43).r + 150
+  go_to(tab, 10.0)
+  expect summary(tab) == (158, "Showers") and marks(tab) == ["chart at 0:10"]
+
+  // Sealed's downpour raises the top of the scale, and 2.3% is 227 tenths below that.
+  expect tab.texts(css(".diamond-axis span")) == ["25%", "0%"]
+  faint = (tab.attribute(css(".before-line"), "points") else "").split(' ').list()
+  expect faint.size == 62 and faint[60] == "60,227"
+}
+
+test "a moment's drawing lights My drawing only if it's the kept one, and never replaces it" {
+  set_time_limit(20m)
+  tab = open_paused()
+  tab.click("Thaw")
+  draw(tab, "Form", (3.5, 15.5), (12.5, 15.5))
+  hurry(tab, 12s)
+  go_to(tab, 10.0)
+  expect summary(tab) == (32, "My drawing")
+  tab.click("Now")
+  draw(tab, "Form", (20.5, 3.5), (20.5, 3.5))
+  expect summary(tab) == (37, "My drawing")
+  tab.click("Faster")
+  go_to(tab, 10.0)
+  expect summary(tab) == (32, "")
+  tab.click("Start from here")
+  wait(1s)
+  expect summary(tab) == (32, "") and clock(tab) == "0:10"
+  expect tab.attribute("Pause", "aria-pressed") == "true"
+  for (button, forming, lit) in [
+    ("My drawing", 37, "My drawing"), ("Undo", 32, ""), ("Undo", 37, "My drawing"),
+  ] {
+    tab.click(button)
+    expect summary(tab) == (forming, lit)
+  }
+}
+
+test "starting from a moment that has the same tiles lights its button, and isn't a change" {
+  set_time_limit(10m)
+  tab = open_paused()
+  for ink in ["Form", "Dissolve"] { draw(tab, ink, (25.5, 3.5), (25.5, 3.5)) }
+  for button in ["Thaw", "Undo"] { tab.click(button) }
+  expect summary(tab) == (158, "My drawing")
+  start_from(tab, 0.0)
+  expect summary(tab) == (158, "Showers") and tab.is_enabled("Redo") and marks(tab).is_empty()
+
+  // This still undoes the paint, and so restores the drawing that was kept before it.
+  for button in ["Undo", "Thaw", "My drawing"] { tab.click(button) }
+  expect summary(tab) == (163, "My drawing")
+}
+
+test "with no GPU, a moment can still be started from, and is the planet when that's back" {
+  set_time_limit(10m)
+  tab = open_paused()
+  hurry(tab, 6s)
+  tab.lose_gpu(missing_for: 1s)
+  wait(200ms)
+  start_from(tab, 5.0)
+  expect account(tab) == "0:05 | 4.5% | 4,653 K | 111,323,621"
+  wait(3s)
+  expect layer_color(tab, 3, 40).g > 40
+  hurry(tab, 5s)
+  go_to(tab, 10.0)
+  expect account(tab) == "0:10 | 8.0% | 4,984 K | 196,405,656"
+}
+
+test "New planet, even in the past, starts an empty record by the present's chart and climate" {
+  set_time_limit(10m)
+  tab = open_paused()
+  hurry(tab, 6s)
+  start_from(tab, 5.0)
+  tab.click("Blizzard")
+  tab.type("Core heat", "200")
+  go_to(tab, 0.0)
+  expect before(tab).size == 2 and tab.count(css(".before-line")) == 1
+  tab.click("New planet")
+  expect clock(tab) == "0:00" and tab.is_disabled("Now") and marks(tab).is_empty()
+  expect before(tab).is_empty() and tab.count(css(".before-line")) == 0
+
+  go_to(tab, 5.0)
+  expect clock(tab) == "0:00"
+    and summary(tab) == (424, "Blizzard")
+    and tab.value("Core heat") == "200"
+  twin = Planet.stirring(visible_chart(tab), 1)
+  expect ledger(tab)[0] == survey.count_carbon(twin.mantle).crystal
 }

@@ -58,6 +58,7 @@ pub fn Show.play_frame(edit self, edit scene: Scene, canvas: HTMLCanvasElement, 
   camera = @viewpoint.camera(size_of(canvas), F32(@turn))
   finger.follow(camera)
 
+  if past.take_start() is some(start) { (@planet, @is_scene_stale) = (start.planet, true) }
   if past.moment is some(moment) {
     hand.suspend(camera)
     @recall(edit scene, moment)

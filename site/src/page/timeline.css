@@ -22,11 +22,13 @@
 .past .when, .past .when small { color: var(--past); }
 .buttons { grid-area: buttons; display: flex; gap: 4px; }
 .buttons button { min-height: 2.25rem; padding-inline: 0.75rem; }
+.buttons .start:enabled { background: var(--past); color: #1a1405; }
 
 .timeline dl { grid-area: figures; display: grid; grid-template-columns: repeat(2, minmax(0, 11.5rem)); gap: 0; margin: 0; white-space: nowrap; }
 .timeline dt { color: var(--muted-foreground); font: inherit; font-size: 0.72rem; line-height: 1.1; }
 .timeline dd { margin: 0; line-height: 1.25; }
 .figure { font-size: 1.1rem; }
+.before { margin-left: 0.45rem; color: #b9b0e6; font-size: 0.8rem; }
 
 @container (width < 730px) {
   .timeline header { grid-template: "when buttons" 2.25rem "figures figures" 2rem / 1fr auto; }

@@ -17,6 +17,7 @@
 .layers svg { position: absolute; width: 100%; height: calc(100% - 2px); top: 1px; overflow: visible; }
 .layers polyline { fill: none; stroke-linejoin: round; stroke-linecap: round; vector-effect: non-scaling-stroke; }
 .casing { stroke: #03040c99; stroke-width: 4; }
+.before-line { stroke: #e4deff; stroke-opacity: 0.6; stroke-width: 1.2; stroke-dasharray: 3 4; }
 .diamond-line { stroke: #eaf8ff; stroke-width: 1.6; }
 
 /* Each kind of deed has a lane of its own, so that one never hides another. */
@@ -41,6 +42,7 @@
 .key .rich { background: linear-gradient(to right, #1c1f63, #14767f, #4fbb62, #f2f29b); }
 .key .hot { background: linear-gradient(to right, #1560a0, #8a2c80, #d86020, #f5eebb); }
 .key .stroke { border-top: 2px solid #eaf8ff; }
+.key .faint { border-top: 2px dotted #e4deff99; }
 .key [class^=by-] { width: 7px; height: 7px; border-radius: 1px; }
 .key .lead { margin-left: auto; }
 

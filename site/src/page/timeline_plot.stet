@@ -27,9 +27,10 @@ fn press_key(event: KeyEvent) {
 data Drag { pointer: Int, began_at: Size? }
 
 pub view Plot(record: Record) {
-  live scale = Scale(record.first, record.latest())
   live diamonds = record.seconds.map(second => second.figures.diamond)
-  live ceiling = diamond_ceiling(@diamonds.max() else 0)
+  live diamonds_before = record.before_from_first().map(figures => figures.diamond)
+  live scale = Scale(record.first, record.first + max(@diamonds.size, @diamonds_before.size) - 1)
+  live ceiling = diamond_ceiling((@diamonds + @diamonds_before).max() else 0)
   var drag: Drag? = none
 
   fn press(event: PointerEvent) {
@@ -80,6 +81,9 @@ pub view Plot(record: Record) {
       <div class="layers">
         <Layers record={record} scale={@scale}/>
         <svg viewBox="{@scale.first} 0 {@scale.span} {@ceiling * 10}" preserveAspectRatio="none">
+          if not @diamonds_before.is_empty() {
+            <polyline class="before-line" points={line(record.first, @diamonds_before, @ceiling)}/>
+          }
           points = line(record.first, @diamonds, @ceiling)
           <polyline class="casing" points={points}/>
           <polyline class="diamond-line" points={points}/>
@@ -147,7 +151,7 @@ table label_of(deed: Deed) -> Str {
   :touch   => "Touch"
 }
 
-pub view Key() {
+pub view Key(has_before: Bool) {
   <ul class="key">
     if lens_picker.lens == :heat {
       <li><i class="ramp hot"></i>"Heat"</li>
@@ -155,6 +159,7 @@ pub view Key() {
       <li><i class="ramp rich"></i>"Carbon"</li>
     }
     <li><i class="stroke"></i>"Diamond"</li>
+    if has_before { <li><i class="stroke faint"></i>"Before"</li> }
     <li class="lead">"Your changes:"</li>
     for deed in Deed.all {
       <li><i class="by-{deed.name}"></i>{label_of(deed)}</li>

@@ -50,10 +50,17 @@ spec fn belongs_at(second: Second, time: Int) -> Bool {
   }
 }
 
-// `first` is the time of the first of the seconds.
-pub type Record { pub readonly first: Size, pub readonly seconds: List<Second> }
+// `first` is the time of the first of the seconds. `before` has the figures of the run that was
+// last left, which begin at `before_first`.
+pub type Record {
+  pub readonly first: Size,
+  pub readonly seconds: List<Second>,
+  before_first: Size = 0,
+  before: List<Figures> = [],
+}
   // It never holds more than five minutes, and it always has a moment.
-  claim (5 - @first % 5) % 5 < @seconds.size <= 301
+  claim (5 - @first % 5) % 5 < @seconds.size <= 301 and @before.size <= 301
+  claim @before_first <= @first
   claim every k in 0..@seconds.size { belongs_at(@seconds[k], @first + k) }
 
 pub fn Record.new(planet: Planet, settings: Settings) -> Record {
@@ -68,6 +75,15 @@ pub fn Record.at(self, time: Int) -> read Second {
   require @first <= time <= @latest()
 
   @seconds[time - @first]
+}
+
+pub fn Record.before_at(self, time: Int) -> Figures? {
+  if time < @first { none } else { @before.get(time - @before_first) }
+}
+
+// The run that was left, from the record's first second to as far as that run got.
+pub fn Record.before_from_first(self) -> [Figures] {
+  @before[min(@first - @before_first, @before.size)..]
 }
 
 pub fn Record.has_moment(self, time: Int) -> Bool {
@@ -105,6 +121,9 @@ pub fn Record.add(edit self, planet: Planet, settings: Settings) {
   }
 
   claim every time in @first..@latest() { identical(@at(time), (old self).at(time)) }
+  claim every time: Size {
+    time < @first or @before_at(time) == (old self).before_at(time)
+  }
 
   next = Second(@latest() + 1, planet, settings)
   if @seconds.size > longest_span {
@@ -123,4 +142,18 @@ pub fn Record.mark(edit self, deed: Deed) {
 
   edit deeds = @seconds[@seconds.size - 1].deeds
   if not deeds.has(deed) { deeds.push(deed) }
+}
+
+// Makes a moment the latest second, and keeps the figures of the run that's left.
+pub fn Record.start_from(edit self, start: Size) {
+  require @has_moment(start)
+  claim @first == old @first and @latest() == start
+  claim identical(@at(start), Second { ..(old self).at(start), deeds: [] })
+  claim every time in @first..start { identical(@at(time), (old self).at(time)) }
+  claim every time in @first..=old @latest() { @before_at(time) == (old self).at(time).figures }
+  claim every time: Size { time <= old @latest() or @before_at(time) is none }
+
+  (@before_first, @before) = (@first, @seconds.map(second => second.figures))
+  @seconds.truncate(start - @first + 1)
+  @seconds[start - @first].deeds.clear()
 }
