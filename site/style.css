@@ -54,6 +54,7 @@ aside .segmented { display: flex; width: 100%; }
 aside .segmented button { flex: 1; }
 .lenses { grid-template-columns: auto 1fr; align-items: center; column-gap: 0.8rem; }
 .lenses h2 { margin: 0; }
+.lenses button { padding-inline: 0.4rem; }
 .legend { grid-column: 1 / -1; min-height: 2.8em; margin: 0; font-size: 0.82rem; line-height: 1.4; }
 .button-row { display: grid; grid-template-columns: repeat(3, 1fr); gap: 4px; }
 .slider { display: grid; grid-template-columns: 5.6rem minmax(0, 1fr) 2.6rem; align-items: center; gap: 0.4rem; }
@@ -62,7 +63,7 @@ aside .segmented button { flex: 1; }
 /* A phone has no room for the timeline under the planet, so there it scrolls with the panel. */
 @media (max-width: 700px) and (orientation: portrait), (max-height: 500px) and (orientation: landscape) {
   .stage { margin-bottom: 0; }
-  aside .timeline { position: static; flex: none; width: auto; height: 224px; margin: -1rem -1rem 0; border-width: 0 0 1px; }
+  aside .timeline { position: static; flex: none; width: auto; height: 222px; margin: -1rem -1rem 0; border-width: 0 0 1px; }
 }
 
 /* A tall one can show the whole chart under the planet, so the timeline comes after that. */

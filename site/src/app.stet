@@ -37,8 +37,8 @@ view Page() {
       <Timeline/>
       <ChartEditor/>
       <ClimateControls/>
-      <LensPicker/>
       <Ledger/>
+      <LensPicker/>
     </aside>
     <Tooltips/>
   </main>

@@ -122,6 +122,10 @@ test "five sideways phones show nine tenths of the planet, with any hint and the
       expect covered_share(tab) <= 0.1
     }
 
+    tab.press_in("Timeline", "left")
+    expect tab.has_text(css(".stage"), "This is the past.") and covered_share(tab) <= 0.1
+    tab.press("right")
+
     // Each button is whole, big enough for a finger, and clear of the words and the others.
     for zoom in ["Close up", "Whole planet"] {
       tab.tap(zoom)

@@ -24,7 +24,7 @@
   touch-action: none;
 }
 
-.chart[aria-disabled=true] { cursor: not-allowed; }
+.chart[aria-disabled=true] { opacity: 1; cursor: not-allowed; }
 
 /* The tiles and swatches take their colors from picture/inks.stet. */
 .tile { stroke: #070b1a; stroke-opacity: 0.35; stroke-width: 0.06; }

@@ -15,10 +15,10 @@
 }
 
 .timeline header { display: grid; grid-template: "when figures buttons" 2.5rem / 12.5rem 1fr auto; align-items: center; }
-.when { grid-area: when; display: flex; align-items: baseline; gap: 0.6rem; margin: 0; white-space: nowrap; }
+.when { grid-area: when; display: flex; align-items: center; gap: 0.5rem; margin: 0 0.3rem 0 0; }
 .clock { font-size: 1.9rem; font-weight: 300; line-height: 1; }
 
-.when small { color: var(--muted-foreground); font-size: 0.8rem; }
+.when small { color: var(--muted-foreground); font-size: 0.8rem; line-height: 1.05; }
 .past .when, .past .when small { color: var(--past); }
 .buttons { grid-area: buttons; display: flex; gap: 4px; }
 .buttons button { min-height: 2.25rem; padding-inline: 0.75rem; }
@@ -31,7 +31,9 @@
 .before { margin-left: 0.45rem; color: #b9b0e6; font-size: 0.8rem; }
 
 @container (width < 730px) {
-  .timeline header { grid-template: "when buttons" 2.25rem "figures figures" 2rem / 1fr auto; }
+  .timeline header { grid-template: "when buttons" 2.25rem "figures figures" 2rem / 1fr auto; row-gap: 3px; }
   .clock { font-size: 1.5rem; }
   .figure { font-size: 0.95rem; }
+  .buttons button { padding-inline: 0.6rem; }
+  .timeline dd { line-height: 1.1; }
 }

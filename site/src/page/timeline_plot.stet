@@ -88,6 +88,17 @@ pub view Plot(record: Record) {
           <polyline class="casing" points={points}/>
           <polyline class="diamond-line" points={points}/>
         </svg>
+        across = @scale.percent(record.latest())
+        down = 100.0 - F64(record.at(record.latest()).figures.diamond * 10) / F64(@ceiling)
+        <span
+          class="tag"
+          class.leftward={across > 75.0}
+          class.downward={down < 50.0}
+          style.left="{across}%"
+          style.top="{down}%"
+        >
+          "Diamond"
+        </span>
       </div>
       <div class="deeds">
         for k, second in record.seconds key record.first + k {
