@@ -64,10 +64,13 @@ view Story() {
     "down it dissolves again, into a heavy layer that traps the core's heat until it boils over."
   </p>
   <p>
-    "Try Sealed for a minute, and then Showers, and watch the layer erupt. Scroll or pinch "
-    "to zoom, and drag with two fingers or the right button to look around."
+    "Try this. Play past 1:00, go back to 0:10 on the timeline, and press Start from here. Choose "
+    "Sealed, and play past 1:00 again. Watch a carbon-rich layer build, and compare the heat that "
+    "it traps with Before."
   </p>
+  <p>"Scroll or pinch to zoom, and drag with two fingers or the right button to look around."</p>
   <p>
-    "With a keyboard, Tab to the planet. Then the arrows move, Enter presses, and + and − zoom."
+    "With a keyboard, Tab to the planet. Then the arrows move, Enter presses, and + and − zoom. "
+    "On the timeline, Left and Right go one moment, Home goes to the oldest, and End returns to now."
   </p>
 }

@@ -26,6 +26,16 @@ test "the dialog says that the planet is made up, and lists the keys" {
   expect not tab.is_visible(role(:dialog))
 }
 
+test "the dialog suggests the experiment with Sealed, and promises no eruption" {
+  tab = open_tab("/")
+  tab.click("About")
+  for words in ["0:10", "Start from here", "Sealed", "1:00", "Before"] {
+    expect tab.has_text(role(:dialog), words)
+  }
+
+  expect not tab.has_text(role(:dialog), "erupt")
+}
+
 test "holding P leaves the planet paused" {
   tab = open_tab("/")
   tab.key_down("p")
