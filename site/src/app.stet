@@ -12,10 +12,15 @@ import ./page/stage { Stage }
 import ./page/timeline { Timeline }
 import ./page/zoom { ZoomButton }
 import ./planet/planet { Planet }
+import ./record/record { Record }
 import ./rules/mantle { Mantle }
 
 // Only these two step the planet, and each of them claims to use the chart that's on the page.
 claim never uses Planet.step except [Show.new, Show.advance]
+
+// The record only grows with the planet's steps, and is only cut short by Start from here.
+claim never uses Record.add except [Show.advance]
+claim never uses Record.start_from except [past.start_from_here]
 
 // Crystals form, dissolve and fall in a step, and nowhere else.
 claim never uses Mantle.react except [Planet.step]

@@ -45,6 +45,8 @@ pub fn end_stroke() {
 }
 
 fn choose(chosen: Preset) {
+  claim if old past.viewed is not none { identical(@history, old @history) }
+
   if past.is_shown or @displayed.preset() == chosen { return }
   end_stroke()
   @history.change(ready_made(chosen))
@@ -52,6 +54,8 @@ fn choose(chosen: Preset) {
 }
 
 fn return_to_drawing() {
+  claim if old past.viewed is not none { identical(@history, old @history) }
+
   if past.is_shown or @shows_my_drawing { return }
   kept = my_drawing.kept else return
   end_stroke()
@@ -59,12 +63,7 @@ fn return_to_drawing() {
   past.mark(:chart)
 }
 
-pub fn recall(tiles: Chart, preset: Preset?) {
-  claim @history.now.chart == tiles
-  claim my_drawing.keep never called
-
-  @history.recall(Version.recalled(tiles, preset))
-}
+pub fn recall(tiles: Chart, preset: Preset?) { @history.recall(Version.recalled(tiles, preset)) }
 
 // Returns whether any tile was altered.
 fn paint(tiles: [Tile], joins_last_change: Bool) -> Bool {
@@ -74,6 +73,8 @@ fn paint(tiles: [Tile], joins_last_change: Bool) -> Bool {
 }
 
 fn paint_and_keep(tiles: [Tile], joins_last_change: Bool = false) -> Bool {
+  claim if old past.viewed is not none { identical(@history, old @history) }
+
   if past.is_shown or not paint(tiles, joins_last_change) { return false }
   my_drawing.keep(@current)
   past.mark(:chart)
@@ -81,6 +82,8 @@ fn paint_and_keep(tiles: [Tile], joins_last_change: Bool = false) -> Bool {
 }
 
 pub fn undo() {
+  claim if old past.viewed is not none { identical(@history, old @history) }
+
   if not @can_undo { return }
   end_stroke()
   if @history.now.origin is :painted(replaced) { my_drawing.exchange(@current, replaced) }
@@ -89,6 +92,8 @@ pub fn undo() {
 }
 
 pub fn redo() {
+  claim if old past.viewed is not none { identical(@history, old @history) }
+
   if not @can_redo { return }
   end_stroke()
   @history.redo()

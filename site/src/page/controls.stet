@@ -29,11 +29,15 @@ pub table speed_of(chosen: Pace) -> F64 {
 
 // Choosing the pace that it already has goes back to the normal one.
 pub fn toggle(chosen: Pace) {
+  claim if old past.viewed is not none { @pace == old @pace }
+
   if past.is_shown { return }
   @pace = if @pace == chosen { :normal } else { chosen }
 }
 
 fn set_climate(sky: Int, core: Int) {
+  claim if old past.viewed is not none { (@sky, @core) == old (@sky, @core) }
+
   if past.is_shown or (sky, core) == (@sky, @core) { return }
   (@sky, @core) = (sky, core)
   past.mark(:climate)

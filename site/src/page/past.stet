@@ -5,6 +5,7 @@ import ../record/record { Deed, Record, Settings, Snapshot, moment_gap }
 import ./chart_editor
 import ./controls
 import ./hand
+import ./my_drawing
 import ./readings
 
 // This is none until there's a planet.
@@ -14,7 +15,7 @@ pub var kept: Record? = none
 pub var viewed: Size? = none
 
 // The moment that has been started from, until the next frame takes its planet.
-var chosen_start: Frozen<Snapshot>? = none
+pub var chosen_start: Frozen<Snapshot>? = none
 
 pub live is_shown = @viewed is not none
 
@@ -41,6 +42,11 @@ pub fn begin(planet: Planet) {
 }
 
 pub fn add_second(planet: Planet) {
+  claim before Record.add(_, _, given) {
+    given.chart == old chart_editor.history.now.chart
+      and (given.sky, given.core) == old (controls.sky, controls.core)
+  }
+
   now = @settings
   if edit @kept is some(record) { record.add(planet, now) }
 }
@@ -52,7 +58,9 @@ pub fn mark(deed: Deed) {
 }
 
 pub fn look_near(time: Int) {
-  claim identical(@kept, old @kept)
+  claim identical(@kept, old @kept) and identical(chart_editor.history, old chart_editor.history)
+  claim (controls.pace, controls.sky, controls.core)
+    == old (controls.pace, controls.sky, controls.core)
 
   record = @kept else return
   chart_editor.end_stroke()
@@ -74,6 +82,17 @@ pub fn look_later() {
 pub fn return_to_present() { @viewed = none }
 
 pub fn start_from_here() {
+  claim if old @viewed is some(start) and old @kept is some(record) {
+    chosen = record.moment_at(start)
+    identical(@chosen_start, some(chosen))
+      and chart_editor.history.now.chart == chosen.settings.chart
+      and (controls.sky, controls.core) == (chosen.settings.sky, chosen.settings.core)
+      and controls.pace == :paused
+      and @viewed is none
+  }
+
+  claim my_drawing.keep never called
+
   start = @viewed else return
   chosen = @moment else return
   @viewed = none

@@ -8,7 +8,7 @@ import ../picture/scene { Scene }
 import ../picture/viewpoint { Viewpoint }
 import ../planet/climate { steps_per_second }
 import ../planet/planet { Planet }
-import ../record/record { Snapshot, is_on_a_second }
+import ../record/record { Record, Snapshot, is_on_a_second }
 import ./chart_editor
 import ./controls
 import ./finger
@@ -58,7 +58,35 @@ pub fn Show.play_frame(edit self, edit scene: Scene, canvas: HTMLCanvasElement, 
   camera = @viewpoint.camera(size_of(canvas), F32(@turn))
   finger.follow(camera)
 
-  if past.take_start() is some(start) { (@planet, @is_scene_stale) = (start.planet, true) }
+  @take_start()
+  @pass_time(edit scene, camera, seconds)
+  @take_readings(camera, seconds)
+  time = past.moment?.planet.seconds() else @planet.seconds()
+  scene.draw(canvas, camera, time, hand.halo(camera))
+}
+
+fn Show.take_start(edit self) {
+  claim identical(
+    @planet,
+    if old past.chosen_start is some(start) { start.planet } else { old @planet },
+  )
+
+  start = past.take_start() else return
+  (@planet, @is_scene_stale) = (start.planet, true)
+}
+
+fn Show.pass_time(edit self, edit scene: Scene, camera: Camera, seconds: F64) {
+  // Time stands still in the past, and the picture is made from that moment alone.
+  claim if old past.viewed is not none and old past.kept is not none {
+    identical(@planet, old @planet) and Record.add never called and Record.mark never called
+  }
+
+  claim before Scene.show(_, planet, _, chart, _) {
+    if old past.moment is some(moment) {
+      identical(planet, moment.planet) and chart == moment.settings.chart
+    }
+  }
+
   if past.moment is some(moment) {
     hand.suspend(camera)
     @recall(edit scene, moment)
@@ -66,10 +94,6 @@ pub fn Show.play_frame(edit self, edit scene: Scene, canvas: HTMLCanvasElement, 
     @feel_hand(camera, seconds)
     @advance(edit scene, seconds)
   }
-
-  @take_readings(camera, seconds)
-  time = past.moment?.planet.seconds() else @planet.seconds()
-  scene.draw(canvas, camera, time, hand.halo(camera))
 }
 
 fn Show.recall(edit self, edit scene: Scene, moment: Snapshot) {
@@ -96,6 +120,8 @@ fn Show.advance(edit self, edit scene: Scene, seconds: F64) {
   whole_steps = @steps_due.to_int_clamped(0, 100)
   @steps_due -= F64(whole_steps)
   for _ in 0..whole_steps {
+    invariant chart_editor.history.now.chart == old chart_editor.history.now.chart
+
     @planet.step(chart_editor.current, controls.forcing)
     if is_on_a_second(@planet) { past.add_second(@planet) }
   }

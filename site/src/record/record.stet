@@ -92,6 +92,7 @@ pub fn Record.has_moment(self, time: Int) -> Bool {
 
 pub fn Record.moment_at(self, time: Int) -> Frozen<Snapshot> {
   require @has_moment(time)
+  claim identical(some(result), @at(time).moment)
   claim result.planet.age == 180 + time * 30
   claim are_true_of(@at(time).figures, result.planet.mantle)
   claim never panics
