@@ -3,6 +3,7 @@
 import ../planet/planet { Planet }
 import ../record/record { Deed, Record, Settings, Snapshot, moment_gap }
 import ./chart_editor
+import ./chart_history { ChartHistory }
 import ./controls
 import ./hand
 import ./my_drawing
@@ -89,6 +90,9 @@ pub fn start_from_here() {
       and (controls.sky, controls.core) == (chosen.settings.sky, chosen.settings.core)
       and controls.pace == :paused
       and @viewed is none
+      and @kept?.latest() == start
+      and Record.start_from.calls.size == 1
+      and ChartHistory.recall.calls.size == 1
   }
 
   claim my_drawing.keep never called

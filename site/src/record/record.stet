@@ -65,6 +65,10 @@ pub type Record {
 
 pub fn Record.new(planet: Planet, settings: Settings) -> Record {
   require planet.age == head_start
+  claim result.first == 0 and result.latest() == 0 and result.before.is_empty()
+  claim if result.at(0).moment is some(moment) {
+    identical(moment.planet, planet) and moment.settings == settings
+  }
 
   Record { first: 0, seconds: [Second(0, planet, settings)] }
 }
