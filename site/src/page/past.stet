@@ -105,7 +105,7 @@ pub fn start_from_here() {
   chart_editor.recall(chosen.settings.chart, chosen.settings.preset)
   controls.pause_with(chosen.settings.sky, chosen.settings.core)
   hand.forget_presses()
-  readings.catch_up(chosen.planet)
+  readings.catch_up(chosen.planet())
 }
 
 pub fn take_start() -> Frozen<Snapshot>? { @chosen_start.take() }

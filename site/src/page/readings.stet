@@ -36,10 +36,10 @@ var latest_probe: Probe? = none
 var probed_place: Vec2? = none
 
 // A moment's readings don't wait for a frame, so they never lag behind its clock and its chart.
-live report = if past.moment is some(moment) { Report(moment.planet) } else { @latest_report }
+live report = if past.moment is some(moment) { Report(moment.planet()) } else { @latest_report }
 
 pub live probe = if past.moment is some(moment) {
-  probe_at(moment.planet.mantle, @probed_place)
+  probe_at(moment.planet().mantle, @probed_place)
 } else {
   @latest_probe
 }

@@ -6,7 +6,7 @@ import ../picture/camera { Camera }
 import ../picture/maps { Maps }
 import ../picture/scene { Scene }
 import ../picture/viewpoint { Viewpoint }
-import ../planet/climate { steps_per_second }
+import ../planet/climate { seconds_in, steps_per_second }
 import ../planet/planet { Planet }
 import ../record/record { Record, Snapshot, is_on_a_second }
 import ./chart_editor
@@ -61,18 +61,22 @@ pub fn Show.play_frame(edit self, edit scene: Scene, canvas: HTMLCanvasElement, 
   @take_start()
   @pass_time(edit scene, camera, seconds)
   @take_readings(camera, seconds)
-  time = past.moment?.planet.seconds() else @planet.seconds()
-  scene.draw(canvas, camera, time, hand.halo(camera))
+  scene.draw(
+    canvas,
+    camera,
+    seconds_in(past.moment?.stored.age else @planet.age),
+    hand.halo(camera),
+  )
 }
 
 fn Show.take_start(edit self) {
   claim identical(
     @planet,
-    if old past.chosen_start is some(start) { start.planet } else { old @planet },
+    if old past.chosen_start is some(start) { start.planet() } else { old @planet },
   )
 
   start = past.take_start() else return
-  (@planet, @is_scene_stale) = (start.planet, true)
+  (@planet, @is_scene_stale) = (start.planet(), true)
 }
 
 fn Show.pass_time(edit self, edit scene: Scene, camera: Camera, seconds: F64) {
@@ -83,7 +87,7 @@ fn Show.pass_time(edit self, edit scene: Scene, camera: Camera, seconds: F64) {
 
   claim before Scene.show(_, planet, _, chart, _) {
     if old past.moment is some(moment) {
-      identical(planet, moment.planet) and chart == moment.settings.chart
+      identical(planet, moment.planet()) and chart == moment.settings.chart
     }
   }
 
@@ -97,7 +101,7 @@ fn Show.pass_time(edit self, edit scene: Scene, camera: Camera, seconds: F64) {
 }
 
 fn Show.recall(edit self, edit scene: Scene, moment: Snapshot) {
-  scene.show(moment.planet, 0, moment.settings.chart, lens_picker.lens)
+  scene.show(moment.planet(), 0, moment.settings.chart, lens_picker.lens)
   scene.animate(0)
   @is_scene_stale = true
 }

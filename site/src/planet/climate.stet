@@ -8,6 +8,8 @@ import ../rules/mantle { Mantle, Sector, keeps_crystals_in_layers, sectors }
 pub const steps_per_second = 30
 pub const steps_per_year = 160 * steps_per_second
 
+pub fn seconds_in(steps: Size) -> F32 { F32(steps) / F32(steps_per_second) }
+
 // Fluid is warmed by being squeezed as it sinks. This is the temperature that ordinary fluid has in
 // each layer.
 pub inline fn resting_temperature(layer: Int) -> F64 { 1800.0 + 50.0 * F64(layer) }

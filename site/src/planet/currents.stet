@@ -3,7 +3,7 @@
 // as flows in. Speeds are in cells per step.
 import ../rules/column { Layer, layers }
 import ../rules/mantle { Sector, sectors }
-import ./field { Field }
+import ./field { Field, StoredField }
 
 const viscosity = 0.1
 const drag = 0.011
@@ -19,6 +19,16 @@ const fastest_stir = 0.22
 pub type Currents { spin: Field, stream: Field }
 
 pub fn Currents.new() -> Currents { Currents { spin: Field(), stream: Field() } }
+
+pub type StoredCurrents { spin: StoredField, stream: StoredField }
+
+pub fn Currents.store(self) -> StoredCurrents {
+  StoredCurrents { spin: @spin.store(), stream: @stream.store() }
+}
+
+pub fn StoredCurrents.restore(self) -> Currents {
+  Currents { spin: @spin.restore(), stream: @stream.restore() }
+}
 
 // The flow into a cell from the sector before it.
 pub inline fn Currents.along(self, sector: Int, layer: Int) -> F64 {

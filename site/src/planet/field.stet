@@ -42,3 +42,18 @@ pub inline fn Field.around(self, sector: Int, row: Int) -> F64 {
 pub fn Field.scale(edit self, factor: F64) {
   for edit value in @values { value *= factor }
 }
+
+// This is an array and not a List, for the reason that StoredPlanet gives.
+pub type StoredField { values: [F64; sectors * rows] }
+
+pub fn Field.store(self) -> StoredField {
+  claim identical(result.restore(), self)
+
+  var values = [0.0; sectors * rows]
+  for k, value in @values { values[k] = value }
+  StoredField { values }
+}
+
+pub fn StoredField.restore(self) -> Field {
+  Field { values: List.filled_by(sectors * rows, k => @values[k]) }
+}

@@ -4,11 +4,12 @@ import ../rules/cell { capacity }
 import ../rules/chart { Chart, never_says }
 import ../rules/column { layers }
 import ../rules/mantle {
-  Mantle, all_crystals, falls_one_layer_at_most, has_same_carbon, keeps_crystals_in_layers, sectors,
+  Mantle, StoredMantle, all_crystals, falls_one_layer_at_most, has_same_carbon,
+  keeps_crystals_in_layers, sectors,
 }
 import ./brush { Touch }
 import ./climate { Climate }
-import ./currents { Currents }
+import ./currents { Currents, StoredCurrents }
 import ./field { Field }
 import ./transport
 
@@ -60,7 +61,21 @@ fn first_warmth(sector: Int, layer: Int, shift: F64) -> F64 {
   50.0 + swell * 300.0 + depth.powi(4) * 900.0 + plume * 1300.0
 }
 
-pub fn Planet.seconds(self) -> F32 { F32(@age) / F32(climate.steps_per_second) }
+// A planet that's put by, for the page to keep. It shares no list's type with Planet, since a page
+// checks each write to any type that its vars can hold, and that would double the time of a step.
+pub type StoredPlanet { mantle: StoredMantle, currents: StoredCurrents, pub readonly age: Size }
+
+pub fn Planet.store(self) -> StoredPlanet {
+  claim identical(result.restore(), self)
+
+  StoredPlanet { mantle: @mantle.store(), currents: @currents.store(), age: @age }
+}
+
+pub fn StoredPlanet.restore(self) -> Planet {
+  Planet { mantle: @mantle.restore(), currents: @currents.restore(), age: @age }
+}
+
+pub fn Planet.seconds(self) -> F32 { climate.seconds_in(@age) }
 
 pub fn Planet.step(edit self, chart: Chart, forcing: Climate = Climate {}) {
   // Crystals fall just once, and the cells react just once, by the chart that was given.

@@ -79,3 +79,8 @@ test "the harshest climate and the wildest hand leave the currents sound" {
 
   expect planet.mantle.columns.sum(column => column.carbon()) == 2_457_600_000
 }
+
+test "a planet that's stored and restored is the same, currents and all" {
+  planet = Planet.stirring(Preset.showers.chart(), 2)
+  expect planet.store().restore() == planet and planet.currents.top_speed() > 0.0
+}

@@ -1,7 +1,7 @@
 // The planet's last five minutes, second by second. Times are by the clock, which begins at 0:00
 // when the planet is first shown.
 import ../planet/climate { steps_per_second }
-import ../planet/planet { Planet, head_start }
+import ../planet/planet { Planet, StoredPlanet, head_start }
 import ../planet/presets { Preset }
 import ../rules/chart { Chart }
 import ./figures { Figures, LayerMean, are_true_of, layer_means }
@@ -14,7 +14,9 @@ pub const moment_gap = 5
 pub data Settings { chart: Chart, preset: Preset?, sky: Int, core: Int }
 
 // A moment has the whole planet, currents and all, so that it can carry on exactly as it did.
-pub data Snapshot { planet: Planet, settings: Settings }
+pub data Snapshot { stored: StoredPlanet, settings: Settings }
+
+pub fn Snapshot.planet(self) -> Planet { @stored.restore() }
 
 // What the viewer can do that alters the planet's course.
 pub type Deed = chart | climate | touch
@@ -35,7 +37,11 @@ fn Second.new(time: Size, planet: Planet, settings: Settings) -> Second {
   Second {
     figures: Figures(planet.mantle),
     means: Frozen.of(layer_means(planet.mantle)),
-    moment: if time % moment_gap == 0 { Frozen.of(Snapshot { planet, settings }) } else { none },
+    moment: if time % moment_gap == 0 {
+      Frozen.of(Snapshot { stored: planet.store(), settings })
+    } else {
+      none
+    },
   }
 }
 
@@ -43,8 +49,8 @@ fn Second.new(time: Size, planet: Planet, settings: Settings) -> Second {
 spec fn belongs_at(second: Second, time: Int) -> Bool {
   if second.moment is some(moment) {
     time % 5 == 0
-      and moment.planet.age == 180 + time * 30
-      and are_true_of(second.figures, moment.planet.mantle)
+      and moment.planet().age == 180 + time * 30
+      and are_true_of(second.figures, moment.planet().mantle)
   } else {
     time % 5 != 0
   }
@@ -67,7 +73,7 @@ pub fn Record.new(planet: Planet, settings: Settings) -> Record {
   require planet.age == head_start
   claim result.first == 0 and result.latest() == 0 and result.before.is_empty()
   claim if result.at(0).moment is some(moment) {
-    identical(moment.planet, planet) and moment.settings == settings
+    identical(moment.planet(), planet) and moment.settings == settings
   }
 
   Record { first: 0, seconds: [Second(0, planet, settings)] }
@@ -97,8 +103,8 @@ pub fn Record.has_moment(self, time: Int) -> Bool {
 pub fn Record.moment_at(self, time: Int) -> Frozen<Snapshot> {
   require @has_moment(time)
   claim identical(some(result), @at(time).moment)
-  claim result.planet.age == 180 + time * 30
-  claim are_true_of(@at(time).figures, result.planet.mantle)
+  claim result.planet().age == 180 + time * 30
+  claim are_true_of(@at(time).figures, result.planet().mantle)
   claim never panics
 
   @at(time).moment else panic("every fifth second is a moment")
@@ -122,7 +128,7 @@ pub fn Record.add(edit self, planet: Planet, settings: Settings) {
   claim @latest() == old @latest() + 1 and @first == max(old @first, @latest() - 300)
   claim are_true_of(@at(@latest()).figures, planet.mantle)
   claim if @at(@latest()).moment is some(moment) {
-    identical(moment.planet, planet) and moment.settings == settings
+    identical(moment.planet(), planet) and moment.settings == settings
   }
 
   claim every time in @first..@latest() { identical(@at(time), (old self).at(time)) }

@@ -18,7 +18,7 @@ fn play(edit planet: Planet, edit record: Record, preset: Preset, until: Int) {
 }
 
 fn diamond_at(record: Record, time: Int) -> Int {
-  survey.count_carbon(record.moment_at(time).planet.mantle).crystal
+  survey.count_carbon(record.moment_at(time).planet().mantle).crystal
 }
 
 test "each moment has the planet and the figures of its own second" {
@@ -49,9 +49,9 @@ test "at 5:22 the record goes back to 0:22, and starting from 0:25 leaves that m
   expect record.before_from_first() == left.seconds.map(second => second.figures)
   expect record.before_at(322) == left.at(322).figures and record.before_at(323) is none
 
-  planet = copy record.moment_at(25).planet
+  planet = record.moment_at(25).planet()
   play(edit planet, edit record, :showers, 35)
-  expect record.moment_at(35).planet == left.moment_at(35).planet
+  expect record.moment_at(35).planet() == left.moment_at(35).planet()
 }
 
 test "starting from a moment drops that second's marks, and replaces the run that was left" {
@@ -64,7 +64,7 @@ test "starting from a moment drops that second's marks, and replaces the run tha
 
   record.start_from(5)
   expect record.at(4).deeds == [:touch, :chart] and record.at(5).deeds.is_empty()
-  planet = copy record.moment_at(5).planet
+  planet = record.moment_at(5).planet()
   play(edit planet, edit record, :thaw, 6)
   thawed = record.at(6).figures
   expect record.before_at(6) != thawed and record.before_at(7) is not none

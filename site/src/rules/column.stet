@@ -1,7 +1,7 @@
 // A stack of cells, from the cloud tops in layer 0 down to the core. Pressure builds down a column,
 // and crystals fall down it.
-import ./cell { Cell, Parts, obeys }
-import ./chart { Chart, Pressure, Tile, never_says, tile_for }
+import ./cell { Cell, Parts, capacity, obeys }
+import ./chart { Chart, Heat, Pressure, Tile, never_says, tile_for }
 
 pub const layers = 48
 
@@ -131,3 +131,31 @@ fn Column.drop(edit self, layer: Layer, falling: Parts) {
 
 // A whole cell of crystals would warm the one that it fell into by 25 K.
 fn friction_heat(falling: Parts) -> Int { falling / 40 }
+
+// See StoredPlanet for why these are types of their own.
+data StoredCell { dissolved: Parts, crystal: Parts, heat: Heat }
+  where dissolved + crystal <= capacity
+
+pub type StoredColumn { cells: List<StoredCell> } where cells.size == layers
+
+pub fn Column.store(self) -> StoredColumn {
+  claim result.restore() == self
+
+  StoredColumn {
+    cells: @cells.map(cell => StoredCell {
+      dissolved: cell.dissolved,
+      crystal: cell.crystal,
+      heat: cell.heat,
+    }),
+  }
+}
+
+pub fn StoredColumn.restore(self) -> Column {
+  Column {
+    cells: @cells.map(cell => Cell {
+      dissolved: cell.dissolved,
+      crystal: cell.crystal,
+      heat: cell.heat,
+    }),
+  }
+}

@@ -2,7 +2,9 @@
 // change them through these methods, so the rules here hold whatever the currents or the viewer do.
 import ./cell { Cell, Parts }
 import ./chart { Chart, Heat, never_says }
-import ./column { Column, Layer, Shares, falls_by, follows_chart, layers, skips_no_layer }
+import ./column {
+  Column, Layer, Shares, StoredColumn, falls_by, follows_chart, layers, skips_no_layer,
+}
 
 pub const sectors = 256
 
@@ -22,6 +24,19 @@ pub type Mantle { pub readonly columns: List<Column> } where columns.size == sec
 pub fn Mantle.new(heat: Heat) -> Mantle {
   cells = List.filled(layers, Cell { dissolved: mean_carbon, crystal: 0, heat })
   Mantle { columns: List.filled(sectors, Column { cells }) }
+}
+
+pub type StoredMantle { columns: List<StoredColumn> } where columns.size == sectors
+  claim @columns.sum(column => column.restore().carbon()) == total_carbon
+
+pub fn Mantle.store(self) -> StoredMantle {
+  claim identical(result.restore(), self)
+
+  StoredMantle { columns: @columns.map(column => column.store()) }
+}
+
+pub fn StoredMantle.restore(self) -> Mantle {
+  Mantle { columns: @columns.map(column => column.restore()) }
 }
 
 pub fn Mantle.at(self, sector: Sector, layer: Layer) -> read Cell { @columns[sector].cells[layer] }
