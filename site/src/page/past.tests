@@ -335,3 +335,29 @@ test "New planet, even in the past, starts an empty record by the present's char
   twin = Planet.stirring(visible_chart(tab), 1)
   expect ledger(tab)[0] == survey.count_carbon(twin.mantle).crystal
 }
+
+// This takes too long for the gate, so slow/five_minutes.sh runs it.
+test "after five minutes the oldest seconds leave the record, and memory stops growing" {
+  test_tabs.browser_only()
+  set_time_limit(60m)
+  tab = open_paused()
+  empty = tab.memory()
+  hurry(tab, 300s)
+  full = tab.memory()
+  hurry(tab, 22s)
+
+  // These four moments would have added four sixtieths.
+  expect clock(tab) == "5:22" and tab.memory() - full < (full - empty) / 60
+  tab.press_in("Timeline", "home")
+  watch(tab)
+  expect clock(tab) == "0:25" and color_at(tab, 0.28, 3.0).r > 80
+  tab.click("Start from here")
+  for key in ["left", "left", "home", "right"] {
+    tab.press_in("Timeline", key)
+    expect clock(tab) == "0:25" and tab.is_disabled("Now") == (key == "right")
+  }
+
+  expect before(tab).size == 2 and tab.count(css(".before-line")) == 1
+  tab.click("New planet")
+  expect clock(tab) == "0:00" and before(tab).is_empty() and tab.count(css(".before-line")) == 0
+}
