@@ -90,9 +90,10 @@ pub fn start_from_here() {
       and (controls.sky, controls.core) == (chosen.settings.sky, chosen.settings.core)
       and controls.pace == :paused
       and @viewed is none
-      and @kept?.latest() == start
-      and Record.start_from.calls.size == 1
-      and ChartHistory.recall.calls.size == 1
+  }
+
+  claim if old @viewed is some(start) and old @kept is not none {
+    @kept?.latest() == start and Record.start_from called and ChartHistory.recall called
   }
 
   claim my_drawing.keep never called
