@@ -119,7 +119,11 @@ test "no button loses a drawing, and nor does a reload or closing the tab" {
   holding = tab.count(css(".tile.hold"))
   tab.click("Undo")
   tab.click("Redo")
-  for button in tab.texts(css("aside button")).filter(name => name != "Undo" and name != "Redo") {
+
+  // The timeline's buttons are disabled until there's a planet, so past.tests tries those.
+  buttons = tab.texts(css("aside button:not(.timeline *)"))
+  expect buttons.size == 19
+  for button in buttons.filter(name => name != "Undo" and name != "Redo") {
     tab.click(role(:button, button))
     tab.click("My drawing")
     expect tab.count(css(".tile.hold")) == holding
