@@ -44,7 +44,7 @@ const core_warmth = 4000.0
 const core_layers = 2
 
 // How hard the sky cools and the core warms, where 1 is the usual.
-pub data Climate { sky: F64 = 1.0, core: F64 = 1.0 }
+pub data Climate { sky: F64 = 1.0, core: F64 = 1.0, is_cold_snap: Bool = false }
 
 pub fn Climate.step(self, edit mantle: Mantle, now: Size) {
   claim keeps_crystals_in_layers(old mantle, mantle)

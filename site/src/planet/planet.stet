@@ -9,6 +9,7 @@ import ../rules/mantle {
 }
 import ./brush { Touch }
 import ./climate { Climate }
+import ./cold_snap
 import ./currents { Currents, StoredCurrents }
 import ./field { Field }
 import ./transport
@@ -98,6 +99,7 @@ pub fn Planet.step(edit self, chart: Chart, forcing: Climate = Climate {}) {
   // The other claims are about steps that finish, and a panic would freeze the planet.
   claim never panics except [one_step_older]
 
+  if forcing.is_cold_snap { cold_snap.chill(edit @mantle) }
   @currents.step(lift(@mantle))
   transport.carry(edit @mantle, @currents)
   forcing.step(edit @mantle, @age)
