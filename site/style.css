@@ -57,6 +57,11 @@ aside .segmented button { flex: 1; }
 .lenses button { padding-inline: 0.4rem; }
 .legend { grid-column: 1 / -1; min-height: 2.8em; margin: 0; font-size: 0.82rem; line-height: 1.4; }
 .button-row { display: grid; grid-template-columns: repeat(3, 1fr); gap: 4px; }
+.climate-heading { display: flex; justify-content: space-between; align-items: center; }
+.climate-heading h2 { margin: 0; }
+/* These widths are fixed, so that nothing moves as the seconds count down. */
+.snap { width: 11.5em; padding-inline: 0; white-space: nowrap; }
+#snap-left { width: 2.1em; text-align: right; font-variant-numeric: tabular-nums; }
 .slider { display: grid; grid-template-columns: 5.6rem minmax(0, 1fr) 2.6rem; align-items: center; gap: 0.4rem; }
 .slider .number { text-align: right; color: var(--muted-foreground); }
 

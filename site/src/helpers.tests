@@ -207,3 +207,10 @@ pub fn summary(tab: BrowserTab) -> (Int, Text) {
   lit = tab.texts(css("[aria-label='Charts to try'] [aria-pressed=true]"))
   (tab.count(css(".tile.form")), lit.join(" and "))
 }
+
+// The seconds that the Cold snap button shows, which it has to do just while it's lit.
+pub fn snap_left(tab: BrowserTab) -> Int? {
+  words = tab.texts(css(".snap"))[0].replace("Cold snap", "").trim()
+  expect tab.attribute("Cold snap", "aria-pressed") == "{not words.is_empty()}"
+  (try words.strip_suffix(" s")).to_int()
+}

@@ -122,7 +122,7 @@ test "no button loses a drawing, and nor does a reload or closing the tab" {
 
   // The timeline's buttons are disabled until there's a planet, so past.tests tries those.
   buttons = tab.texts(css("aside button:not(.timeline *)"))
-  expect buttons.size == 19
+  expect buttons.size == 20
   for button in buttons.filter(name => name != "Undo" and name != "Redo") {
     tab.click(role(:button, button))
     tab.click("My drawing")

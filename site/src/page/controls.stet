@@ -1,6 +1,7 @@
 // The controls for the planet as a whole: its climate, and how fast its time goes.
 import icons { Icon }
 import ../planet/climate { Climate }
+import ../planet/cold_snap { Snap }
 import ./past
 
 pub type Pace = paused | normal | fast
@@ -19,7 +20,13 @@ pub var planet_number: Size = 0
 pub var sky = 100
 pub var core = 100
 
-pub live forcing = Climate { sky: F64(@sky) / 100.0, core: F64(@core) / 100.0 }
+pub var snap = Snap {}
+
+pub live forcing = Climate {
+  sky: F64(@sky) / 100.0,
+  core: F64(@core) / 100.0,
+  is_cold_snap: @snap.is_on(),
+}
 
 pub table speed_of(chosen: Pace) -> F64 {
   :paused => 0.0
@@ -43,11 +50,30 @@ fn set_climate(sky: Int, core: Int) {
   past.mark(:climate)
 }
 
+fn toggle_snap() {
+  if past.is_shown { return }
+  @snap.toggle()
+  past.mark(:climate)
+}
+
+// The planet has just taken a step by `forcing`.
+pub fn count_step() {
+  if @snap.is_on() { @snap.steps_left -= 1 }
+}
+
+fn start_new_planet() {
+  @snap = Snap {}
+  @planet_number += 1
+}
+
 pub fn pause_with(sky: Int, core: Int) { (@pace, @sky, @core) = (:paused, sky, core) }
 
 pub view ClimateControls() {
   <section aria-labelledby="climate-title">
-    <h2 id="climate-title">"Climate"</h2>
+    <div class="climate-heading">
+      <h2 id="climate-title">"Climate"</h2>
+      <SnapButton snap={@snap}/>
+    </div>
     <Slider
       label="Sky cooling"
       percent={past.moment?.settings.sky else @sky}
@@ -75,9 +101,24 @@ pub view ClimateControls() {
       >
         <Icon name={icons.fast_forward}/>"Faster"
       </button>
-      <button class="small" on.click={@planet_number += 1}>"New planet"</button>
+      <button class="small" on.click={start_new_planet()}>"New planet"</button>
     </div>
   </section>
+}
+
+// A screen reader gets the seconds as a description, so that the name doesn't keep changing.
+view SnapButton(snap: Snap) {
+  <button
+    class="small snap"
+    aria-label="Cold snap"
+    aria-describedby={if snap.is_on() { "snap-left" } else { none }}
+    aria-pressed={snap.is_on()}
+    disabled={past.is_shown}
+    on.click={toggle_snap()}
+  >
+    <Icon name={icons.thermometer_snowflake}/>"Cold snap"
+    if snap.is_on() { <span id="snap-left">"{snap.seconds_left()} s"</span> }
+  </button>
 }
 
 view Slider(label: Str, percent: Int, on.slide: Int) {

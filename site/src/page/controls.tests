@@ -1,6 +1,12 @@
 import test_tabs
-import test_tabs { BrowserTab, wait }
-import ../helpers { ledger, open_world, point_at, probed_heat }
+import test_tabs { BrowserTab, css, wait }
+import ../helpers {
+  clock, go_to, hurry, ledger, marks, open_paused, open_phone, open_world, point_at, probed_heat,
+  snap_left, summary,
+}
+import ../planet/planet { Planet }
+import ../planet/presets { Preset }
+import ../rules/survey
 
 with test_tabs
 
@@ -74,4 +80,87 @@ test "a hotter core warms the cells that lie on it" {
   }
 
   expect heats[1] > heats[0] + 500.0
+}
+
+// The diamond at 0:15 of a fresh page's planet, given which of its steps were a snap's.
+fn diamond_after(is_chilled: fn(Int) -> Bool) -> Int {
+  showers = Preset.showers.chart()
+  var twin = Planet.stirring(showers, 0)
+  for k in 0..450 {
+    twin.step(showers, forcing: Climate { is_cold_snap: is_chilled(k) })
+  }
+
+  survey.count_carbon(twin.mantle).crystal
+}
+
+// At these rates a frame has from no steps to nine, and the snap ends in the middle of one.
+test "a snap lasts exactly 300 steps, at any pace and frame rate" {
+  set_time_limit(20m)
+  (button, frame_rate, time) = each(("Pause", 47, 16s), ("Faster", 13, 6s), ("Faster", 4, 13s))
+  tab = open_paused()
+  tab.click("Cold snap")
+  tab.set_frame_rate(frame_rate)
+  tab.click(button)
+  wait(time)
+  expect snap_left(tab) is none and marks(tab) == ["climate at 0:00"]
+  go_to(tab, 15.0)
+  expect clock(tab) == "0:15" and ledger(tab)[0] == diamond_after(step => step < 300)
+}
+
+test "a press calls off the rest of a snap, and the next starts a whole one, and each is marked" {
+  set_time_limit(10m)
+  tab = open_paused()
+  var shown = List<Int?>()
+  for _ in 0..3 {
+    tab.click("Cold snap")
+    shown.push(snap_left(tab))
+    hurry(tab, 2100ms)
+    shown.push(snap_left(tab))
+  }
+
+  expect shown == [10, 8, none, none, 10, 8]
+  expect marks(tab) == ["climate at 0:00", "climate at 0:02", "climate at 0:04"]
+  hurry(tab, 9s)
+  go_to(tab, 15.0)
+  expect ledger(tab)[0] == diamond_after(step => step < 63 or 126 <= step < 426)
+}
+
+test "Undo and a lost GPU leave a snap alone, but New planet or a reload ends it" {
+  set_time_limit(10m)
+  tab = open_paused()
+  tab.click("Cold snap")
+  expect tab.is_disabled("Undo")
+  for button in ["Thaw", "Undo"] { tab.click(button) }
+  expect snap_left(tab) == 10 and summary(tab).1 == "Showers"
+
+  tab.lose_gpu(missing_for: 3s)
+  tab.click("Pause")
+  wait(2s)
+  expect snap_left(tab) == 10
+  tab.click("New planet")
+  expect snap_left(tab) is none and marks(tab).is_empty()
+  tab.click("Cold snap")
+  expect snap_left(tab) == 10
+  tab.reload()
+  expect snap_left(tab) is none
+}
+
+test "Cold snap works by finger and keyboard, and moves nothing as it counts down" {
+  set_time_limit(10m)
+  tab = open_phone(320, 568)
+  for _ in 0..2 { tab.tap("Cold snap") }
+  parts = css("aside :is(h2, button, input)")
+  places = tab.bounding_boxes(parts)
+  expect snap_left(tab) is none and tab.bounding_box("Cold snap").height >= 36.0
+  tab.tap("Cold snap")
+  for seconds in [10, 9] {
+    expect snap_left(tab) == seconds and tab.bounding_boxes(parts) == places
+    expect not tab.overflows_horizontally(css("aside, .snap"))
+    hurry(tab, 1s)
+  }
+
+  tab.press_in("Cold snap", "enter")
+  expect snap_left(tab) is none
+  tab.press("space")
+  expect snap_left(tab) == 10
 }

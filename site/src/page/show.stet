@@ -127,6 +127,7 @@ fn Show.advance(edit self, edit scene: Scene, seconds: F64) {
     invariant chart_editor.history.now.chart == old chart_editor.history.now.chart
 
     @planet.step(chart_editor.current, controls.forcing)
+    controls.count_step()
     if is_on_a_second(@planet) { past.add_second(@planet) }
   }
 

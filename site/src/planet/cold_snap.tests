@@ -22,3 +22,6 @@ test "ten seconds of it turn the drizzle of 0:35 into a downpour" {
     expect survey.count_carbon(planet.mantle).crystal == diamond
   }
 }
+
+expect [300, 271, 270, 31, 30, 1, 0].map(steps_left => Snap { steps_left }.seconds_left())
+  == [10, 10, 9, 2, 1, 1, 0]
