@@ -21,6 +21,7 @@ pub var sky = 100
 pub var core = 100
 
 pub var snap = Snap {}
+pub live displayed_snap = past.moment?.settings.snap else @snap
 
 pub live forcing = Climate {
   sky: F64(@sky) / 100.0,
@@ -66,13 +67,13 @@ fn start_new_planet() {
   @planet_number += 1
 }
 
-pub fn pause_with(sky: Int, core: Int) { (@pace, @sky, @core) = (:paused, sky, core) }
+pub fn pause_with(sky: Int, core: Int, snap: Snap) { (@pace, @sky, @core, @snap) = (:paused, sky, core, snap) }
 
 pub view ClimateControls() {
   <section aria-labelledby="climate-title">
     <div class="climate-heading">
       <h2 id="climate-title">"Climate"</h2>
-      <SnapButton snap={@snap}/>
+      <SnapButton snap={@displayed_snap}/>
     </div>
     <Slider
       label="Sky cooling"

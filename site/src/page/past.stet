@@ -35,6 +35,7 @@ live settings = Settings {
   preset: chart_editor.history.now.preset(),
   sky: controls.sky,
   core: controls.core,
+  snap: controls.snap,
 }
 
 pub fn begin(planet: Planet) {
@@ -104,7 +105,7 @@ pub fn start_from_here() {
   @chosen_start = chosen
   if edit @kept is some(record) { record.start_from(start) }
   chart_editor.recall(chosen.settings.chart, chosen.settings.preset)
-  controls.pause_with(chosen.settings.sky, chosen.settings.core)
+  controls.pause_with(chosen.settings.sky, chosen.settings.core, chosen.settings.snap)
   hand.forget_presses()
   readings.catch_up(chosen.planet())
 }

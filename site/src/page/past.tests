@@ -2,7 +2,7 @@ import test_tabs
 import test_tabs { BrowserTab, TestColor, css, wait }
 import ../helpers {
   clock, color_at, draw, figures, go_to, hurry, layer_color, ledger, marks, middle_of, open_paused,
-  point_at, summary, timeline_x, visible_chart, watch,
+  point_at, snap_left, summary, timeline_x, visible_chart, watch,
 }
 import ../rules/survey
 
@@ -73,7 +73,9 @@ test "nothing that's done in the past changes the planet, which plays on at its 
   tab.pointer_up()
   expect account(tab) == "0:05 | 4.5% | 4,653 K | 111,323,621" and summary(tab) == (158, "Showers")
   expect tab.has_text(css(".cell-reading"), "GPa")
-  for control in ["My drawing", "Thaw", "Sky cooling", "Core heat", "Pause", "Faster"] {
+  for control in [
+    "My drawing", "Thaw", "Sky cooling", "Core heat", "Cold snap", "Pause", "Faster",
+  ] {
     expect tab.is_disabled(control)
   }
 
@@ -258,6 +260,43 @@ test "Sealed from 0:10 builds a layer that traps warmth, which Before shows" {
   expect tab.texts(css(".diamond-axis span")) == ["25%", "0%"]
   faint = (tab.attribute(css(".before-line"), "points") else "").split(' ').list()
   expect faint.size == 62 and faint[60] == "60,227"
+}
+
+test "a moment has what was left of its snap, and Start from here carries on with just that" {
+  set_time_limit(20m)
+  tab = open_paused()
+  hurry(tab, 3s)
+  tab.click("Cold snap")
+  hurry(tab, 9s)
+
+  // The present's snap waits while other moments' are shown.
+  tab.click("Pause")
+  for (time, seconds) in [(0.0, none), (5.0, some(8)), (10.0, some(3))] {
+    go_to(tab, time)
+    wait(1s)
+    expect snap_left(tab) == seconds
+  }
+
+  for button in ["Now", "Pause"] { tab.click(button) }
+  expect snap_left(tab) == 1
+  hurry(tab, 3s)
+  go_to(tab, 15.0)
+  first_run = account(tab)
+  expect snap_left(tab) is none
+
+  start_from(tab, 5.0)
+  expect snap_left(tab) == 8
+  hurry(tab, 10s)
+  tab.click("Cold snap")
+  go_to(tab, 15.0)
+  expect account(tab) == first_run and marks(tab) == ["climate at 0:03", "climate at 0:15"]
+
+  // This moment had no snap, so the present's ends.
+  start_from(tab, 0.0)
+  expect snap_left(tab) is none and marks(tab).is_empty()
+  hurry(tab, 5s)
+  go_to(tab, 5.0)
+  expect account(tab) == "0:05 | 4.5% | 4,653 K | 111,323,621"
 }
 
 test "a moment's drawing lights My drawing only if it's the kept one, and never replaces it" {

@@ -1,6 +1,7 @@
 // The planet's last five minutes, second by second. Times are by the clock, which begins at 0:00
 // when the planet is first shown.
 import ../planet/climate { steps_per_second }
+import ../planet/cold_snap { Snap }
 import ../planet/planet { Planet, StoredPlanet, head_start }
 import ../planet/presets { Preset }
 import ../rules/chart { Chart }
@@ -10,8 +11,8 @@ import ./figures { Figures, LayerMean, are_true_of, layer_means }
 const longest_span = 5 * 60
 pub const moment_gap = 5
 
-// All that the viewer sets. `preset` is none for a drawn chart, and the climate is in percentages.
-pub data Settings { chart: Chart, preset: Preset?, sky: Int, core: Int }
+// All that the viewer sets. `preset` is none for a drawn chart, and the sliders are percentages.
+pub data Settings { chart: Chart, preset: Preset?, sky: Int, core: Int, snap: Snap }
 
 // A moment has the whole planet, currents and all, so that it can carry on exactly as it did.
 pub data Snapshot { stored: StoredPlanet, settings: Settings }

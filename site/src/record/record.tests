@@ -1,7 +1,7 @@
 import ../rules/survey
 
 fn usual(preset: Preset) -> Settings {
-  Settings { chart: preset.chart(), preset, sky: 100, core: 100 }
+  Settings { chart: preset.chart(), preset, sky: 100, core: 100, snap: Snap {} }
 }
 
 fn begin() -> (Planet, Record) {
