@@ -112,6 +112,8 @@ test "five sideways phones show nine tenths of the planet, with any hint and the
   for button in ["Sealed", "New planet", "Faster"] { tab.click(button) }
   wait(1500ms)
   expect tab.is_visible("Autumn. Heavy diamond rain, over a carbon-rich layer.")
+  tab.click("Cold snap")
+  expect tab.is_visible("Cold snap. Heavy diamond rain, over a carbon-rich layer.")
   for (width, height) in [(667, 375), (640, 360), (740, 360), (844, 390), (932, 430)] {
     tab.resize(width, height)
     stage = tab.bounding_box(css(".stage canvas"))

@@ -208,9 +208,12 @@ pub fn summary(tab: BrowserTab) -> (Int, Text) {
   (tab.count(css(".tile.form")), lit.join(" and "))
 }
 
-// The seconds that the Cold snap button shows, which it has to do just while it's lit.
+pub fn weather(tab: BrowserTab) -> Text { tab.texts(css(".weather")).join("") }
+
+// The seconds that the Cold snap button shows. Its light and the weather have to agree.
 pub fn snap_left(tab: BrowserTab) -> Int? {
   words = tab.texts(css(".snap"))[0].replace("Cold snap", "").trim()
   expect tab.attribute("Cold snap", "aria-pressed") == "{not words.is_empty()}"
+  expect weather(tab).starts_with("Cold snap. ") == not words.is_empty()
   (try words.strip_suffix(" s")).to_int()
 }

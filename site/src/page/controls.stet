@@ -67,7 +67,9 @@ fn start_new_planet() {
   @planet_number += 1
 }
 
-pub fn pause_with(sky: Int, core: Int, snap: Snap) { (@pace, @sky, @core, @snap) = (:paused, sky, core, snap) }
+pub fn pause_with(sky: Int, core: Int, snap: Snap) {
+  (@pace, @sky, @core, @snap) = (:paused, sky, core, snap)
+}
 
 pub view ClimateControls() {
   <section aria-labelledby="climate-title">

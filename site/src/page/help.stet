@@ -68,6 +68,7 @@ view Story() {
     "Sealed, and play past 1:00 again. Watch a carbon-rich layer build, and compare the heat that "
     "it traps with Before."
   </p>
+  <p>"When the rain thins, press Cold snap to chill the whole planet for ten seconds."</p>
   <p>"Scroll or pinch to zoom, and drag with two fingers or the right button to look around."</p>
   <p>
     "With a keyboard, Tab to the planet. Then the arrows move, Enter presses, and + and − zoom. "

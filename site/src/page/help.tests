@@ -36,6 +36,12 @@ test "the dialog suggests the experiment with Sealed, and promises no eruption" 
   expect not tab.has_text(role(:dialog), "erupt")
 }
 
+test "the dialog mentions Cold snap" {
+  tab = open_tab("/")
+  tab.click("About")
+  expect tab.has_text(role(:dialog), "press Cold snap")
+}
+
 test "holding P leaves the planet paused" {
   tab = open_tab("/")
   tab.key_down("p")

@@ -1,6 +1,6 @@
 // What the page says about the planet, and about the cell under the pointer or the mark.
 import shading { Vec2 }
-import ../planet/climate
+import ../planet/climate { Season }
 import ../planet/planet { Planet }
 import ../rules/cell { Cell }
 import ../rules/chart { Pressure, Tile, gigapascal, kelvin, tile_for }
@@ -8,6 +8,7 @@ import ../rules/column { Layer }
 import ../rules/mantle { Mantle, sectors, total_carbon }
 import ../rules/survey { Carbon }
 import ./chart_editor
+import ./controls
 import ./finger
 import ./past
 import ./weather
@@ -16,20 +17,21 @@ pub data Probe { cell: Cell, pressure: Pressure }
 
 pub fn Probe.tile(self) -> Tile { tile_for(@pressure, @cell.heat) }
 
-data Report { census: List<(Tile, Int)>, carbon: Carbon, weather: Text }
+// There's no weather until there's a planet.
+data Report { census: List<(Tile, Int)>, carbon: Carbon, weather: (Season, Text)? }
 
 fn Report.new(planet: Planet) -> Report {
   Report {
     census: survey.census(planet.mantle),
     carbon: survey.count_carbon(planet.mantle),
-    weather: weather.describe(climate.season(planet.age), planet.mantle),
+    weather: (climate.season(planet.age), weather.describe(planet.mantle)),
   }
 }
 
 var latest_report = Report {
   census: [],
   carbon: Carbon { dissolved: total_carbon, crystal: 0 },
-  weather: "",
+  weather: none,
 }
 
 var latest_probe: Probe? = none
@@ -68,7 +70,11 @@ fn probe_at(mantle: Mantle, place: Vec2?) -> Probe? {
 fn percent(part: Int, whole: Int) -> F64 { F64(part) * 100.0 / F64(whole) }
 
 pub view Weather() {
-  <p class="weather">{@report.weather}</p>
+  <p class="weather">
+    if @report.weather is some((season, rain)) {
+      "{weather.heading(season, controls.displayed_snap.is_on())}. {rain}"
+    }
+  </p>
 }
 
 pub view Ledger() {

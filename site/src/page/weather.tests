@@ -9,7 +9,7 @@ test "it isn't raining once all the diamond has landed on the core" {
   var mantle = Mantle.new(0)
   for _ in 0..3 { mantle.react(Chart.filled(:form)) }
   for _ in 0..48 { let_fall(edit mantle) }
-  expect describe(:spring, mantle) == "Spring. No rain."
+  expect describe(mantle) == "No rain."
 }
 
 fn crystals(mantle: Mantle) -> List<Int> { mantle.columns[0].cells.map(cell => Int(cell.crystal)) }
@@ -32,7 +32,7 @@ test "all through any shower, it rains just while crystals fall, and drifts are 
   var mantle = if each(false, true) { banded() } else { Mantle.new(0) }
   for _ in 0..each(1, 10, 200) { mantle.react(Chart.filled(:form)) }
   for _ in 0..50 {
-    (said, before) = (describe(:winter, mantle), crystals(mantle))
+    (said, before) = (describe(mantle), crystals(mantle))
     let_fall(edit mantle)
     if said.contains("drifts") {
       expect before[47] > 500_000
@@ -49,7 +49,7 @@ test "drifts stay drifts while the currents sweep them about" {
   for step in 0..1800 {
     planet.step(blizzard)
     if step >= 900 {
-      expect describe(:winter, planet.mantle) == "Winter. Diamond lies in drifts on the core."
+      expect describe(planet.mantle) == "Diamond lies in drifts on the core."
     }
   }
 }
@@ -58,5 +58,5 @@ test "the rain ends on a planet whose chart holds everything" {
   set_time_limit(5m)
   var planet = Planet.stirring(Preset.showers.chart(), 0)
   for _ in 0..1800 { planet.step(Chart.filled(:hold)) }
-  expect describe(:winter, planet.mantle) == "Winter. No rain."
+  expect describe(planet.mantle) == "No rain."
 }
