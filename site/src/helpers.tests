@@ -217,3 +217,17 @@ pub fn snap_left(tab: BrowserTab) -> Int? {
   expect weather(tab).starts_with("Cold snap. ") == not words.is_empty()
   (try words.strip_suffix(" s")).to_int()
 }
+
+// The clock, the two figures and the ledger's diamond. The carbon has to add up too.
+pub fn account(tab: BrowserTab) -> Text {
+  [diamond, dissolved, total] = ledger(tab) else panic("no ledger")
+  expect diamond + dissolved == 2_457_600_000 and total == 2_457_600_000
+  (figures(tab) + [diamond.with_commas()]).join(" | ")
+}
+
+pub fn start_from(tab: BrowserTab, time: F64) {
+  go_to(tab, time)
+  tab.click("Start from here")
+}
+
+pub fn before(tab: BrowserTab) -> List<Text> { tab.texts(css(".before")) }

@@ -1,8 +1,8 @@
 import test_tabs
 import test_tabs { BrowserTab, css, wait }
 import ../helpers {
-  clock, go_to, hurry, ledger, marks, open_paused, open_phone, open_world, point_at, probed_heat,
-  snap_left, summary,
+  account, before, clock, go_to, hurry, ledger, marks, open_paused, open_phone, open_world,
+  point_at, probed_heat, snap_left, start_from, summary, weather,
 }
 import ../planet/planet { Planet }
 import ../planet/presets { Preset }
@@ -163,4 +163,80 @@ test "Cold snap works by finger and keyboard, and moves nothing as it counts dow
   expect snap_left(tab) is none
   tab.press("space")
   expect snap_left(tab) == 10
+}
+
+// A fresh page that has played past 1:00, and started again from 0:35 with a press of Cold snap.
+fn open_in_snap() -> BrowserTab {
+  tab = open_paused()
+  hurry(tab, 61s)
+  start_from(tab, 35.0)
+  tab.click("Cold snap")
+  tab
+}
+
+fn account_at(tab: BrowserTab, time: F64) -> Text {
+  go_to(tab, time)
+  account(tab)
+}
+
+test "a snap at 0:35 brings a downpour by 0:45, and ends by itself with no mark" {
+  set_time_limit(30m)
+  tab = open_in_snap()
+  expect snap_left(tab) == 10 and weather(tab).starts_with("Cold snap.")
+  hurry(tab, 26s)
+  expect snap_left(tab) is none and marks(tab) == ["climate at 0:35"]
+  expect account_at(tab, 45.0) == "0:45 | 16.9% | 3,731 K | 415,065,162"
+  expect before(tab) == ["Before 0.9%", "Before 5,115 K"] and snap_left(tab) is none
+  expect account_at(tab, 60.0) == "1:00 | 4.1% | 4,037 K | 100,110,991"
+}
+
+test "Pause holds a snap and Faster hurries it, to the same downpour" {
+  set_time_limit(30m)
+  tab = open_in_snap()
+  tab.click("Pause")
+  wait(3500ms)
+  tab.click("Pause")
+  expect clock(tab) == "0:38" and snap_left(tab) == 7
+  wait(10s)
+  expect snap_left(tab) == 7 and tab.texts(css(".slider .number")) == ["100%", "100%"]
+  hurry(tab, 7s)
+  expect account_at(tab, 45.0) == "0:45 | 16.9% | 3,731 K | 415,065,162"
+}
+
+test "a snap that's called off at once leaves the planet to do what it did before" {
+  set_time_limit(30m)
+  tab = open_in_snap()
+  tab.click("Cold snap")
+  expect snap_left(tab) is none and weather(tab).starts_with("Winter.")
+  hurry(tab, 11s)
+  expect account_at(tab, 45.0) == "0:45 | 0.9% | 5,115 K | 23,319,394"
+  expect before(tab) == ["Before 0.9%", "Before 5,115 K"]
+}
+
+test "a slider works during a snap, and stays where it's put" {
+  set_time_limit(30m)
+  tab = open_in_snap()
+  tab.type("Sky cooling", "0")
+  hurry(tab, 11s)
+  expect tab.texts(css(".slider .number")) == ["0%", "100%"]
+  expect account_at(tab, 45.0) == "0:45 | 17.0% | 3,732 K | 417,459,450"
+}
+
+test "a snap makes no diamond under Thaw" {
+  set_time_limit(30m)
+  tab = open_in_snap()
+  tab.click("Thaw")
+  hurry(tab, 11s)
+  expect account_at(tab, 45.0) == "0:45 | 0.0% | 3,753 K | 0"
+}
+
+test "New planet in the middle of a snap has none, and no mark" {
+  set_time_limit(30m)
+  tab = open_in_snap()
+  tab.click("Pause")
+  wait(3s)
+  tab.click("New planet")
+  expect snap_left(tab) is none and weather(tab).starts_with("Autumn.") and marks(tab).is_empty()
+  expect ledger(tab)[0]
+    == survey.count_carbon(Planet.stirring(Preset.showers.chart(), 1).mantle).crystal
 }

@@ -1,19 +1,12 @@
 import test_tabs
 import test_tabs { BrowserTab, TestColor, css, wait }
 import ../helpers {
-  clock, color_at, draw, figures, go_to, hurry, layer_color, ledger, marks, middle_of, open_paused,
-  point_at, snap_left, summary, timeline_x, visible_chart, watch,
+  account, before, clock, color_at, draw, go_to, hurry, layer_color, ledger, marks, middle_of,
+  open_paused, point_at, snap_left, start_from, summary, timeline_x, visible_chart, watch,
 }
 import ../rules/survey
 
 with test_tabs
-
-// The clock, the two figures and the ledger's diamond. The carbon has to add up too.
-fn account(tab: BrowserTab) -> Text {
-  [diamond, dissolved, total] = ledger(tab) else panic("no ledger")
-  expect diamond + dissolved == 2_457_600_000 and total == 2_457_600_000
-  (figures(tab) + [diamond.with_commas()]).join(" | ")
-}
 
 test "the keys, a press and a drag go from moment to moment, and back to the present" {
   set_time_limit(20m)
@@ -198,13 +191,6 @@ test "a second finger that looks back ends the first one's stroke" {
   tab.finger_move(css(".chart"), 12.5, 15.5)
   expect summary(tab) == (5, "My drawing")
 }
-
-fn start_from(tab: BrowserTab, time: F64) {
-  go_to(tab, time)
-  tab.click("Start from here")
-}
-
-fn before(tab: BrowserTab) -> List<Text> { tab.texts(css(".before")) }
 
 test "started from a moment, the planet does just what it did, whatever had been done since" {
   set_time_limit(20m)
