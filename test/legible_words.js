@@ -1,8 +1,10 @@
 // Opens the page in a frame of each size, and lists the words on the stage that are hard to read.
+// It also checks that the timeline's Before line can be followed.
 const sizes = [[320, 568], [390, 664], [667, 375], [844, 390], [768, 1024], [1240, 600], [1920, 1080]];
 
-// WCAG's least contrast for small text.
+// WCAG's least contrasts for small text, and for the lines of a graph.
 const leastContrast = 4.5;
+const leastLineContrast = 3;
 
 // The brightness of some CSS colors, each painted over the last, by WCAG's formula.
 function luminance(layers) {
@@ -57,6 +59,33 @@ for (const [width, height] of sizes) {
     if (contrast < leastContrast) {
       faults.push(`${width}x${height}: "${name}" has a contrast of ${contrast.toFixed(1)}`);
     }
+  }
+}
+
+// With no GPU there's no record to draw, so this reads the style sheet's rule for a class of line.
+function strokeOf(page, name) {
+  const rules = [...page.styleSheets].flatMap(sheet => [...sheet.cssRules]);
+  const { style } = rules.find(rule => rule.selectorText?.split(":")[0] == `.${name}`);
+  const color = `color-mix(in srgb, ${style.stroke} ${(style.strokeOpacity || 1) * 100}%, transparent)`;
+  return { color, width: parseFloat(style.strokeWidth) };
+}
+
+// The contrast between the lightest and the darkest of a line, its casing and what's behind them.
+function lineContrast(behind, [casing, line]) {
+  const lights = [[], [casing.color], [casing.color, line.color]]
+    .map(over => luminance([behind, ...over]) + 0.05);
+  return Math.max(...lights) / Math.min(...lights);
+}
+
+const page = await openPage(1280, 800);
+const before = ["before-casing", "before-line"].map(name => strokeOf(page, name));
+const diamond = ["casing", "diamond-line"].map(name => strokeOf(page, name));
+if (before.some((stroke, k) => stroke.width >= diamond[k].width)) faults.push("Before isn't thinner");
+const levels = [0, 51, 102, 153, 204, 255];
+for (const behind of levels.flatMap(r => levels.flatMap(g => levels.map(b => `rgb(${r} ${g} ${b})`)))) {
+  const contrast = lineContrast(behind, before);
+  if (contrast < leastLineContrast || contrast >= lineContrast(behind, diamond)) {
+    faults.push(`Before has a contrast of ${contrast.toFixed(1)} over ${behind}`);
   }
 }
 

@@ -1,5 +1,6 @@
 #!/usr/bin/env python3
-"""Checks that the words over the picture can be read, however bright or dark it is behind them.
+"""Checks that the words over the picture can be read, however bright or dark it is behind them,
+and that the timeline's Before line shows over any color, but less than the diamond's.
 
 A page test can't ask for an element's styles, so this opens the built site in Chromium, where
 legible_words.js does the measuring.

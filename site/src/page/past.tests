@@ -246,6 +246,7 @@ test "Sealed from 0:10 builds a layer that traps warmth, which Before shows" {
   expect tab.texts(css(".diamond-axis span")) == ["25%", "0%"]
   faint = (tab.attribute(css(".before-line"), "points") else "").split(' ').list()
   expect faint.size == 62 and faint[60] == "60,227"
+  expect tab.attribute(css(".before-casing"), "points") == faint.join(" ")
 }
 
 test "a moment has what was left of its snap, and Start from here carries on with just that" {

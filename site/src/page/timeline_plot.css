@@ -17,8 +17,10 @@
 .layers canvas { position: absolute; max-width: none; height: 100%; }
 .layers svg { position: absolute; width: 100%; height: calc(100% - 2px); top: 1px; overflow: visible; }
 .layers polyline { fill: none; stroke-linejoin: round; stroke-linecap: round; vector-effect: non-scaling-stroke; }
+/* A line shows on the dark colors, and its casing on the bright ones. */
 .casing { stroke: #03040c99; stroke-width: 4; }
-.before-line { stroke: #e4deff; stroke-opacity: 0.6; stroke-width: 1.2; stroke-dasharray: 3 4; }
+.before-casing { stroke: #03040c8f; stroke-width: 2.6; }
+.before-line { stroke: #e4deff; stroke-opacity: 0.75; stroke-width: 1.2; stroke-dasharray: 3 4; }
 .diamond-line { stroke: #eaf8ff; stroke-width: 1.6; }
 
 /* The line's label is beside its end, on the sides that have more room. */

@@ -82,7 +82,9 @@ pub view Plot(record: Record) {
         <Layers record={record} scale={@scale}/>
         <svg viewBox="{@scale.first} 0 {@scale.span} {@ceiling * 10}" preserveAspectRatio="none">
           if not @diamonds_before.is_empty() {
-            <polyline class="before-line" points={line(record.first, @diamonds_before, @ceiling)}/>
+            points_before = line(record.first, @diamonds_before, @ceiling)
+            <polyline class="before-casing" points={points_before}/>
+            <polyline class="before-line" points={points_before}/>
           }
           points = line(record.first, @diamonds, @ceiling)
           <polyline class="casing" points={points}/>
