@@ -11,6 +11,7 @@ import ./page/show { Show }
 import ./page/stage { Stage }
 import ./page/timeline { Timeline }
 import ./page/zoom { ZoomButton }
+import ./planet/cold_snap
 import ./planet/planet { Planet }
 import ./record/record { Record }
 import ./rules/mantle { Mantle }
@@ -21,6 +22,10 @@ claim never uses Planet.step except [Show.new, Show.advance]
 // The record only grows with the planet's steps, and is only cut short by Start from here.
 claim never uses Record.add except [Show.advance]
 claim never uses Record.start_from except [past.start_from_here]
+
+// Only a step chills the planet, and only the steps that the page plays use up a snap.
+claim never uses cold_snap.chill except [Planet.step]
+claim never uses controls.count_step except [Show.take_steps]
 
 // Crystals form, dissolve and fall in a step, and nowhere else.
 claim never uses Mantle.react except [Planet.step]

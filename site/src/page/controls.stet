@@ -52,6 +52,13 @@ fn set_climate(sky: Int, core: Int) {
 }
 
 fn toggle_snap() {
+  claim if old past.viewed is not none { @snap == old @snap }
+  claim if old past.viewed is none {
+    @snap.steps_left == (if old @snap.steps_left == 0 { 300 } else { 0 })
+  }
+
+  claim (@pace, @sky, @core) == old (@pace, @sky, @core)
+
   if past.is_shown { return }
   @snap.toggle()
   past.mark(:climate)
@@ -63,6 +70,8 @@ pub fn count_step() {
 }
 
 fn start_new_planet() {
+  claim @snap.steps_left == 0
+
   @snap = Snap {}
   @planet_number += 1
 }

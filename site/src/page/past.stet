@@ -46,7 +46,7 @@ pub fn begin(planet: Planet) {
 pub fn add_second(planet: Planet) {
   claim before Record.add(_, _, given) {
     given.chart == old chart_editor.history.now.chart
-      and (given.sky, given.core) == old (controls.sky, controls.core)
+      and (given.sky, given.core, given.snap) == old (controls.sky, controls.core, controls.snap)
   }
 
   now = @settings
@@ -61,8 +61,8 @@ pub fn mark(deed: Deed) {
 
 pub fn look_near(time: Int) {
   claim identical(@kept, old @kept) and identical(chart_editor.history, old chart_editor.history)
-  claim (controls.pace, controls.sky, controls.core)
-    == old (controls.pace, controls.sky, controls.core)
+  claim (controls.pace, controls.sky, controls.core, controls.snap)
+    == old (controls.pace, controls.sky, controls.core, controls.snap)
 
   record = @kept else return
   chart_editor.end_stroke()
@@ -89,6 +89,7 @@ pub fn start_from_here() {
     identical(@chosen_start, some(chosen))
       and chart_editor.history.now.chart == chosen.settings.chart
       and (controls.sky, controls.core) == (chosen.settings.sky, chosen.settings.core)
+      and controls.snap == chosen.settings.snap
       and controls.pace == :paused
       and @viewed is none
   }

@@ -7,6 +7,7 @@ import ../picture/maps { Maps }
 import ../picture/scene { Scene }
 import ../picture/viewpoint { Viewpoint }
 import ../planet/climate { seconds_in, steps_per_second }
+import ../planet/cold_snap { Snap }
 import ../planet/planet { Planet }
 import ../record/record { Record, Snapshot, is_on_a_second }
 import ./chart_editor
@@ -39,6 +40,7 @@ pub type Show {
 
 pub fn Show.new(number: Size) -> Show {
   claim before Planet.step(_, used) { used == old chart_editor.history.now.chart }
+  claim before Planet.step(_, _, forcing) { not forcing.is_cold_snap }
 
   planet = Planet.stirring(chart_editor.current, number)
   past.begin(planet)
@@ -85,6 +87,10 @@ fn Show.pass_time(edit self, edit scene: Scene, camera: Camera, seconds: F64) {
     identical(@planet, old @planet) and Record.add never called and Record.mark never called
   }
 
+  claim if old past.viewed is not none and old past.kept is not none {
+    controls.count_step never called
+  }
+
   claim before Scene.show(_, planet, _, chart, _) {
     if old past.moment is some(moment) {
       identical(planet, moment.planet()) and chart == moment.settings.chart
@@ -123,13 +129,7 @@ fn Show.advance(edit self, edit scene: Scene, seconds: F64) {
   @steps_due += steps
   whole_steps = @steps_due.to_int_clamped(0, 100)
   @steps_due -= F64(whole_steps)
-  for _ in 0..whole_steps {
-    invariant chart_editor.history.now.chart == old chart_editor.history.now.chart
-
-    @planet.step(chart_editor.current, controls.forcing)
-    controls.count_step()
-    if is_on_a_second(@planet) { past.add_second(@planet) }
-  }
+  @take_steps(whole_steps)
 
   // A paused planet can still be touched.
   if whole_steps > 0 or controls.pace == :paused or @is_scene_stale {
@@ -138,6 +138,34 @@ fn Show.advance(edit self, edit scene: Scene, seconds: F64) {
   }
 
   scene.animate(F32(steps))
+}
+
+spec fn left_after(snap: Snap, steps: Int) -> Int { max(snap.steps_left - steps, 0) }
+
+fn Show.take_steps(edit self, count: Int) {
+  // However many steps a frame has, just those that were left of a snap are chilled, and each is
+  // counted. So a snap is as long at any pace and frame rate, and none starts by itself.
+  claim before Planet.step(stepped, _, forcing) {
+    forcing.is_cold_snap == (stepped.age - old @planet.age < old controls.snap.steps_left)
+  }
+
+  claim controls.snap.steps_left == left_after(old controls.snap, @planet.age - old @planet.age)
+  claim before past.add_second(reached) {
+    controls.snap.steps_left == left_after(old controls.snap, reached.age - old @planet.age)
+  }
+
+  claim Record.mark never called
+
+  for _ in 0..count {
+    invariant chart_editor.history.now.chart == old chart_editor.history.now.chart
+    invariant @planet.age >= old @planet.age
+    invariant controls.snap.steps_left
+      == left_after(old controls.snap, @planet.age - old @planet.age)
+
+    @planet.step(chart_editor.current, controls.forcing)
+    controls.count_step()
+    if is_on_a_second(@planet) { past.add_second(@planet) }
+  }
 }
 
 fn Show.take_readings(edit self, camera: Camera, seconds: F64) {

@@ -9,7 +9,7 @@ import ../rules/mantle {
 }
 import ./brush { Touch }
 import ./climate { Climate }
-import ./cold_snap
+import ./cold_snap { is_chilled }
 import ./currents { Currents, StoredCurrents }
 import ./field { Field }
 import ./transport
@@ -79,6 +79,11 @@ pub fn StoredPlanet.restore(self) -> Planet {
 pub fn Planet.seconds(self) -> F32 { climate.seconds_in(@age) }
 
 pub fn Planet.step(edit self, chart: Chart, forcing: Climate = Climate {}) {
+  // A snap's step begins with the chill, which the currents then feel and carry. No other has one.
+  claim cold_snap.chill.calls.size == (if forcing.is_cold_snap { 1 } else { 0 })
+  claim before lift(felt) { is_start_of_step(old @mantle, felt, forcing) }
+  claim before transport.carry(carried, _) { is_start_of_step(old @mantle, carried, forcing) }
+
   // Crystals fall just once, and the cells react just once, by the chart that was given.
   claim Mantle.sink.calls.size == 1 and Mantle.react.calls.size == 1
   claim before Mantle.react(_, used) { used == chart }
@@ -105,6 +110,10 @@ pub fn Planet.step(edit self, chart: Chart, forcing: Climate = Climate {}) {
   forcing.step(edit @mantle, @age)
   @mantle.react(chart)
   @age = one_step_older(@age)
+}
+
+spec fn is_start_of_step(before: Mantle, start: Mantle, forcing: Climate) -> Bool {
+  if forcing.is_cold_snap { is_chilled(before, start) } else { identical(start, before) }
 }
 
 // This would overflow after 76 million years of play.
