@@ -53,8 +53,6 @@ pub fn chill(edit mantle: Mantle) {
   claim keeps_crystals_in_layers(old mantle, mantle)
 
   for sector in 0..sectors {
-    invariant is_chilled_up_to(old mantle, mantle, sector, 0)
-
     for layer in 0..layers {
       invariant is_chilled_up_to(old mantle, mantle, sector, layer)
 
