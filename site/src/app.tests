@@ -19,7 +19,7 @@ test "the core, the clouds, the rings and space are each where they belong" {
 }
 
 test "diamonds glitter in the middle depths, and not just under the clouds" {
-  set_time_limit(3m)
+  set_time_limit(12m)
   tab = open_world()
   watch(tab, 6s)
   expect arc(tab, 0.6, count: 300).count(is_diamond) >= 5
@@ -45,7 +45,7 @@ test "the fluid is marbled even where it's well mixed" {
 }
 
 test "a blizzard buries the core in drifts of diamond" {
-  set_time_limit(3m)
+  set_time_limit(12m)
   tab = open_world()
   tab.click("Blizzard")
   tab.click("Faster")

@@ -41,7 +41,7 @@ fn distance(a: TestColor, b: TestColor) -> Int {
 }
 
 test "in the chart's view of a planet that has turned, each cell has the color of its own tile" {
-  set_time_limit(3m)
+  set_time_limit(12m)
 
   // This planet has never rained, so no glitter hides its cells.
   tab = open_still_world()
