@@ -1,8 +1,8 @@
 import test_tabs
 import test_tabs { BrowserTab, becomes_true, css, wait }
 import ../helpers {
-  arc, color_at, is_diamond, ledger, open_still_world, open_with_twin, open_world, pixel_at,
-  point_at, probed_heat, watch,
+  arc, color_at, hurry, is_diamond, ledger, open_paused, open_still_world, open_with_twin,
+  open_world, pixel_at, point_at, probed_heat, start_from, watch,
 }
 import ../planet/presets { Preset }
 import ../rules/survey
@@ -76,6 +76,48 @@ fn heat_at(tab: BrowserTab, out: F64, hour: F64) -> F64 {
   point_at(tab, out, hour)
   expect becomes_true(3s, () => tab.count(css(".probe")) == 1)
   probed_heat(tab)
+}
+
+// The heat of the cell at a spot, before and after a tool is held on it for two seconds.
+fn hold(tab: BrowserTab, held: Str, out: F64, hour: F64) -> (F64, F64) {
+  tab.click(held)
+  before = heat_at(tab, out, hour)
+  tab.pointer_down()
+  wait(2s)
+  tab.pointer_up()
+  (before, heat_at(tab, out, hour))
+}
+
+test "Cool leaves alone a cell that a snap has made colder than Cool would" {
+  set_time_limit(20m)
+  tab = open_paused()
+  hurry(tab, 36s)
+  start_from(tab, 35.0)
+  tab.click("Cold snap")
+  hurry(tab, 11s)
+  start_from(tab, 45.0)
+  expect ledger(tab)[0] == 415_065_162
+  (before, after) = hold(tab, "Cool", 0.75, 0.0)
+  expect before < 800.0 and after == before
+}
+
+test "Warm leaves alone a cell that the core has made hotter than Warm would" {
+  set_time_limit(20m)
+  tab = open_paused()
+  tab.type("Core heat", "300")
+  tab.click("Sealed")
+  hurry(tab, 20s)
+  (before, after) = hold(tab, "Warm", 0.32, 0.0)
+  expect before > 6950.0 and after == before
+}
+
+test "two seconds take an ordinary cell to about 1,000 K with Cool, or 5,300 K with Warm" {
+  set_time_limit(10m)
+  tab = open_paused()
+  for (held, hour, from, to) in [("Cool", 3.0, 2970.0, 1000.0), ("Warm", 9.0, 1900.0, 5300.0)] {
+    (before, after) = hold(tab, held, 0.7, hour)
+    expect before.is_near(from, 20.0) and after.is_near(to, 20.0)
+  }
 }
 
 test "a tap cools the planet even if the next frame is a second away" {
