@@ -4,7 +4,7 @@ import ../rules/cell { capacity }
 import ../rules/chart { Chart, never_says }
 import ../rules/column { layers }
 import ../rules/mantle {
-  Mantle, StoredMantle, all_crystals, falls_one_layer_at_most, has_same_carbon,
+  Mantle, StoredMantle, all_crystals, falls_one_layer_at_most, has_same_carbon, is_nowhere_warmer,
   keeps_crystals_in_layers, sectors,
 }
 import ./brush { Touch }
@@ -120,6 +120,9 @@ spec fn is_start_of_step(before: Mantle, start: Mantle, forcing: Climate) -> Boo
 fn one_step_older(age: Size) -> Size { age + 1 }
 
 pub fn Planet.touch(edit self, touch: Touch, seconds: F64) {
+  // Cool never warms a cell, Warm never cools one, and Stir does neither.
+  claim if touch.tool != :warm { is_nowhere_warmer(@mantle, old @mantle) }
+  claim if touch.tool != :cool { is_nowhere_warmer(old @mantle, @mantle) }
   claim never panics
 
   match touch.tool {

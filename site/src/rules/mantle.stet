@@ -112,6 +112,12 @@ pub spec fn has_same_carbon(before: Mantle, after: Mantle) -> Bool {
   }
 }
 
+pub spec fn is_nowhere_warmer(mantle: Mantle, than: Mantle) -> Bool {
+  every sector in 0..sectors {
+    every layer in 0..layers { mantle.at(sector, layer).heat <= than.at(sector, layer).heat }
+  }
+}
+
 spec fn has_same_crystals(before: Mantle, after: Mantle) -> Bool {
   every sector in 0..sectors {
     every layer in 0..layers {
