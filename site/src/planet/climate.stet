@@ -19,8 +19,13 @@ pub fn warmth(mantle: Mantle, sector: Sector, layer: Layer) -> F64 {
   F64(mantle.at(sector, layer).heat) / F64(kelvin) - resting_temperature(layer)
 }
 
+// The same amount, in the whole numbers that a cell's heat is kept in.
+pub inline fn heat_of(kelvins: F64) -> Int {
+  (kelvins * F64(kelvin)).to_int_clamped(-9_000_000, 9_000_000)
+}
+
 pub fn warm(edit mantle: Mantle, sector: Sector, layer: Layer, kelvins: F64) {
-  mantle.warm(sector, layer, (kelvins * F64(kelvin)).to_int_clamped(-9_000_000, 9_000_000))
+  mantle.warm(sector, layer, heat_of(kelvins))
 }
 
 // Takes a cell this fraction of the way to a warmth.
