@@ -115,8 +115,8 @@ pub fn open_with_twin(preset: Str = "Showers") -> (BrowserTab, Planet) {
   (tab, Planet.stirring(visible_chart(tab), 1))
 }
 
-// A phone that shows the first new planet, paused.
-pub fn open_phone(width: Int, height: Int) -> BrowserTab {
+// A phone that shows the first new planet, or else the one that the page began with, paused.
+pub fn open_phone(width: Int, height: Int, is_new_planet: Bool = true) -> BrowserTab {
   tab = open_blank_tab()
   tab.add_gpu()
   tab.add_touch_screen()
@@ -124,7 +124,8 @@ pub fn open_phone(width: Int, height: Int) -> BrowserTab {
   tab.set_frame_rate(10)
   tab.set_gpu_drawing(false)
   tab.visit("/")
-  for button in ["Pause", "New planet"] { tab.click(button) }
+  tab.click("Pause")
+  if is_new_planet { tab.click("New planet") }
   wait(400ms)
   tab
 }
@@ -136,9 +137,23 @@ pub fn pixel_on(tab: BrowserTab, spot: (F64, F64)) -> (F64, F64) {
   (stage.width / 2.0 + angle.sin() * far, stage.height / 2.0 - angle.cos() * far)
 }
 
-pub fn tap_planet(tab: BrowserTab, spot: (F64, F64)) {
+pub fn point_mouse_at(tab: BrowserTab, spot: (F64, F64)) {
   (x, y) = pixel_on(tab, spot)
-  tab.finger_down(css(".stage canvas"), x, y)
+  tab.point_at(css(".stage canvas"), x, y)
+}
+
+pub fn land_finger(tab: BrowserTab, spot: (F64, F64), finger: Int = 1) {
+  (x, y) = pixel_on(tab, spot)
+  tab.finger_down(css(".stage canvas"), x, y, finger: finger)
+}
+
+pub fn move_finger(tab: BrowserTab, spot: (F64, F64), finger: Int = 1) {
+  (x, y) = pixel_on(tab, spot)
+  tab.finger_move(css(".stage canvas"), x, y, finger: finger)
+}
+
+pub fn tap_planet(tab: BrowserTab, spot: (F64, F64)) {
+  land_finger(tab, spot)
   tab.finger_up()
 }
 

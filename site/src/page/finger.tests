@@ -1,17 +1,12 @@
 import test_tabs
 import test_tabs { BrowserTab, css, wait }
-import ../helpers { is_on_screen, ledger, middle_of, open_phone, pixel_on, probed_heat, tap_planet }
+import ../helpers { is_on_screen, ledger, middle_of, open_phone, pixel_on, point_mouse_at, probed_heat, tap_planet }
 import ../planet/planet { Planet }
 import ../planet/presets { Preset }
 
 with test_tabs
 
 fn reading(tab: BrowserTab) -> List<Text> { tab.texts(css(".cell-reading p")) }
-
-fn point_mouse_at(tab: BrowserTab, spot: (F64, F64)) {
-  (x, y) = pixel_on(tab, spot)
-  tab.point_at(css(".stage canvas"), x, y)
-}
 
 fn play(tab: BrowserTab, time: Duration) {
   for pause in [time, 400ms] {

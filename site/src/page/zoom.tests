@@ -1,6 +1,9 @@
 import test_tabs
-import test_tabs { TestColor, css }
-import ../helpers { color_at, open_world, watch }
+import test_tabs { BrowserTab, TestColor, css, wait }
+import ../helpers {
+  color_at, go_to, hurry, land_finger, ledger, marks, move_finger, open_phone, open_world,
+  point_mouse_at, probed_heat, start_from, watch,
+}
 
 with test_tabs
 
@@ -33,4 +36,52 @@ test "a pinch zooms in" {
   tab.finger_down(css(".stage canvas"), 220.0, 150.0, finger: 2)
   tab.finger_move(css(".stage canvas"), 320.0, 150.0, finger: 2)
   expect tab.is_visible("Whole planet")
+}
+
+// The second finger lands this long after the first. Then they spread, and lift.
+fn pinch(tab: BrowserTab, gap: Duration) {
+  land_finger(tab, (0.6, 9.0))
+  wait(gap)
+  land_finger(tab, (0.6, 3.0), finger: 2)
+  for finger in [1, 2] {
+    move_finger(tab, (0.95, if finger == 1 { 9.0 } else { 3.0 }), finger: finger)
+  }
+
+  wait(100ms)
+  for finger in [1, 2] { tab.finger_up(finger: finger) }
+}
+
+test "a pinch whose fingers land a moment apart only zooms, and a replay stays exact" {
+  set_time_limit(20m)
+  tab = open_phone(390, 664, is_new_planet: false)
+  hurry(tab, 21s)
+  for (gap, is_playing) in [(100ms, false), (20ms, false), (100ms, true)] {
+    start_from(tab, 10.0)
+    tab.set_frame_rate(60)
+    wait(100ms)
+    if is_playing { tab.press("p") }
+    pinch(tab, gap)
+    tab.click("Whole planet")
+    tab.set_frame_rate(10)
+    hurry(tab, 11s)
+    go_to(tab, 20.0)
+    expect marks(tab).is_empty() and ledger(tab)[0] == 127_465_375
+  }
+}
+
+fn heat_at(tab: BrowserTab, spot: (F64, F64)) -> F64 {
+  point_mouse_at(tab, spot)
+  wait(300ms)
+  probed_heat(tab)
+}
+
+test "a hold that a second finger ends is still felt, and marked" {
+  set_time_limit(10m)
+  tab = open_phone(390, 664, is_new_planet: false)
+  before = heat_at(tab, (0.7, 3.0))
+  land_finger(tab, (0.7, 3.0))
+  wait(500ms)
+  land_finger(tab, (0.7, 9.0), finger: 2)
+  for finger in [1, 2] { tab.finger_up(finger: finger) }
+  expect heat_at(tab, (0.7, 3.0)) < before - 1000.0 and marks(tab) == ["touch at 0:00"]
 }
