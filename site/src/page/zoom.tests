@@ -71,7 +71,7 @@ test "a pinch whose fingers land a moment apart only zooms, and a replay stays e
 
 fn heat_at(tab: BrowserTab, spot: (F64, F64)) -> F64 {
   point_mouse_at(tab, spot)
-  wait(300ms)
+  wait(200ms)
   probed_heat(tab)
 }
 
@@ -84,4 +84,97 @@ test "a hold that a second finger ends is still felt, and marked" {
   land_finger(tab, (0.7, 9.0), finger: 2)
   for finger in [1, 2] { tab.finger_up(finger: finger) }
   expect heat_at(tab, (0.7, 3.0)) < before - 1000.0 and marks(tab) == ["touch at 0:00"]
+}
+
+// A press zigzags over these spots, which are too far apart for one touch to reach two.
+const zigzag = [(0.7, 3.0), (0.85, 4.0), (0.5, 5.0), (0.85, 6.0)]
+
+// A paused phone that has a frame every 50 ms.
+fn open_for_trials() -> BrowserTab {
+  tab = open_phone(390, 664)
+  tab.set_frame_rate(20)
+  wait(200ms)
+  tab
+}
+
+// Presses, and moves on to the next spot after each frame, for this many milliseconds.
+fn press_for(tab: BrowserTab, time: Int, is_finger: Bool) {
+  if is_finger {
+    land_finger(tab, zigzag[0])
+  } else {
+    point_mouse_at(tab, zigzag[0])
+    tab.pointer_down()
+  }
+
+  for k in 1..=time / 50 {
+    wait(50ms)
+    if is_finger { move_finger(tab, zigzag[k % 4]) } else { point_mouse_at(tab, zigzag[k % 4]) }
+  }
+
+  wait(1ms * (time % 50))
+}
+
+// The marks that a trial has left, and the heats along the zigzag to a tenth of a kelvin. This puts
+// the planet back as it was.
+fn end_trial(tab: BrowserTab) -> (List<Text>, List<Text>) {
+  wait(500ms)
+  if tab.is_visible("Whole planet") {
+    tab.press("z")
+    wait(1500ms)
+  }
+
+  left = (marks(tab), zigzag.map(spot => heat_at(tab, spot).to_fixed(1)))
+  start_from(tab, 0.0)
+  left
+}
+
+test "a finger's tap or drag is felt just as the mouse's is, however soon it lifts" {
+  set_time_limit(20m)
+  tab = open_for_trials()
+  for time in [0, 50, 150, 200, 550] {
+    press_for(tab, time, false)
+    tab.pointer_up()
+    by_mouse = end_trial(tab)
+    press_for(tab, time, true)
+    tab.finger_up()
+    expect (time, end_trial(tab)) == (time, by_mouse) and by_mouse.0 == ["touch at 0:00"]
+  }
+}
+
+// A second finger lands, this many milliseconds into a press. It pinches, and then both lift.
+fn interrupt(tab: BrowserTab, gap: Int, is_finger: Bool) {
+  press_for(tab, gap, is_finger)
+  land_finger(tab, (0.3, 9.0), finger: 2)
+  wait(1ms * (50 - gap % 50))
+  if is_finger {
+    move_finger(tab, (0.95, 10.0), finger: 2)
+    wait(200ms)
+    tab.finger_up()
+    wait(200ms)
+  } else {
+    tab.pointer_up()
+  }
+
+  tab.finger_up(finger: 2)
+}
+
+test "a second finger within 150 ms leaves nothing felt, and a later one ends the press there" {
+  set_time_limit(20m)
+  tab = open_for_trials()
+  untouched = end_trial(tab)
+  for gap in [0, 20, 50, 100, 149, 150] {
+    interrupt(tab, gap, true)
+    expect (gap, end_trial(tab)) == (gap, untouched)
+  }
+
+  // The mouse never waits, and a finger ends its press at once.
+  for gap in [151, 200, 550] {
+    interrupt(tab, gap, false)
+    by_mouse = end_trial(tab)
+    interrupt(tab, gap, true)
+    expect (gap, end_trial(tab)) == (gap, by_mouse) and by_mouse.0 == ["touch at 0:00"]
+
+    // In its first 151 ms, the press hadn't been felt at the last spot.
+    expect (by_mouse.1[3] == untouched.1[3]) == (gap == 151)
+  }
 }
