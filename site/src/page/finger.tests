@@ -1,6 +1,8 @@
 import test_tabs
 import test_tabs { BrowserTab, css, wait }
-import ../helpers { is_on_screen, ledger, middle_of, open_phone, pixel_on, point_mouse_at, probed_heat, tap_planet }
+import ../helpers {
+  is_on_screen, ledger, middle_of, open_phone, pixel_on, point_mouse_at, probed_heat, tap_planet,
+}
 import ../planet/planet { Planet }
 import ../planet/presets { Preset }
 

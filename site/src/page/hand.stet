@@ -9,6 +9,9 @@ import ./past
 // A tap goes on for this many seconds, so that even the quickest does something.
 const shortest_press = 0.4
 
+// A second finger that lands within this many milliseconds of the first makes a pinch of both.
+const pinch_gap = 150.0
+
 // A press that the planet hasn't finished feeling. It was last felt at `from`, and has since moved
 // to `to`. Like the pointer, those are in CSS pixels. If looking back has interrupted it, `made_on`
 // is the camera that they belong to.
@@ -21,9 +24,17 @@ data Press {
   made_on: Camera? = none,
 }
 
+// A finger that has only just landed may be the first of a pinch, so its touches are held back.
+// `until` is on the clock that frames and events share.
+data Wait { until: F64, touches: List<(Touch, F64)> = [] }
+
 var tool = Tool.cool
 var pointer: Vec2? = none
 var presses: List<Press> = []
+var wait: Wait? = none
+
+// The touches of a finger that turned out to be no pinch, which the next frame catches up on.
+var overdue: List<(Touch, F64)> = []
 
 live is_down = @presses.any(made => made.is_held)
 
@@ -51,6 +62,24 @@ pub fn press(pixel: Vec2) {
   }
 }
 
+pub fn wait_for_pinch(now: F64) { @wait = Wait { until: now + pinch_gap } }
+
+pub fn note_time(now: F64) {
+  if @wait is some(wait) and now > wait.until { end_wait() }
+}
+
+fn end_wait() {
+  ended = @wait.take() else return
+  @overdue.append(ended.touches)
+}
+
+// A second finger has landed. If it's in time, nothing is felt of the first.
+pub fn pinch(now: F64) {
+  note_time(now)
+  @wait = none
+  cancel()
+}
+
 // Moves the hand as far as one press of an arrow key does, which is about a cell at the closest
 // zoom.
 pub fn nudge(way: Vec2, size: Vec2) {
@@ -66,6 +95,7 @@ pub fn move(pixel: Vec2) {
 }
 
 pub fn lift() {
+  end_wait()
   for edit made in @presses { made.is_held = false }
 }
 
@@ -77,10 +107,10 @@ pub fn leave() {
 // Unlike leaving, this cuts a tap short.
 pub fn cancel() {
   leave()
-  forget_presses()
+  @presses.clear()
 }
 
-pub fn forget_presses() { @presses.clear() }
+pub fn forget_presses() { (@presses, @wait, @overdue) = ([], none, []) }
 
 // What's left of each press waits for the present, however the picture is zoomed meanwhile.
 pub fn suspend(camera: Camera) {
@@ -92,10 +122,16 @@ pub fn suspend(camera: Camera) {
 pub fn take_touches(camera: Camera, seconds: F64) -> List<(Touch, F64)> {
   // A frame of no length would use up a move without cooling or warming anything.
   if seconds <= 0.0 { return [] }
-  var touches = List<(Touch, F64)>()
+  var touches = replace(edit @overdue, [])
   for edit made in @presses {
     path = made.path(Camera { ..(made.made_on else camera), turn: camera.turn })
-    touches.append(path.map(touch => (touch, seconds / F64(path.size))))
+    timed = path.map(touch => (touch, seconds / F64(path.size)))
+    if made.is_held and edit @wait is some(wait) {
+      wait.touches.append(timed)
+    } else {
+      touches.append(timed)
+    }
+
     made.from = made.to
     made.seconds_left -= seconds
   }

@@ -54,6 +54,7 @@ fn play_on(canvas: HTMLCanvasElement, edit show: Show) {
   loop {
     now = await Window.next_frame()
     if @has_gpu != true or @gpus_found != gpu_number { return }
+    hand.note_time(now)
     show.play_frame(edit scene, canvas, min((now - last_frame) / 1000.0, longest_frame))
     last_frame = now
   }
@@ -90,10 +91,13 @@ pub view Stage() {
       zoom.press(event)
       finger.forget()
       if zoom.is_pinching {
-        hand.cancel()
+        hand.pinch(event.time_stamp)
       } else if event.button == 0 {
         hand.press(pixel_of(event))
-        if event.touch { finger.press(pixel_of(event)) }
+        if event.touch {
+          hand.wait_for_pinch(event.time_stamp)
+          finger.press(pixel_of(event))
+        }
       }
     }
     on.pointermove={

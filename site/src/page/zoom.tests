@@ -168,13 +168,14 @@ test "a second finger within 150 ms leaves nothing felt, and a later one ends th
   }
 
   // The mouse never waits, and a finger ends its press at once.
-  for gap in [151, 200, 550] {
+  first_spot = [151, 200, 550].map(gap => {
     interrupt(tab, gap, false)
     by_mouse = end_trial(tab)
     interrupt(tab, gap, true)
     expect (gap, end_trial(tab)) == (gap, by_mouse) and by_mouse.0 == ["touch at 0:00"]
+    by_mouse.1[0]
+  })
 
-    // In its first 151 ms, the press hadn't been felt at the last spot.
-    expect (by_mouse.1[3] == untouched.1[3]) == (gap == 151)
-  }
+  // At 200 ms the press has only just come back to that spot, and nothing more is felt there.
+  expect first_spot[0] == first_spot[1] and first_spot[1] != first_spot[2]
 }
