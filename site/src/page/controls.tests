@@ -240,3 +240,42 @@ test "New planet in the middle of a snap has none, and no mark" {
   expect ledger(tab)[0]
     == survey.count_carbon(Planet.stirring(Preset.showers.chart(), 1).mantle).crystal
 }
+
+fn sliders(tab: BrowserTab) -> List<Text> {
+  ["Sky cooling", "Core heat"].map(slider => tab.value(slider)) + tab.texts(css(".slider .number"))
+}
+
+const usual_sliders: List<Text> = ["100", "100", "100%", "100%"]
+
+// Lands a finger this share of the way along a control, and after a moment moves it by some pixels.
+fn swipe(tab: BrowserTab, control: Str, share: F64, way: (F64, F64)) {
+  box = tab.bounding_box(control)
+  (x, y) = (box.width * share, box.height / 2.0)
+  tab.finger_down(control, x, y)
+  wait(100ms)
+  tab.finger_move(control, x + way.0, y + way.1)
+}
+
+test "a swipe up from a slider only scrolls the panel, and a drag along it sets it" {
+  set_time_limit(20m)
+  tab = open_phone(390, 664, is_new_planet: false)
+  tab.click("Pause")
+  for slider in ["Core heat", "Sky cooling"] {
+    tab.scroll_by(css("aside"), 0.0, tab.bounding_box(slider).y - 620.0)
+    wait(200ms)
+    top = tab.bounding_box(slider).y
+    swipe(tab, slider, 0.9, (0.0, -120.0))
+    tab.finger_up()
+    expect tab.bounding_box(slider).y < top - 90.0 and sliders(tab) == usual_sliders
+  }
+
+  hurry(tab, 20s)
+  go_to(tab, 20.0)
+  expect ledger(tab)[0] == 127_465_375 and marks(tab).is_empty()
+
+  tab.click("Now")
+  swipe(tab, "Core heat", 0.35, (140.0, 0.0))
+  tab.finger_up()
+  expect sliders(tab) == ["100", "300", "100%", "300%"]
+  expect marks(tab) == ["climate at {clock(tab)}"]
+}
