@@ -3,6 +3,7 @@ import icons { Icon }
 import ../planet/climate { Climate }
 import ../planet/cold_snap { Snap }
 import ./past
+import ./slider { Slider }
 
 pub type Pace = paused | normal | fast
 
@@ -131,21 +132,4 @@ view SnapButton(snap: Snap) {
     <Icon name={icons.thermometer_snowflake}/>"Cold snap"
     if snap.is_on() { <span id="snap-left">"{snap.seconds_left()} s"</span> }
   </button>
-}
-
-view Slider(label: Str, percent: Int, on.slide: Int) {
-  <div class="slider">
-    <span>{label}</span>
-    <input
-      type="range"
-      aria-label={label}
-      min="0"
-      max="300"
-      step="10"
-      disabled={past.is_shown}
-      value={percent}
-      on.input={on.slide(value)}
-    />
-    <span class="number">"{percent}%"</span>
-  </div>
 }

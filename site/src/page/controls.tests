@@ -296,9 +296,12 @@ test "no swipe that scrolls the panel changes anything, even for a moment, where
       box = tab.bounding_boxes(parts)[k]
       x = box.x + box.width * (if turn % 2 == 0 { 0.9 } else { 0.1 })
       (y, way) = (box.y + box.height / 2.0 - panel.y, scrolling_ways[turn])
+
+      // The panel's last parts have no room below them.
+      down = if y + way.1 < panel.height { way.1 } else { -way.1 }
       tab.finger_down(css("aside"), x, y)
       expect sliders(tab) == usual_sliders
-      tab.finger_move(css("aside"), x + way.0, y + way.1)
+      tab.finger_move(css("aside"), x + way.0, y + down)
       expect sliders(tab) == usual_sliders
       tab.finger_up()
       expect tab.screen() == shown and marks(tab).is_empty()
@@ -314,6 +317,7 @@ test "a tap, a sideways drag, the mouse and the keys each set a slider, even aft
     for (means, expected) in [
       ("tap", "280%"), ("keys", "270%"), ("mouse", "20%"), ("nudge", "150%"), ("drag", "0%"),
     ] {
+      tab.scroll_by(css("aside"), 0.0, tab.bounding_box(slider).y - 520.0)
       swipe(tab, slider, 0.7, (0.0, 40.0))
       tab.finger_up()
       match means {
