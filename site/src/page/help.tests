@@ -1,5 +1,6 @@
 import test_tabs
-import test_tabs { css, open_tab, role }
+import test_tabs { BrowserTab, css, open_tab, role }
+import ../helpers { is_on_screen }
 
 with test_tabs
 
@@ -24,6 +25,40 @@ test "the dialog says that the planet is made up, and lists the keys" {
   expect tab.count(css("dl.shortcuts dt")) == 9
   tab.click("Close")
   expect not tab.is_visible(role(:dialog))
+}
+
+// A page of this size, with a touch screen if it's a phone's.
+fn open_at(width: Int, height: Int) -> BrowserTab {
+  tab = test_tabs.open_blank_tab()
+  if width < 1000 { tab.add_touch_screen() }
+  tab.resize(width, height)
+  tab.visit("/")
+  tab
+}
+
+// Whether all of an element is in the part of the dialog that shows.
+fn is_in_sight(tab: BrowserTab, target: Str) -> Bool {
+  (box, frame) = (tab.bounding_box(target), tab.bounding_box(role(:dialog)))
+  frame.y <= box.y <= frame.y + frame.height - box.height and is_on_screen(tab, target)
+}
+
+fn shows_beginning(tab: BrowserTab) -> Bool {
+  [css("dialog h2"), css("dialog p", showing: "This planet is made up")].all(
+    part => is_in_sight(tab, part)
+  )
+}
+
+test "the dialog opens at its title, and does so again after it was read to its end" {
+  set_time_limit(3m)
+  (width, height) = each((1280, 800), (390, 664), (667, 375))
+  tab = open_at(width, height)
+  tab.click("About")
+  expect shows_beginning(tab)
+  tab.scroll_by(role(:dialog), 0.0, 3000.0)
+  expect is_in_sight(tab, "Close") and not shows_beginning(tab)
+  tab.click("Close")
+  tab.press("?")
+  expect shows_beginning(tab)
 }
 
 test "the dialog suggests the experiment with Sealed, and promises no eruption" {
