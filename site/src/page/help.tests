@@ -61,6 +61,31 @@ test "the dialog opens at its title, and does so again after it was read to its 
   expect shows_beginning(tab)
 }
 
+test "at any size, the dialog opens at its title, however it's opened and was last closed" {
+  set_time_limit(5m)
+  tab = open_at(320, 568)
+  for (width, height) in [
+    (320, 568), (568, 320), (390, 380), (768, 1024), (1280, 400), (1920, 950),
+  ] {
+    tab.resize(width, height)
+    for way in 0..3 {
+      match way {
+        0 => tab.tap("About")
+        1 => tab.press_in("About", "enter")
+        else => tab.press_in(css(".stage canvas"), "?")
+      }
+
+      expect shows_beginning(tab)
+
+      // The keyboard still reaches Close.
+      tab.press("tab")
+      expect tab.is_focused("Close") and is_in_sight(tab, "Close")
+      tab.press(if way == 0 { "escape" } else { "enter" })
+      expect not tab.is_visible(role(:dialog))
+    }
+  }
+}
+
 test "the dialog suggests the experiment with Sealed, and promises no eruption" {
   tab = open_tab("/")
   tab.click("About")
