@@ -6,6 +6,7 @@
 main.dark { --secondary: #151d38; --muted: #151d38; --accent: #22305a; --popover: #0d142b; --card: #0d142b; --muted-foreground: #9fadc9; }
 main button[aria-pressed=true] { background: #2a4a80; color: white; }
 main button[aria-pressed=true]:disabled { opacity: 0.85; }
+dialog h2:focus { outline: none; }
 html, body { height: 100%; overflow: hidden; background: #03040c; }
 
 main { --past: #ffd166; --panel-width: 340px; --timeline-height: 200px; position: relative; height: 100dvh; display: grid; grid-template: 100% / minmax(0, 1fr) var(--panel-width); }

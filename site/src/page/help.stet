@@ -54,7 +54,8 @@ pub view About() {
 }
 
 view Story() {
-  <h2>"Diamond Rain"</h2>
+  // A dialog scrolls to whatever has the focus, which would otherwise be Close.
+  <h2 tabindex="-1" autofocus>"Diamond Rain"</h2>
   <p>
     "Scientists suspect that diamonds fall inside planets like Neptune. This planet is made up, "
     "and so are its numbers."
