@@ -1,8 +1,8 @@
 import test_tabs
 import test_tabs { BrowserTab, TestColor, css, wait }
 import ../helpers {
-  color_at, go_to, hurry, land_finger, ledger, marks, move_finger, open_phone, open_world,
-  point_mouse_at, probed_heat, start_from, watch,
+  color_at, go_to, hurry, land_finger, ledger, marks, move_finger, open_paused, open_phone,
+  open_world, point_mouse_at, probed_heat, start_from, watch,
 }
 
 with test_tabs
@@ -84,6 +84,37 @@ test "a hold that a second finger ends is still felt, and marked" {
   land_finger(tab, (0.7, 9.0), finger: 2)
   for finger in [1, 2] { tab.finger_up(finger: finger) }
   expect heat_at(tab, (0.7, 3.0)) < before - 1000.0 and marks(tab) == ["touch at 0:00"]
+}
+
+test "Z just after a click leaves the same cells cooled, and no others" {
+  set_time_limit(20m)
+  tab = open_paused()
+  clicked = (0.8, 3.0)
+  other = (0.7, 1.2)
+  before = heat_at(tab, other)
+  heats = [false, true].map(zooms => {
+    tab.set_frame_rate(60)
+    point_mouse_at(tab, clicked)
+    tab.pointer_down()
+    wait(50ms)
+    tab.pointer_up()
+    wait(100ms)
+    if zooms { tab.press("z") }
+    wait(400ms)
+    tab.set_frame_rate(10)
+    if zooms {
+      wait(1600ms)
+      tab.press("z")
+      wait(2s)
+    }
+
+    expect heat_at(tab, other) == before
+    heat = heat_at(tab, clicked)
+    start_from(tab, 0.0)
+    heat
+  })
+
+  expect before.is_near(3558.0, 1.0) and heats[0].is_near(1100.0, 30.0) and heats[1] == heats[0]
 }
 
 // A press zigzags over these spots, which are too far apart for one touch to reach two.
