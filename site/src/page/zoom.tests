@@ -2,7 +2,7 @@ import test_tabs
 import test_tabs { BrowserTab, TestColor, css, wait }
 import ../helpers {
   color_at, go_to, hurry, land_finger, ledger, marks, move_finger, open_paused, open_phone,
-  open_world, point_mouse_at, probed_heat, start_from, watch,
+  open_world, point_mouse_at, probed_heat, start_from, tap_planet, watch,
 }
 
 with test_tabs
@@ -209,4 +209,75 @@ test "a second finger within 150 ms leaves nothing felt, and a later one ends th
 
   // At 200 ms the press has only just come back to that spot, and nothing more is felt there.
   expect first_spot[0] == first_spot[1] and first_spot[1] != first_spot[2]
+}
+
+type QuickPress = click | flick | tap | enter
+
+// It's made and let go between two frames, so all of it is still to be felt.
+fn QuickPress.make(self, tab: BrowserTab) {
+  if self == :tap { return tap_planet(tab, zigzag[0]) }
+  point_mouse_at(tab, zigzag[0])
+  if self == :enter { return tab.press_in(css(".stage canvas"), "enter") }
+  tab.pointer_down()
+  if self == :flick { point_mouse_at(tab, zigzag[1]) }
+  tab.pointer_up()
+}
+
+type Zoom = z_key | button | wheel | plus_key | pinch | interrupted_pinch | pinch_in_past
+
+fn Zoom.make(self, tab: BrowserTab) {
+  match self {
+    :z_key => tab.press("z")
+    :button => tab.tap("Close up")
+    :wheel => tab.scroll_by(css(".stage canvas"), 0.0, -400.0)
+    :plus_key => for _ in 0..3 { tab.press_in(css(".stage canvas"), "+") }
+    :pinch => pinch(tab, 50ms)
+    :interrupted_pinch => {
+      for finger in [1, 2] { land_finger(tab, (0.3, F64(finger) * 6.0), finger: finger) }
+      move_finger(tab, (0.95, 6.0))
+      tab.cancel_touch()
+    }
+    :pinch_in_past => {
+      tab.press_in("Timeline", "home")
+      pinch(tab, 50ms)
+      tab.click("Now")
+    }
+  }
+
+  expect tab.is_visible("Whole planet")
+}
+
+test "once a press is let go, no way of zooming makes any difference to it" {
+  set_time_limit(30m)
+  tab = open_for_trials()
+  for k, press in QuickPress.all {
+    press.make(tab)
+    unzoomed = end_trial(tab)
+    expect unzoomed.0 == ["touch at 0:00"]
+
+    // The presses share out the ways of zooming, which come at once or two frames later.
+    for (zoom, delay) in [(Zoom.all[k], 0ms), (Zoom.all[6 - k], 100ms)] {
+      press.make(tab)
+      wait(delay)
+      zoom.make(tab)
+      expect (press, zoom, end_trial(tab)) == (press, zoom, unzoomed)
+    }
+  }
+}
+
+test "a press that's still held follows the pointer as the picture zooms" {
+  set_time_limit(10m)
+  tab = open_paused()
+
+  // In the close-up, this is the spot that comes under the pointer.
+  arriving = (0.711, 0.98)
+  before = heat_at(tab, arriving)
+  point_mouse_at(tab, (0.8, 3.0))
+  tab.pointer_down()
+  tab.press("z")
+  wait(2s)
+  tab.pointer_up()
+  tab.press("z")
+  wait(2s)
+  expect before > 2000.0 and heat_at(tab, arriving) < 1100.0
 }
