@@ -1,9 +1,8 @@
 // A finger can't hover, so the last cell that it was on is marked and read after it lifts.
 import shading { Vec2, floor, vec2 }
-import ../picture/camera { Camera, grid }
+import ../picture/camera { grid }
+import ./zoom
 
-// The camera of the picture that's on the screen, which is the one that a finger lands on.
-var shown: Camera? = none
 var is_down = false
 
 // The place of that cell's middle. Unlike a pixel, it turns with the planet.
@@ -11,8 +10,6 @@ var last_cell: Vec2? = none
 
 pub live kept: Vec2? = if @is_down { none } else { @last_cell }
 pub live is_reading = @last_cell is not none
-
-pub fn follow(camera: Camera) { @shown = camera }
 
 pub fn press(pixel: Vec2) { (@is_down, @last_cell) = (true, cell_under(pixel)) }
 
@@ -28,7 +25,7 @@ pub fn lift(pixel: Vec2) {
 pub fn forget() { (@is_down, @last_cell) = (false, none) }
 
 fn cell_under(pixel: Vec2) -> Vec2? {
-  camera = try @shown
+  camera = try zoom.shown
 
   // A drag can leave the picture, and a close-up has cells beyond its edges.
   if not (0 <= pixel.x <= camera.window.x and 0 <= pixel.y <= camera.window.y) { return none }
@@ -38,7 +35,7 @@ fn cell_under(pixel: Vec2) -> Vec2? {
 }
 
 pub view Mark() {
-  if @kept is some(cell) and @shown is some(camera) {
+  if @kept is some(cell) and zoom.shown is some(camera) {
     pixel = camera.center + camera.point_of(cell) * camera.radius
     <div class="mark" style.left="{pixel.x}px" style.top="{pixel.y}px"></div>
   }

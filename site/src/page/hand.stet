@@ -5,6 +5,7 @@ import ../picture/camera { Camera, cell_angle, core_radius }
 import ../picture/halo { Halo }
 import ../planet/brush { Tool, Touch }
 import ./past
+import ./zoom
 
 // A tap goes on for this many seconds, so that even the quickest does something.
 const shortest_press = 0.4
@@ -13,8 +14,8 @@ const shortest_press = 0.4
 const pinch_gap = 150.0
 
 // A press that the planet hasn't finished feeling. It was last felt at `from`, and has since moved
-// to `to`. Like the pointer, those are in CSS pixels. If looking back has interrupted it, `made_on`
-// is the camera that they belong to.
+// to `to`. Like the pointer, those are in CSS pixels. Once it's let go, `made_on` is the camera
+// that they belong to, however the picture is zoomed after that.
 data Press {
   tool: Tool,
   from: Vec2,
@@ -96,7 +97,9 @@ pub fn move(pixel: Vec2) {
 
 pub fn lift() {
   end_wait()
-  for edit made in @presses { made.is_held = false }
+  for edit made in @presses {
+    if made.is_held { (made.is_held, made.made_on) = (false, zoom.shown) }
+  }
 }
 
 pub fn leave() {
@@ -104,19 +107,13 @@ pub fn leave() {
   @pointer = none
 }
 
-// Unlike leaving, this cuts a tap short.
+// Unlike leaving, this cuts short the press that's held. Earlier taps carry on.
 pub fn cancel() {
+  @presses.retain(made => not made.is_held)
   leave()
-  @presses.clear()
 }
 
 pub fn forget_presses() { (@presses, @wait, @overdue) = ([], none, []) }
-
-// What's left of each press waits for the present, however the picture is zoomed meanwhile.
-pub fn suspend(camera: Camera) {
-  lift()
-  for edit made in @presses { made.made_on = made.made_on else camera }
-}
 
 // What the hand has done to the planet in a frame of this many seconds, and for how long.
 pub fn take_touches(camera: Camera, seconds: F64) -> List<(Touch, F64)> {

@@ -58,7 +58,7 @@ pub fn Show.play_frame(edit self, edit scene: Scene, canvas: HTMLCanvasElement, 
   graphics.resize_to_display(canvas)
   @viewpoint = @viewpoint.toward(zoom.goal, F32(1.0 - (seconds * -10.0).exp()))
   camera = @viewpoint.camera(size_of(canvas), F32(@turn))
-  finger.follow(camera)
+  zoom.note_shown(camera)
 
   @take_start()
   @pass_time(edit scene, camera, seconds)
@@ -98,7 +98,8 @@ fn Show.pass_time(edit self, edit scene: Scene, camera: Camera, seconds: F64) {
   }
 
   if past.moment is some(moment) {
-    hand.suspend(camera)
+    // What's left of each press waits for the present.
+    hand.lift()
     @recall(edit scene, moment)
   } else {
     @feel_hand(camera, seconds)

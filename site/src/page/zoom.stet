@@ -3,16 +3,23 @@
 import icons { Icon }
 import shading { Vec2, vec2 }
 import extra/gestures { Motion }
+import ../picture/camera { Camera }
 import ../picture/viewpoint { Viewpoint, close_up, whole_planet }
 
 // The picture glides toward this.
 pub var goal = whole_planet
+
+// The camera of the picture that's on the screen, which is the one that a press lands on.
+pub var shown: Camera? = none
+
 var pointers = gestures.Pointers.new()
 var is_panning = false
 
 live is_close = @goal.zoom > 1.2
 
 pub live is_pinching = @pointers.count() > 1
+
+pub fn note_shown(camera: Camera) { @shown = camera }
 
 pub fn press(event: PointerEvent) {
   @pointers.press(event)

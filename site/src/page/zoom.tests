@@ -86,35 +86,28 @@ test "a hold that a second finger ends is still felt, and marked" {
   expect heat_at(tab, (0.7, 3.0)) < before - 1000.0 and marks(tab) == ["touch at 0:00"]
 }
 
-test "Z just after a click leaves the same cells cooled, and no others" {
+// A click ends with a whole frame, so each of these is a run of its own, with the same frames.
+test "with or without Z just after it, a click cools the same cells by as much" {
   set_time_limit(20m)
+  zooms = each(false, true)
   tab = open_paused()
-  clicked = (0.8, 3.0)
-  other = (0.7, 1.2)
-  before = heat_at(tab, other)
-  heats = [false, true].map(zooms => {
-    tab.set_frame_rate(60)
-    point_mouse_at(tab, clicked)
-    tab.pointer_down()
-    wait(50ms)
-    tab.pointer_up()
-    wait(100ms)
-    if zooms { tab.press("z") }
-    wait(400ms)
-    tab.set_frame_rate(10)
-    if zooms {
-      wait(1600ms)
-      tab.press("z")
-      wait(2s)
-    }
+  tab.set_frame_rate(60)
+  point_mouse_at(tab, (0.8, 3.0))
+  tab.pointer_down()
+  wait(50ms)
+  tab.pointer_up()
+  wait(100ms)
+  if zooms { tab.press("z") }
+  wait(400ms)
+  tab.set_frame_rate(10)
+  if zooms {
+    wait(1600ms)
+    tab.press("z")
+    wait(2s)
+  }
 
-    expect heat_at(tab, other) == before
-    heat = heat_at(tab, clicked)
-    start_from(tab, 0.0)
-    heat
-  })
-
-  expect before.is_near(3558.0, 1.0) and heats[0].is_near(1100.0, 30.0) and heats[1] == heats[0]
+  expect [(0.7, 1.2), (0.8, 3.0)].map(spot => heat_at(tab, spot).to_fixed(3))
+    == ["3558.108", "1114.928"]
 }
 
 // A press zigzags over these spots, which are too far apart for one touch to reach two.
