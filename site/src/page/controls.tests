@@ -145,6 +145,20 @@ test "Undo and a lost GPU leave a snap alone, but New planet or a reload ends it
   expect snap_left(tab) is none
 }
 
+test "with no GPU, Cold snap is disabled and isn't lit" {
+  tab = test_tabs.open_tab("/")
+  wait(3s)
+  expect tab.is_disabled("Cold snap") and snap_left(tab) is none
+}
+
+test "Cold snap can be pressed as soon as the planet is shown, and that's marked" {
+  set_time_limit(5m)
+  tab = open_world()
+  expect test_tabs.becomes_true(1s, () => tab.is_visible("Timeline"))
+  tab.click("Cold snap")
+  expect snap_left(tab) == 10 and marks(tab) == ["climate at 0:00"]
+}
+
 test "Cold snap works by finger and keyboard, and moves nothing as it counts down" {
   set_time_limit(10m)
   tab = open_phone(320, 568)
