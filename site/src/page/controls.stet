@@ -60,6 +60,11 @@ fn toggle_snap() {
 
   claim (@pace, @sky, @core) == old (@pace, @sky, @core)
 
+  // No press starts or ends a snap without a mark on the timeline.
+  claim if @snap != old @snap {
+    past.kept is some(record) and record.at(record.latest()).deeds.has(:climate)
+  }
+
   if past.is_shown { return }
   @snap.toggle()
   past.mark(:climate)
