@@ -24,6 +24,9 @@ pub var core = 100
 pub var snap = Snap {}
 pub live displayed_snap = past.moment?.settings.snap else @snap
 
+// There's a record just when there's a planet.
+live can_snap = past.kept is not none and not past.is_shown
+
 pub live forcing = Climate {
   sky: F64(@sky) / 100.0,
   core: F64(@core) / 100.0,
@@ -54,7 +57,7 @@ fn set_climate(sky: Int, core: Int) {
 
 fn toggle_snap() {
   claim if old past.viewed is not none { @snap == old @snap }
-  claim if old past.viewed is none {
+  claim if old past.viewed is none and old past.kept is not none {
     @snap.steps_left == (if old @snap.steps_left == 0 { 300 } else { 0 })
   }
 
@@ -65,7 +68,7 @@ fn toggle_snap() {
     past.kept is some(record) and record.at(record.latest()).deeds.has(:climate)
   }
 
-  if past.is_shown { return }
+  if not @can_snap { return }
   @snap.toggle()
   past.mark(:climate)
 }
@@ -131,7 +134,7 @@ view SnapButton(snap: Snap) {
     aria-label="Cold snap"
     aria-describedby={if snap.is_on() { "snap-left" } else { none }}
     aria-pressed={snap.is_on()}
-    disabled={past.is_shown}
+    disabled={not @can_snap}
     on.click={toggle_snap()}
   >
     <Icon name={icons.thermometer_snowflake}/>"Cold snap"
