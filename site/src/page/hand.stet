@@ -65,6 +65,7 @@ pub fn press(pixel: Vec2) {
 
 pub fn wait_for_pinch(now: F64) { @wait = Wait { until: now + pinch_gap } }
 
+// Each frame gives its time, so that a finger which stays alone is felt without lifting.
 pub fn note_time(now: F64) {
   if @wait is some(wait) and now > wait.until { end_wait() }
 }
