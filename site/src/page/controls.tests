@@ -1,7 +1,7 @@
 import test_tabs
 import test_tabs { BrowserTab, css, wait }
 import ../helpers {
-  account, before, clock, go_to, hurry, ledger, marks, open_paused, open_phone, open_world,
+  account, before, clock, draw, go_to, hurry, ledger, marks, open_paused, open_phone, open_world,
   point_at, probed_heat, snap_left, start_from, summary, weather,
 }
 import ../planet/planet { Planet }
@@ -157,6 +157,15 @@ test "Cold snap can be pressed as soon as the planet is shown, and that's marked
   expect test_tabs.becomes_true(1s, () => tab.is_visible("Timeline"))
   tab.click("Cold snap")
   expect snap_left(tab) == 10 and marks(tab) == ["climate at 0:00"]
+}
+
+test "Cold snap doesn't lose a drawing" {
+  set_time_limit(5m)
+  tab = open_paused()
+  tab.click("Thaw")
+  draw(tab, "Form", (3.5, 15.5), (12.5, 15.5))
+  for button in ["Blizzard", "Cold snap", "My drawing"] { tab.click(button) }
+  expect summary(tab) == (32, "My drawing") and snap_left(tab) == 10
 }
 
 test "Cold snap works by finger and keyboard, and moves nothing as it counts down" {
