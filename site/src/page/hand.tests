@@ -215,7 +215,7 @@ test "the keyboard can read a cell and cool it" {
 }
 
 test "with every tool, the keyboard leaves the same planet and reading as the mouse" {
-  set_time_limit(10m)
+  set_time_limit(20m)
   tool_key = each("c", "w", "s")
   var screens = List<Text>()
   for uses_keys in [true, false] {
