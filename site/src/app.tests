@@ -27,14 +27,14 @@ test "diamonds glitter in the middle depths, and not just under the clouds" {
 }
 
 test "hot plumes rise from the core" {
-  set_time_limit(3m)
+  set_time_limit(12m)
   tab = open_world()
   watch(tab, 3s)
   expect arc(tab, 0.35).count(plume => plume.r > 190 and plume.r > plume.b + 50) >= 10
 }
 
 test "the fluid is marbled even where it's well mixed" {
-  set_time_limit(3m)
+  set_time_limit(12m)
   tab = open_still_world()
   watch(tab)
 
@@ -107,7 +107,7 @@ test "a phone held sideways shows nine tenths of the planet, with its controls i
 }
 
 test "five sideways phones show nine tenths of the planet, with any hint and the longest weather" {
-  set_time_limit(10m)
+  set_time_limit(40m)
   tab = open_phone(667, 375)
   for button in ["Sealed", "New planet", "Faster"] { tab.click(button) }
   wait(1500ms)

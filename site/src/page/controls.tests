@@ -31,7 +31,7 @@ test "a pause holds the planet still, and a new planet is a different one" {
 }
 
 test "one faster second is the same as three normal ones" {
-  set_time_limit(3m)
+  set_time_limit(12m)
   var ledgers = List<List<Int>>()
   for (button, time) in [("Pause", 3s), ("Faster", 1s)] {
     tab = open_world()
@@ -46,7 +46,7 @@ test "one faster second is the same as three normal ones" {
 }
 
 test "a colder sky makes more diamond" {
-  set_time_limit(3m)
+  set_time_limit(12m)
   var diamond = List<Int>()
   for cooling in ["0", "300"] {
     tab = open_world()

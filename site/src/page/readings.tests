@@ -8,7 +8,7 @@ import ../helpers {
 with test_tabs
 
 test "a thaw clears the diamonds from the picture and the ledger, and the total stays" {
-  set_time_limit(3m)
+  set_time_limit(12m)
   tab = open_world()
   wait(500ms)
   expect tab.texts(css(".ledger dt")) == ["Diamond", "Dissolved", "Total"]

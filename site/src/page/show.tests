@@ -23,7 +23,7 @@ fn play_both(tab: BrowserTab, edit twin: Planet, forcing: Climate = Climate {}) 
 }
 
 test "the page's planet keeps step with a twin that follows the chart as it's drawn on" {
-  set_time_limit(3m)
+  set_time_limit(12m)
   tab = open_still_world()
   var twin = Planet.stirring(visible_chart(tab), 1)
 

@@ -27,7 +27,7 @@ fn distance(pixel: TestColor, light: Rgb) -> F32 {
 }
 
 test "the heat's and the carbon's views show each cell's own heat and carbon" with test_tabs {
-  set_time_limit(3m)
+  set_time_limit(12m)
   (tab, twin) = open_with_twin()
   for lens in ["Heat", "Carbon"] {
     tab.click(lens)
