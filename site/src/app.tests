@@ -11,9 +11,11 @@ test "the core, the clouds, the rings and space are each where they belong" {
   set_time_limit(3m)
   tab = open_world()
   watch(tab)
+  stage = tab.bounding_box(css(".stage canvas"))
+  expect (stage.width, stage.height) == (900.0, 600.0)
   expect arc(tab, 0.28, count: 12).all(core => core.r > 80 and core.r > core.b)
   expect arc(tab, 1.04, count: 12).all(cloud => cloud.b > 110 and cloud.b > cloud.r)
-  expect color_at(tab, 1.5, 10.0).b < 60
+  expect color_at(tab, (1.5, 10.0)).b < 60
   expect arc(tab, 1.6, 2.0, 2.4, 20).count(ring => ring.g > 32) >= 5
   expect arc(tab, 1.6, 3.6, 4.0, 20).count(space => space.g < 25) >= 19
 }

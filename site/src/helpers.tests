@@ -1,14 +1,8 @@
 // Helpers for the tests that open the page.
 import math { tau }
-import test_tabs { BrowserTab, TestColor, css, open_blank_tab, wait }
+import test_tabs { BrowserTab, TestColor, becomes_true, css, open_blank_tab, wait }
 import ./planet/planet { Planet }
 import ./rules/chart { Chart, Tile, Verdict, columns, rows }
-
-// The panel and the timeline leave a stage of 900 by 600, where the whole planet is drawn around
-// this center, at this radius.
-const center_x = 450.0
-const center_y = 300.0
-const radius = 264.0
 
 pub fn open_world() -> BrowserTab {
   tab = open_blank_tab()
@@ -28,14 +22,58 @@ pub fn watch(tab: BrowserTab, time: Duration = 0s) {
   tab.set_gpu_drawing(false)
 }
 
-// `out` is in planet radii from the center, and `hour` is a direction as on a clock.
-pub fn pixel_at(out: F64, hour: F64) -> (F64, F64) {
-  angle = hour / 12.0 * tau
-  (center_x + angle.sin() * out * radius, center_y - angle.cos() * out * radius)
+// How far out a spot is from the planet's center, in radii, and its direction as an hour on a
+// clock.
+pub type PlanetSpot = (F64, F64)
+
+// Where the middle of a cell is drawn, once the page has played this many steps.
+pub fn middle_of(sector: Int, layer: Int, steps: Int) -> PlanetSpot {
+  cell_angle = tau / 256.0
+  angle = (F64(sector) + 0.5) * cell_angle + F64(steps) * 0.00035
+  ((-(F64(layer) + 0.5) * cell_angle).exp(), angle / tau * 12.0)
 }
 
-pub fn color_at(tab: BrowserTab, out: F64, hour: F64) -> TestColor {
-  (x, y) = pixel_at(out, hour)
+// Where a spot is on the stage, while that shows the whole planet.
+pub fn pixel_at(tab: BrowserTab, spot: PlanetSpot) -> (F64, F64) {
+  (stage, (out, hour)) = (tab.bounding_box(css(".stage canvas")), spot)
+  (far, angle) = (out * min(stage.width, stage.height) * 0.44, hour / 12.0 * tau)
+  (stage.width / 2.0 + angle.sin() * far, stage.height / 2.0 - angle.cos() * far)
+}
+
+pub fn point_at(tab: BrowserTab, spot: PlanetSpot) {
+  (x, y) = pixel_at(tab, spot)
+  tab.point_at(css(".stage canvas"), x, y)
+}
+
+// The mouse goes down and up with no time in between.
+pub fn click_at(tab: BrowserTab, target: Str, x: F64, y: F64) {
+  tab.point_at(target, x, y)
+  tab.pointer_down()
+  tab.pointer_up()
+}
+
+pub fn click_planet(tab: BrowserTab, spot: PlanetSpot) {
+  (x, y) = pixel_at(tab, spot)
+  click_at(tab, css(".stage canvas"), x, y)
+}
+
+pub fn land_finger(tab: BrowserTab, spot: PlanetSpot, finger: Int = 1) {
+  (x, y) = pixel_at(tab, spot)
+  tab.finger_down(css(".stage canvas"), x, y, finger: finger)
+}
+
+pub fn move_finger(tab: BrowserTab, spot: PlanetSpot, finger: Int = 1) {
+  (x, y) = pixel_at(tab, spot)
+  tab.finger_move(css(".stage canvas"), x, y, finger: finger)
+}
+
+pub fn tap_planet(tab: BrowserTab, spot: PlanetSpot) {
+  land_finger(tab, spot)
+  tab.finger_up()
+}
+
+pub fn color_at(tab: BrowserTab, spot: PlanetSpot) -> TestColor {
+  (x, y) = pixel_at(tab, spot)
   tab.color_at(css(".stage canvas"), x, y)
 }
 
@@ -47,16 +85,11 @@ pub fn arc(
   to: F64 = 12.0,
   count: Size = 120,
 ) -> List<TestColor> {
-  List.filled_by(count, k => color_at(tab, out, from + (to - from) * F64(k) / F64(count)))
+  List.filled_by(count, k => color_at(tab, (out, from + (to - from) * F64(k) / F64(count))))
 }
 
 // Nothing else in the mantle is as bright as this in both green and blue.
 pub fn is_diamond(color: TestColor) -> Bool { color.g > 150 and color.b > 170 }
-
-pub fn point_at(tab: BrowserTab, out: F64, hour: F64) {
-  (x, y) = pixel_at(out, hour)
-  tab.point_at(css(".stage canvas"), x, y)
-}
 
 // The carbon that the page lists as diamond, as dissolved and in total.
 pub fn ledger(tab: BrowserTab) -> List<Int> {
@@ -74,6 +107,16 @@ pub fn open_still_world() -> BrowserTab {
 // The heat of the cell under the pointer, in kelvins, going by its ring on the chart.
 pub fn probed_heat(tab: BrowserTab) -> F64 {
   (tab.attribute(css(".probe"), "cx")?.to_float() else panic("no cell is pointed at")) * 250.0
+}
+
+// Points at a spot, and gives its cell's heat just after the frame that reads it. Going by way of
+// the core clears the last reading, so this works at any frame rate.
+pub fn heat_at(tab: BrowserTab, spot: PlanetSpot) -> F64 {
+  point_at(tab, (0.0, 0.0))
+  expect becomes_true(3s, () => tab.count(css(".probe")) == 0)
+  point_at(tab, spot)
+  expect becomes_true(3s, () => tab.count(css(".probe")) == 1)
+  probed_heat(tab)
 }
 
 // The chart as the viewer sees it, read back from the page's tiles.
@@ -99,14 +142,6 @@ pub fn draw(tab: BrowserTab, ink: Str, from: (F64, F64), to: (F64, F64)) {
   tab.pointer_up()
 }
 
-// Where the middle of a cell is drawn, as an `out` and an `hour`, once the page has played this
-// many steps.
-pub fn middle_of(sector: Int, layer: Int, steps: Int) -> (F64, F64) {
-  cell_angle = tau / 256.0
-  angle = (F64(sector) + 0.5) * cell_angle + F64(steps) * 0.00035
-  ((-(F64(layer) + 0.5) * cell_angle).exp(), angle / tau * 12.0)
-}
-
 // The page with a paused planet in the middle of a downpour, and a twin of that planet.
 pub fn open_with_twin(preset: Str = "Showers") -> (BrowserTab, Planet) {
   tab = open_world()
@@ -128,33 +163,6 @@ pub fn open_phone(width: Int, height: Int, is_new_planet: Bool = true) -> Browse
   if is_new_planet { tab.click("New planet") }
   wait(400ms)
   tab
-}
-
-// Like `pixel_at`, for a stage of any size. `spot` is an `out` and an `hour`.
-pub fn pixel_on(tab: BrowserTab, spot: (F64, F64)) -> (F64, F64) {
-  stage = tab.bounding_box(css(".stage canvas"))
-  (far, angle) = (spot.0 * min(stage.width, stage.height) * 0.44, spot.1 / 12.0 * tau)
-  (stage.width / 2.0 + angle.sin() * far, stage.height / 2.0 - angle.cos() * far)
-}
-
-pub fn point_mouse_at(tab: BrowserTab, spot: (F64, F64)) {
-  (x, y) = pixel_on(tab, spot)
-  tab.point_at(css(".stage canvas"), x, y)
-}
-
-pub fn land_finger(tab: BrowserTab, spot: (F64, F64), finger: Int = 1) {
-  (x, y) = pixel_on(tab, spot)
-  tab.finger_down(css(".stage canvas"), x, y, finger: finger)
-}
-
-pub fn move_finger(tab: BrowserTab, spot: (F64, F64), finger: Int = 1) {
-  (x, y) = pixel_on(tab, spot)
-  tab.finger_move(css(".stage canvas"), x, y, finger: finger)
-}
-
-pub fn tap_planet(tab: BrowserTab, spot: (F64, F64)) {
-  land_finger(tab, spot)
-  tab.finger_up()
 }
 
 pub fn is_on_screen(tab: BrowserTab, target: Str) -> Bool {
@@ -211,11 +219,7 @@ pub fn timeline_x(tab: BrowserTab, time: F64) -> F64 {
   tab.bounding_box("Timeline").width * (time - first) / span
 }
 
-pub fn go_to(tab: BrowserTab, time: F64) {
-  tab.point_at("Timeline", timeline_x(tab, time), 40.0)
-  tab.pointer_down()
-  tab.pointer_up()
-}
+pub fn go_to(tab: BrowserTab, time: F64) { click_at(tab, "Timeline", timeline_x(tab, time), 40.0) }
 
 // How many tiles say Form, and which chart's button is lit.
 pub fn summary(tab: BrowserTab) -> (Int, Text) {

@@ -2,7 +2,7 @@ import json
 import random
 import test_tabs
 import test_tabs { BrowserTab, css, open_tab, role }
-import ../helpers { draw, summary, visible_chart }
+import ../helpers { click_at, draw, summary, visible_chart }
 
 with test_tabs
 
@@ -154,12 +154,6 @@ test "a drawing that the browser has no room for is still kept while the page is
   expect tab.count(css(".tile.form")) == 1
 }
 
-fn tap(tab: BrowserTab, x: F64, y: F64) {
-  tab.point_at(css(".chart"), x, y)
-  tab.pointer_down()
-  tab.pointer_up()
-}
-
 fn draw_line_on_thaw(tab: BrowserTab) {
   tab.click("Thaw")
   draw(tab, "Form", (3.5, 15.5), (12.5, 15.5))
@@ -171,7 +165,7 @@ test "undoing a stray tap on a ready-made chart brings back the drawing that it 
   expect summary(tab) == (32, "My drawing")
   tab.click("Blizzard")
   expect summary(tab) == (424, "Blizzard")
-  tap(tab, 26.5, 3.5)
+  click_at(tab, css(".chart"), 26.5, 3.5)
   expect summary(tab) == (429, "My drawing")
   tab.click("Undo")
   expect summary(tab) == (424, "Blizzard")
@@ -184,7 +178,7 @@ test "a tap that alters no tile isn't a change, and doesn't replace the drawing"
   tab = open_tab("/")
   draw_line_on_thaw(tab)
   tab.click("Blizzard")
-  tap(tab, 3.5, 5.5)
+  click_at(tab, css(".chart"), 3.5, 5.5)
   expect summary(tab) == (424, "Blizzard")
   tab.click("Undo")
   expect summary(tab) == (32, "My drawing")
@@ -194,7 +188,7 @@ test "Undo goes back through strokes and choices to the start, and a new change 
   tab = open_tab("/")
   expect summary(tab) == (158, "Showers") and tab.is_disabled("Undo") and tab.is_disabled("Redo")
   draw_line_on_thaw(tab)
-  tap(tab, 20.5, 3.5)
+  click_at(tab, css(".chart"), 20.5, 3.5)
   expect summary(tab) == (37, "My drawing")
   for (button, forming, lit) in [
     ("Undo", 32, "My drawing"), ("Undo", 0, "Thaw"), ("Undo", 158, "Showers"), ("Redo", 0, "Thaw"),
@@ -355,7 +349,7 @@ test "whatever is done to the chart, Undo and Redo go through just the states th
       }
       :click => {
         tab.click(label_of(verdict))
-        tap(tab, F64(x) + 0.5, 3.5)
+        click_at(tab, css(".chart"), F64(x) + 0.5, 3.5)
         model.paint(dot_at(x, 3), verdict)
       }
       :two_fingers => {

@@ -73,7 +73,7 @@ test "a hotter core warms the cells that lie on it" {
   for setting in ["0", "300"] {
     tab = open_world()
     tab.type("Core heat", setting)
-    point_at(tab, 0.313, 9.0)
+    point_at(tab, (0.313, 9.0))
     wait(2s)
     heats.push(probed_heat(tab))
     tab.close()

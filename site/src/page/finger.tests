@@ -1,7 +1,8 @@
 import test_tabs
 import test_tabs { BrowserTab, css, wait }
 import ../helpers {
-  is_on_screen, ledger, middle_of, open_phone, pixel_on, point_mouse_at, probed_heat, tap_planet,
+  PlanetSpot, click_planet, is_on_screen, land_finger, ledger, middle_of, move_finger, open_phone,
+  pixel_at, point_at, probed_heat, tap_planet,
 }
 import ../planet/planet { Planet }
 import ../planet/presets { Preset }
@@ -21,13 +22,11 @@ test "a tapped cell is read on screen as the planet turns, and feels no more tha
   set_time_limit(10m)
   (start, end) = (middle_of(64, 14, 0), middle_of(64, 14, 300))
   mouse = open_phone(390, 664)
-  point_mouse_at(mouse, start)
-  mouse.pointer_down()
-  mouse.pointer_up()
+  click_planet(mouse, start)
   wait(2s)
   clicked = reading(mouse)
   play(mouse, 10s)
-  point_mouse_at(mouse, end)
+  point_at(mouse, end)
   wait(400ms)
   (later, carbon) = (reading(mouse), ledger(mouse))
   expect later != clicked and later[0].contains(" GPa and ")
@@ -54,15 +53,9 @@ fn reads(tab: BrowserTab, planet: Planet, sector: Int, layer: Int) -> Bool {
     and probed_heat(tab).is_near(F64(heat) / 1000.0, 0.01)
 }
 
-fn is_marked(tab: BrowserTab, spot: (F64, F64)) -> Bool {
-  (mark, (x, y)) = (tab.bounding_box(css(".mark")), pixel_on(tab, spot))
+fn is_marked(tab: BrowserTab, spot: PlanetSpot) -> Bool {
+  (mark, (x, y)) = (tab.bounding_box(css(".mark")), pixel_at(tab, spot))
   (mark.x + mark.width / 2.0 - x).hypot(mark.y + mark.height / 2.0 - y) < 0.5
-}
-
-fn slide(tab: BrowserTab, from: (F64, F64), to: (F64, F64)) {
-  (start, end) = (pixel_on(tab, from), pixel_on(tab, to))
-  tab.finger_down(css(".stage canvas"), start.0, start.1)
-  tab.finger_move(css(".stage canvas"), end.0, end.1)
 }
 
 // What may come after a finger has tapped a cell. A new planet is last, since it has no twin.
@@ -97,21 +90,24 @@ fn Sequel.happen(self, tab: BrowserTab) -> Outcome {
     }
     :tap => tap_planet(tab, other)
     :drag => {
-      slide(tab, middle_of(180, 10, 0), other)
+      land_finger(tab, middle_of(180, 10, 0))
+      move_finger(tab, other)
       tab.finger_up()
     }
     :drag_into_space => {
-      slide(tab, middle_of(32, 0, 0), (1.3, 1.5))
+      land_finger(tab, middle_of(32, 0, 0))
+      move_finger(tab, (1.3, 1.5))
       tab.finger_up()
     }
     :tap_core => tap_planet(tab, (0.1, 0.0))
     :tap_space => tap_planet(tab, (1.08, 3.0))
     :interrupted_touch => {
-      slide(tab, middle_of(180, 10, 0), other)
+      land_finger(tab, middle_of(180, 10, 0))
+      move_finger(tab, other)
       tab.cancel_touch()
     }
     :pinch => {
-      (x, y) = pixel_on(tab, other)
+      (x, y) = pixel_at(tab, other)
       tab.finger_down(css(".stage canvas"), x, y)
       tab.finger_down(css(".stage canvas"), x - 20.0, y, finger: 2)
       tab.finger_up()
@@ -119,12 +115,10 @@ fn Sequel.happen(self, tab: BrowserTab) -> Outcome {
       tab.finger_up(finger: 2)
     }
     :new_planet => tab.tap("New planet")
-    :mouse => point_mouse_at(tab, other)
-    :mouse_on_core => point_mouse_at(tab, (0.1, 0.0))
+    :mouse => point_at(tab, other)
+    :mouse_on_core => point_at(tab, (0.1, 0.0))
     :mouse_click_and_leave => {
-      point_mouse_at(tab, other)
-      tab.pointer_down()
-      tab.pointer_up()
+      click_planet(tab, other)
       tab.hover("Glow")
     }
     :arrow_key => tab.press_in(css(".stage canvas"), "left")
@@ -170,7 +164,8 @@ test "a finger's reading is in sight, held or lifted, however far the panel has 
   tab = open_phone(width, height)
   for scroll in [-2000.0, 150.0, 2000.0] {
     tab.scroll_by(css("aside"), 0.0, scroll)
-    slide(tab, (0.5, 3.0), (0.7, 3.0))
+    land_finger(tab, (0.5, 3.0))
+    move_finger(tab, (0.7, 3.0))
     for is_held in [true, false] {
       if not is_held { tab.finger_up() }
       wait(400ms)

@@ -1,8 +1,8 @@
 import test_tabs
-import test_tabs { BrowserTab, becomes_true, css, wait }
+import test_tabs { BrowserTab, css, wait }
 import ../helpers {
-  arc, color_at, hurry, is_diamond, ledger, open_paused, open_still_world, open_with_twin,
-  open_world, pixel_at, point_at, probed_heat, start_from, watch,
+  PlanetSpot, arc, click_planet, color_at, heat_at, hurry, is_diamond, ledger, open_paused,
+  open_still_world, open_with_twin, open_world, pixel_at, point_at, probed_heat, start_from, watch,
 }
 import ../planet/presets { Preset }
 import ../rules/survey
@@ -13,10 +13,10 @@ test "holding on a plume turns it into a shower of diamonds" {
   set_time_limit(10m)
   tab = open_world()
   watch(tab)
-  expect color_at(tab, 0.64, 7.6).r > 180
+  expect color_at(tab, (0.64, 7.6)).r > 180
   expect not arc(tab, 0.62, 7.5, 7.7, 24).any(is_diamond)
 
-  point_at(tab, 0.67, 7.6)
+  point_at(tab, (0.67, 7.6))
   tab.pointer_down()
   watch(tab, 2s)
   expect arc(tab, 0.62, 7.5, 7.7, 24).any(is_diamond)
@@ -29,14 +29,12 @@ test "one tap with the warm tool lights up the cold shallows, inside a ring" {
   tab.click("Warm")
   expect tab.is_visible("Hold near the core to send up a plume.")
   watch(tab)
-  expect color_at(tab, 0.95, 3.0).r < 90 and color_at(tab, 1.08, 3.0).r < 90
+  expect color_at(tab, (0.95, 3.0)).r < 90 and color_at(tab, (1.08, 3.0)).r < 90
 
-  point_at(tab, 0.95, 3.0)
-  tab.pointer_down()
-  tab.pointer_up()
+  click_planet(tab, (0.95, 3.0))
   watch(tab, 300ms)
-  expect color_at(tab, 0.95, 3.0).r > 150 and color_at(tab, 0.95, 9.0).r < 90
-  expect color_at(tab, 1.08, 3.0).r > 130
+  expect color_at(tab, (0.95, 3.0)).r > 150 and color_at(tab, (0.95, 9.0)).r < 90
+  expect color_at(tab, (1.08, 3.0)).r > 130
 }
 
 test "at three o'clock, down the screen is clockwise and leftward is deeper" {
@@ -52,15 +50,15 @@ test "a drag outward stirs up hotter fluid than a drag inward" {
   for (from, stride) in [(0.35, 0.06), (0.71, -0.06)] {
     tab = open_world()
     tab.click("Stir")
-    point_at(tab, from, 9.0)
+    point_at(tab, (from, 9.0))
     tab.pointer_down()
     for k in 1..=6 {
-      point_at(tab, from + F64(k) * stride, 9.0)
+      point_at(tab, (from + F64(k) * stride, 9.0))
       wait(100ms)
     }
 
     tab.pointer_up()
-    point_at(tab, 0.5, 9.0)
+    point_at(tab, (0.5, 9.0))
     wait(1500ms)
     heats.push(probed_heat(tab))
     tab.close()
@@ -69,23 +67,14 @@ test "a drag outward stirs up hotter fluid than a drag inward" {
   expect heats[0] > heats[1] + 250.0
 }
 
-// The heat of the cell at a spot. This returns just after the frame that reads it.
-fn heat_at(tab: BrowserTab, out: F64, hour: F64) -> F64 {
-  point_at(tab, 0.0, 0.0)
-  expect becomes_true(3s, () => tab.count(css(".probe")) == 0)
-  point_at(tab, out, hour)
-  expect becomes_true(3s, () => tab.count(css(".probe")) == 1)
-  probed_heat(tab)
-}
-
 // The heat of the cell at a spot, before and after a tool is held on it for two seconds.
-fn hold(tab: BrowserTab, held: Str, out: F64, hour: F64) -> (F64, F64) {
+fn hold(tab: BrowserTab, held: Str, spot: PlanetSpot) -> (F64, F64) {
   tab.click(held)
-  before = heat_at(tab, out, hour)
+  before = heat_at(tab, spot)
   tab.pointer_down()
   wait(2s)
   tab.pointer_up()
-  (before, heat_at(tab, out, hour))
+  (before, heat_at(tab, spot))
 }
 
 test "Cool leaves alone a cell that a snap has made colder than Cool would" {
@@ -97,7 +86,7 @@ test "Cool leaves alone a cell that a snap has made colder than Cool would" {
   hurry(tab, 11s)
   start_from(tab, 45.0)
   expect ledger(tab)[0] == 415_065_162
-  (before, after) = hold(tab, "Cool", 0.75, 0.0)
+  (before, after) = hold(tab, "Cool", (0.75, 0.0))
   expect before < 800.0 and after == before
 }
 
@@ -107,7 +96,7 @@ test "Warm leaves alone a cell that the core has made hotter than Warm would" {
   tab.type("Core heat", "300")
   tab.click("Sealed")
   hurry(tab, 20s)
-  (before, after) = hold(tab, "Warm", 0.32, 0.0)
+  (before, after) = hold(tab, "Warm", (0.32, 0.0))
   expect before > 6950.0 and after == before
 }
 
@@ -115,7 +104,7 @@ test "two seconds take an ordinary cell to about 1,000 K with Cool, or 5,300 K w
   set_time_limit(10m)
   tab = open_paused()
   for (held, hour, from, to) in [("Cool", 3.0, 2970.0, 1000.0), ("Warm", 9.0, 1900.0, 5300.0)] {
-    (before, after) = hold(tab, held, 0.7, hour)
+    (before, after) = hold(tab, held, (0.7, hour))
     expect before.is_near(from, 20.0) and after.is_near(to, 20.0)
   }
 }
@@ -125,9 +114,8 @@ test "a tap cools the planet even if the next frame is a second away" {
   tab = open_still_world()
   tab.set_frame_rate(1)
   wait(1s)
-  before = heat_at(tab, 0.7, 3.0)
-  tab.pointer_down()
-  tab.pointer_up()
+  before = heat_at(tab, (0.7, 3.0))
+  click_planet(tab, (0.7, 3.0))
   wait(5s)
   expect probed_heat(tab) < before
 }
@@ -135,21 +123,21 @@ test "a tap cools the planet even if the next frame is a second away" {
 test "a quick drag cools what it passes over between two frames" {
   set_time_limit(10m)
   tab = open_still_world()
-  before = heat_at(tab, 0.7, 0.0)
-  point_at(tab, 0.8, 11.0)
+  before = heat_at(tab, (0.7, 0.0))
+  point_at(tab, (0.8, 11.0))
   tab.pointer_down()
   wait(100ms)
-  point_at(tab, 0.8, 1.0)
+  point_at(tab, (0.8, 1.0))
   wait(100ms)
   tab.pointer_up()
-  expect heat_at(tab, 0.7, 0.0) < before
+  expect heat_at(tab, (0.7, 0.0)) < before
 }
 
 // Presses at one hour and lets go at another, with no time in between.
 fn flick(tab: BrowserTab, from: F64, to: F64) {
-  point_at(tab, 0.8, from)
+  point_at(tab, (0.8, from))
   tab.pointer_down()
-  point_at(tab, 0.8, to)
+  point_at(tab, (0.8, to))
   tab.pointer_up()
 }
 
@@ -165,14 +153,14 @@ test "at any frame rate, each stroke is felt all along its path, with the tool t
   spots = cooled.map(spot => (spot, -1.0))
     + warmed.map(spot => (spot, 1.0))
     + spared.map(spot => (spot, 0.0))
-  before = spots.map(((spot, _)) => heat_at(tab, spot.0, spot.1))
+  before = spots.map(((spot, _)) => heat_at(tab, spot))
   for (key, from, to) in [("c", 1.0, 1.0), ("w", 3.0, 5.0), ("c", 7.0, 9.0)] {
     tab.press(key)
     flick(tab, from, to)
   }
 
-  for k, ((out, hour), change) in spots {
-    expect (heat_at(tab, out, hour) - before[k]).clamp(-1.0, 1.0) == change
+  for k, (spot, change) in spots {
+    expect (heat_at(tab, spot) - before[k]).clamp(-1.0, 1.0) == change
   }
 }
 
@@ -195,12 +183,12 @@ test "a flick stirs the planet, and a tap doesn't" {
 test "a tap on the blank stage, while the GPU is missing, isn't felt when it's back" {
   set_time_limit(10m)
   tab = open_still_world()
-  before = heat_at(tab, 0.8, 3.0)
+  before = heat_at(tab, (0.8, 3.0))
   tab.lose_gpu(missing_for: 1s)
   wait(500ms)
   flick(tab, 3.0, 3.0)
   wait(3s)
-  expect heat_at(tab, 0.8, 3.0) == before
+  expect heat_at(tab, (0.8, 3.0)) == before
 }
 
 test "the keyboard can read a cell and cool it" {
@@ -267,7 +255,7 @@ test "the keyboard zooms in on the cell under the hand, and lets go of it on lea
   tab.press("tab")
   wait(1s)
   expect tab.count(css(".probe")) == 0
-  let_go = heat_at(tab, 0.76, 11.1)
+  let_go = heat_at(tab, (0.76, 11.1))
   wait(1s)
   expect probed_heat(tab) == let_go
 }
@@ -275,22 +263,22 @@ test "the keyboard zooms in on the cell under the hand, and lets go of it on lea
 test "a finger's tap cools the planet, but a pinch doesn't" {
   set_time_limit(10m)
   tab = open_still_world()
-  (before, (x, y)) = (heat_at(tab, 0.7, 3.0), pixel_at(0.7, 3.0))
+  (before, (x, y)) = (heat_at(tab, (0.7, 3.0)), pixel_at(tab, (0.7, 3.0)))
   tab.finger_down(css(".stage canvas"), x, y)
   tab.finger_down(css(".stage canvas"), x + 20.0, y, finger: 2)
   wait(500ms)
   for finger in [1, 2] { tab.finger_up(finger: finger) }
-  expect heat_at(tab, 0.7, 3.0) == before
+  expect heat_at(tab, (0.7, 3.0)) == before
 
   tab.finger_down(css(".stage canvas"), x, y)
   tab.finger_up()
-  expect heat_at(tab, 0.7, 3.0) < before - 500.0
+  expect heat_at(tab, (0.7, 3.0)) < before - 500.0
 }
 
 test "the right button, which looks around, doesn't touch the planet" {
   set_time_limit(10m)
   tab = open_still_world()
-  before = heat_at(tab, 0.7, 3.0)
+  before = heat_at(tab, (0.7, 3.0))
   tab.right_click(css(".stage canvas"))
-  expect heat_at(tab, 0.7, 3.0) == before
+  expect heat_at(tab, (0.7, 3.0)) == before
 }

@@ -1,7 +1,7 @@
 import test_tabs
 import test_tabs { BrowserTab, TestColor, css, wait }
 import ../helpers {
-  arc, color_at, draw, middle_of, open_still_world, open_world, pixel_at, visible_chart, watch,
+  arc, color_at, draw, middle_of, open_still_world, open_world, visible_chart, watch,
 }
 import ../planet/planet { Planet }
 import ../rules/chart { Verdict }
@@ -64,8 +64,7 @@ test "in the chart's view of a planet that has turned, each cell has the color o
   for k in 0..450 {
     (sector, layer) = (k * 37 % 256, k % 45)
     tile = twin.mantle.columns[sector].tiles()[layer]
-    (out, hour) = middle_of(sector, layer, 90)
-    expect distance(color_at(tab, out, hour), tile_color(tab, tile)) <= 37
+    expect distance(color_at(tab, middle_of(sector, layer, 90)), tile_color(tab, tile)) <= 37
     seen.push(shown.at(tile))
   }
 
@@ -88,9 +87,7 @@ test "the chart's view shows each cell's verdict right down to the core" {
   for k in 0..120 {
     (sector, layer) = (k * 37 % 256, 45 + k % 3)
     forms = shown.at(twin.mantle.columns[sector].tiles()[layer]) == :form
-    (out, hour) = middle_of(sector, layer, 0)
-    (x, y) = pixel_at(out, hour)
-    expect (tab.color_at(css(".stage canvas"), x * 2.0, y * 2.0).b > 125) == forms
+    expect (color_at(tab, middle_of(sector, layer, 0)).b > 125) == forms
     if forms { forming += 1 }
   }
 
@@ -109,6 +106,6 @@ test "the heat's view runs from cold clouds to a hot core, and the carbon's find
   tab.click("Carbon")
   expect tab.is_visible("Brighter is richer in carbon, with lines at 5%, 15%, 25% and so on.")
   watch(tab)
-  (plume, rained_out) = (color_at(tab, 0.64, 7.6), color_at(tab, 0.9, 6.0))
+  (plume, rained_out) = (color_at(tab, (0.64, 7.6)), color_at(tab, (0.9, 6.0)))
   expect plume.g > plume.r and plume.g > 100 and rained_out.g < 70
 }

@@ -1,8 +1,9 @@
 import test_tabs
 import test_tabs { BrowserTab, TestColor, css, wait }
 import ../helpers {
-  account, before, clock, color_at, draw, go_to, hurry, layer_color, ledger, marks, middle_of,
-  open_paused, point_at, snap_left, start_from, summary, timeline_x, visible_chart, watch,
+  account, before, click_planet, clock, color_at, draw, go_to, hurry, layer_color, ledger, marks,
+  middle_of, open_paused, point_at, snap_left, start_from, summary, timeline_x, visible_chart,
+  watch,
 }
 import ../rules/survey
 
@@ -59,7 +60,7 @@ test "nothing that's done in the past changes the planet, which plays on at its 
   tab.point_at(css(".chart"), 20.5, 15.5)
   tab.pointer_up()
   tab.press_in(css(".chart"), "enter")
-  point_at(tab, 0.7, 3.0)
+  point_at(tab, (0.7, 3.0))
   tab.pointer_down()
   for key in ["enter", "p", "f", "ctrl+z"] { tab.press(key) }
   wait(10s)
@@ -96,10 +97,7 @@ fn pictures(tab: BrowserTab, steps: Int) -> List<List<TestColor>> {
   ["Heat", "Carbon", "Chart"].map(lens => {
     tab.click(lens)
     watch(tab)
-    List.filled_by(60, k => {
-      (out, hour) = middle_of(k * 37 % 256, k % 45, steps)
-      color_at(tab, out, hour)
-    })
+    List.filled_by(60, k => { color_at(tab, middle_of(k * 37 % 256, k % 45, steps)) })
   })
 }
 
@@ -109,11 +107,6 @@ fn count_alike(one: [TestColor], other: [TestColor]) -> Int {
     .count(gap => gap < 25)
 }
 
-fn point_at_cell(tab: BrowserTab, steps: Int) {
-  (out, hour) = middle_of(64, 9, steps)
-  point_at(tab, out, hour)
-}
-
 test "a moment is shown just as it was when it was the present, even after the GPU is lost" {
   set_time_limit(20m)
   tab = open_paused()
@@ -121,7 +114,7 @@ test "a moment is shown just as it was when it was the present, even after the G
   tab.type("Sky cooling", "40")
   tab.type("Core heat", "250")
   tab.click("New planet")
-  point_at_cell(tab, 0)
+  point_at(tab, middle_of(64, 9, 0))
   wait(400ms)
   (tiles, said, seen) = (visible_chart(tab), readings(tab), pictures(tab, 0))
 
@@ -136,7 +129,7 @@ test "a moment is shown just as it was when it was the present, even after the G
   tab.press_in("Timeline", "home")
   expect tab.is_disabled("Undo") and tab.is_disabled("Redo")
   for key in ["ctrl+z", "ctrl+z", "ctrl+shift+z", "ctrl+z"] { tab.press(key) }
-  point_at_cell(tab, 90)
+  point_at(tab, middle_of(64, 9, 90))
   wait(3s)
   expect readings(tab) == said and visible_chart(tab) == tiles and summary(tab).1 == "Hot snow"
   expect marks(tab) == ["chart at 0:00", "climate at 0:00"]
@@ -156,9 +149,7 @@ test "looking back in the middle of a tap, and zooming there, leaves the same pl
   for looks_back in [true, false] {
     tab = open_paused()
     tab.click("Pause")
-    point_at(tab, 0.64, 7.6)
-    tab.pointer_down()
-    tab.pointer_up()
+    click_planet(tab, (0.64, 7.6))
     wait(100ms)
     if looks_back {
       tab.press_in("Timeline", "home")
@@ -198,17 +189,15 @@ test "started from a moment, the planet does just what it did, whatever had been
   hurry(tab, 31s)
   for button in ["Blizzard", "Stir"] { tab.click(button) }
   tab.type("Sky cooling", "300")
-  point_at(tab, 0.7, 3.0)
+  point_at(tab, (0.7, 3.0))
   tab.pointer_down()
-  point_at(tab, 0.7, 4.0)
+  point_at(tab, (0.7, 4.0))
   tab.pointer_up()
   hurry(tab, 5s)
 
   // The rest of this tap has to be forgotten.
   tab.click("Cool")
-  point_at(tab, 0.7, 9.0)
-  tab.pointer_down()
-  tab.pointer_up()
+  click_planet(tab, (0.7, 9.0))
   go_to(tab, 10.0)
   expect summary(tab) == (158, "Showers") and tab.value("Sky cooling") == "100"
   tab.click("Start from here")
@@ -376,7 +365,7 @@ test "after five minutes the oldest seconds leave the record, and memory stops g
   expect clock(tab) == "5:22" and tab.memory() - full < (full - empty) / 60
   tab.press_in("Timeline", "home")
   watch(tab)
-  expect clock(tab) == "0:25" and color_at(tab, 0.28, 3.0).r > 80
+  expect clock(tab) == "0:25" and color_at(tab, (0.28, 3.0)).r > 80
   tab.click("Start from here")
   for key in ["left", "left", "home", "right"] {
     tab.press_in("Timeline", key)

@@ -29,7 +29,7 @@ fn number(tab: BrowserTab, selector: Str, attribute: Str) -> F64 {
 test "pointing at a cell reads it, and finds it on the chart" {
   set_time_limit(3m)
   tab = open_world()
-  point_at(tab, 0.8, 0.0)
+  point_at(tab, (0.8, 0.0))
   wait(500ms)
   words =
     tab.texts(css(".cell-reading p"))[0].replace(",", "").words().map(word => word.utf8_lossy())
@@ -45,7 +45,7 @@ test "pointing at a cell reads it, and finds it on the chart" {
   expect tab.count(css(".dot[cx='{x}.5'][cy='{y}.5']")) == 1
 
   for outside in [1.03, 0.2] {
-    point_at(tab, outside, 0.0)
+    point_at(tab, (outside, 0.0))
     wait(500ms)
     expect tab.count(css(".probe")) == 0
   }
@@ -62,8 +62,7 @@ test "a reading gives the pressure, heat, verdict and shares of the very cell th
   for (sector, layer) in [
     (0, 0), (255, 12), (20, 20), (64, 15), (64, 24), (100, 30), (190, 18), (200, 47),
   ] {
-    (out, hour) = middle_of(sector, layer, 0)
-    point_at(tab, out, hour)
+    point_at(tab, middle_of(sector, layer, 0))
     wait(400ms)
 
     cells = twin.mantle.columns[sector].cells
@@ -102,8 +101,7 @@ test "a reading's three shares add up to 100%" {
   set_time_limit(3m)
   (tab, _) = open_with_twin()
   for layer in 10..20 {
-    (out, hour) = middle_of(64, layer, 0)
-    point_at(tab, out, hour)
+    point_at(tab, middle_of(64, layer, 0))
     wait(400ms)
     shares = tab.texts(css(".cell-reading p"))[1].replace("%", "").words()
     expect shares.filter_map(word => word.utf8_lossy().to_int()).sum() == 100

@@ -63,7 +63,7 @@ test "the same planet is drawn after any two mishaps, in either order" {
 
       // Only a frame that's played can take a reading.
       for (out, readings) in [(0.7, 1), (0.1, 0)] {
-        point_at(tab, out, 3.0)
+        point_at(tab, (out, 3.0))
         expect becomes_true(6s, () => tab.count(css(".probe")) == readings)
       }
 

@@ -1,6 +1,6 @@
 import test_tabs
 import test_tabs { css, wait }
-import ../helpers { draw, hurry, layer_color, marks, open_paused, point_at }
+import ../helpers { click_planet, draw, hurry, layer_color, marks, open_paused, point_at }
 import ../picture/film
 import ../picture/lenses
 import ../planet/planet { Planet }
@@ -69,12 +69,7 @@ test "a second is marked just if the chart or the climate was changed, or the pl
   draw(tab, "Dissolve", (25.5, 3.5), (25.5, 9.5))
   tab.press("ctrl+z")
   for out in [0.0, 1.4, 0.7] {
-    point_at(tab, out, 3.0)
-    if out != 0.7 {
-      tab.pointer_down()
-      tab.pointer_up()
-    }
-
+    if out == 0.7 { point_at(tab, (out, 3.0)) } else { click_planet(tab, (out, 3.0)) }
     wait(200ms)
   }
 
@@ -91,9 +86,7 @@ test "a second is marked just if the chart or the climate was changed, or the pl
       4 => tab.click("Redo")
       5 => tab.click("My drawing")
       else => {
-        point_at(tab, 0.7, 3.0)
-        tab.pointer_down()
-        tab.pointer_up()
+        click_planet(tab, (0.7, 3.0))
         wait(500ms)
       }
     }

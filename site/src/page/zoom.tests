@@ -1,8 +1,8 @@
 import test_tabs
 import test_tabs { BrowserTab, TestColor, css, wait }
 import ../helpers {
-  color_at, go_to, hurry, land_finger, ledger, marks, move_finger, open_paused, open_phone,
-  open_world, point_mouse_at, probed_heat, start_from, tap_planet, watch,
+  color_at, go_to, heat_at, hurry, land_finger, ledger, marks, move_finger, open_paused, open_phone,
+  open_world, point_at, start_from, tap_planet, watch,
 }
 
 with test_tabs
@@ -22,7 +22,7 @@ test "a close-up has the clouds at the top and the core at the bottom, until the
 
   for _ in 0..10 { tab.scroll_by(css(".stage canvas"), 0.0, 200.0) }
   watch(tab, 2s)
-  expect is_core(color_at(tab, 0.0, 0.0)) and is_cloud(color_at(tab, 1.04, 9.0))
+  expect is_core(color_at(tab, (0.0, 0.0))) and is_cloud(color_at(tab, (1.04, 9.0)))
   expect tab.is_visible("Close up")
 }
 
@@ -69,12 +69,6 @@ test "a pinch whose fingers land a moment apart only zooms, and a replay stays e
   }
 }
 
-fn heat_at(tab: BrowserTab, spot: (F64, F64)) -> F64 {
-  point_mouse_at(tab, spot)
-  wait(200ms)
-  probed_heat(tab)
-}
-
 test "a hold that a second finger ends is still felt, and marked" {
   set_time_limit(10m)
   tab = open_phone(390, 664, is_new_planet: false)
@@ -92,7 +86,7 @@ test "with or without Z just after it, a click cools the same cells by as much" 
   zooms = each(false, true)
   tab = open_paused()
   tab.set_frame_rate(60)
-  point_mouse_at(tab, (0.8, 3.0))
+  point_at(tab, (0.8, 3.0))
   tab.pointer_down()
   wait(50ms)
   tab.pointer_up()
@@ -126,13 +120,13 @@ fn press_for(tab: BrowserTab, time: Int, is_finger: Bool) {
   if is_finger {
     land_finger(tab, zigzag[0])
   } else {
-    point_mouse_at(tab, zigzag[0])
+    point_at(tab, zigzag[0])
     tab.pointer_down()
   }
 
   for k in 1..=time / 50 {
     wait(50ms)
-    if is_finger { move_finger(tab, zigzag[k % 4]) } else { point_mouse_at(tab, zigzag[k % 4]) }
+    if is_finger { move_finger(tab, zigzag[k % 4]) } else { point_at(tab, zigzag[k % 4]) }
   }
 
   wait(1ms * (time % 50))
@@ -209,10 +203,10 @@ type QuickPress = click | flick | tap | enter
 // It's made and let go between two frames, so all of it is still to be felt.
 fn QuickPress.make(self, tab: BrowserTab) {
   if self == :tap { return tap_planet(tab, zigzag[0]) }
-  point_mouse_at(tab, zigzag[0])
+  point_at(tab, zigzag[0])
   if self == :enter { return tab.press_in(css(".stage canvas"), "enter") }
   tab.pointer_down()
-  if self == :flick { point_mouse_at(tab, zigzag[1]) }
+  if self == :flick { point_at(tab, zigzag[1]) }
   tab.pointer_up()
 }
 
@@ -265,7 +259,7 @@ test "a press that's still held follows the pointer as the picture zooms" {
   // In the close-up, this is the spot that comes under the pointer.
   arriving = (0.711, 0.98)
   before = heat_at(tab, arriving)
-  point_mouse_at(tab, (0.8, 3.0))
+  point_at(tab, (0.8, 3.0))
   tab.pointer_down()
   tab.press("z")
   wait(2s)

@@ -35,10 +35,10 @@ test "the heat's and the carbon's views show each cell's own heat and carbon" wi
     var matches = 0
     for k in 0..450 {
       (sector, layer) = (k * 37 % 256, k % 45)
-      (cell, (out, hour)) = (twin.mantle.at(sector, layer), middle_of(sector, layer, 0))
+      (cell, spot) = (twin.mantle.at(sector, layer), middle_of(sector, layer, 0))
       (kelvins, carbon) = (F32(cell.heat) / 1000, F32(cell.dissolved + cell.crystal) / 1_000_000)
       light = if lens == "Heat" { heat_color(kelvins) } else { carbon_color(carbon) }
-      if distance(color_at(tab, out, hour), light) < 25 { matches += 1 }
+      if distance(color_at(tab, spot), light) < 25 { matches += 1 }
     }
 
     // The rest are under glitter, in the glow of a plume, or blended with an unlike neighbor.
@@ -57,8 +57,7 @@ test "the carbon's view counts crystals as carbon" with test_tabs {
     (sector, layer) = (k * 37 % 256, k % 45)
     cell = twin.mantle.at(sector, layer)
     if cell.crystal < 200_000 or cell.dissolved > 50_000 { continue }
-    (out, hour) = middle_of(sector, layer, 0)
-    greens.push(color_at(tab, out, hour).g)
+    greens.push(color_at(tab, middle_of(sector, layer, 0)).g)
   }
 
   expect greens.size > 100 and greens.all(green => green > 100)
@@ -74,8 +73,7 @@ test "with no glitter, each cell shows a heat that's in it or beside it" with te
     nearby = List.filled_by(9, n => ((sector + 255 + n / 3) % 256, max(layer + n % 3 - 1, 0)))
     kelvins = nearby.map(at => twin.mantle.at(at.0, at.1).heat / 1000).sorted()
     lights = List.filled_by(kelvins[8] - kelvins[0] + 1, n => heat_color(F32(kelvins[0] + n)))
-    (out, hour) = middle_of(sector, layer, 0)
-    pixel = color_at(tab, out, hour)
+    pixel = color_at(tab, middle_of(sector, layer, 0))
     expect lights.any(light => distance(pixel, light) < 25)
   }
 }
@@ -89,8 +87,7 @@ fn brightness(tab: BrowserTab, twin: Planet, low: Int, high: Int) -> Int {
   expect cells.size >= 41
   colors = List.filled_by(41, k => {
     (sector, layer) = cells[k * cells.size / 41]
-    (out, hour) = middle_of(sector, layer, 0)
-    color_at(tab, out, hour)
+    color_at(tab, middle_of(sector, layer, 0))
   })
 
   colors.map(color => color.r + color.g + color.b).sorted()[20]
