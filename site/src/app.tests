@@ -1,15 +1,15 @@
 import test_tabs
 import test_tabs { BrowserTab, css, wait }
 import ./helpers {
-  arc, color_at, is_diamond, is_on_screen, open_phone, open_still_world, open_world, tap_planet,
-  watch,
+  Device, arc, color_at, is_diamond, is_on_screen, open_first_planet, open_page, open_second_planet,
+  sideways_phone, tap_planet, wait_for_readings, watch,
 }
 
 with test_tabs
 
 test "the core, the clouds, the rings and space are each where they belong" {
   set_time_limit(3m)
-  tab = open_world()
+  tab = open_first_planet(is_paused: false)
   watch(tab)
   stage = tab.bounding_box(css(".stage canvas"))
   expect (stage.width, stage.height) == (900.0, 600.0)
@@ -22,7 +22,7 @@ test "the core, the clouds, the rings and space are each where they belong" {
 
 test "diamonds glitter in the middle depths, and not just under the clouds" {
   set_time_limit(12m)
-  tab = open_world()
+  tab = open_first_planet(is_paused: false)
   watch(tab, 6s)
   expect arc(tab, 0.6, count: 300).count(is_diamond) >= 5
   expect not arc(tab, 0.96, count: 300).any(is_diamond)
@@ -30,14 +30,14 @@ test "diamonds glitter in the middle depths, and not just under the clouds" {
 
 test "hot plumes rise from the core" {
   set_time_limit(12m)
-  tab = open_world()
+  tab = open_first_planet(is_paused: false)
   watch(tab, 3s)
   expect arc(tab, 0.35).count(plume => plume.r > 190 and plume.r > plume.b + 50) >= 10
 }
 
 test "the fluid is marbled even where it's well mixed" {
   set_time_limit(12m)
-  tab = open_still_world()
+  tab = open_second_planet(chart: "Thaw")
   watch(tab)
 
   // The cells' own colors change smoothly, so a sharp bend comes from the grain.
@@ -48,7 +48,7 @@ test "the fluid is marbled even where it's well mixed" {
 
 test "a blizzard buries the core in drifts of diamond" {
   set_time_limit(12m)
-  tab = open_world()
+  tab = open_first_planet(is_paused: false)
   tab.click("Blizzard")
   tab.click("Faster")
   watch(tab, 5s)
@@ -57,9 +57,7 @@ test "a blizzard buries the core in drifts of diamond" {
 }
 
 test "a phone has room for the planet, its buttons and the whole chart" {
-  tab = test_tabs.open_blank_tab()
-  tab.resize(390, 800)
-  tab.visit("/")
+  tab = open_page(Device { width: 390, height: 800, has_touch_screen: false })
   expect not tab.overflows_horizontally(css("aside"))
   (stage, chart) = (tab.bounding_box(css(".stage canvas")), tab.bounding_box(css(".chart")))
   expect stage.width == 390.0 and stage.height >= 390.0
@@ -84,11 +82,11 @@ fn covered_share(tab: BrowserTab) -> F64 {
 
 test "a phone held sideways shows nine tenths of the planet, with its controls in reach" {
   set_time_limit(10m)
-  tab = open_phone(667, 375)
+  tab = open_second_planet(device: sideways_phone)
   stage = tab.bounding_box(css(".stage canvas"))
   expect stage.width >= 327.0 and stage.height == 375.0
   tap_planet(tab, (0.7, 3.0))
-  wait(400ms)
+  wait_for_readings()
   expect tab.has_text(css(".cell-reading"), "GPa") and is_on_screen(tab, css(".cell-reading"))
   expect covered_share(tab) <= 0.1
 
@@ -110,7 +108,7 @@ test "a phone held sideways shows nine tenths of the planet, with its controls i
 
 test "five sideways phones show nine tenths of the planet, with any hint and the longest weather" {
   set_time_limit(40m)
-  tab = open_phone(667, 375)
+  tab = open_second_planet(device: sideways_phone)
   for button in ["Sealed", "New planet", "Faster"] { tab.click(button) }
   wait(1500ms)
   expect tab.is_visible("Autumn. Heavy diamond rain, over a carbon-rich layer.")

@@ -4,14 +4,65 @@ import test_tabs { BrowserTab, TestColor, becomes_true, css, open_blank_tab, wai
 import ./planet/planet { Planet }
 import ./rules/chart { Chart, Tile, Verdict, columns, rows }
 
-pub fn open_world() -> BrowserTab {
+pub data Device { width: Int, height: Int, has_touch_screen: Bool = true }
+
+pub const desktop = Device { width: 1240, height: 800, has_touch_screen: false }
+pub const phone = Device { width: 390, height: 664 }
+pub const sideways_phone = Device { width: 667, height: 375 }
+
+// With no GPU, the page has no planet. With one, it has ten frames a second, and only `watch` draws
+// them.
+pub fn open_page(device: Device, has_gpu: Bool = false) -> BrowserTab {
   tab = open_blank_tab()
-  tab.add_gpu()
-  tab.resize(1240, 800)
-  tab.set_frame_rate(10)
-  tab.set_gpu_drawing(false)
+  if device.has_touch_screen { tab.add_touch_screen() }
+  tab.resize(device.width, device.height)
+  if has_gpu {
+    tab.add_gpu()
+    tab.set_frame_rate(10)
+    tab.set_gpu_drawing(false)
+  }
+
   tab.visit("/")
   tab
+}
+
+// The planet that a fresh page begins with, which is number 0, at 0:00.
+pub fn open_first_planet(device: Device = desktop, is_paused: Bool = true) -> BrowserTab {
+  tab = open_page(device, has_gpu: true)
+  if is_paused {
+    tab.click("Pause")
+    wait_for_readings()
+  }
+
+  tab
+}
+
+// The one that New planet gives next, which is number 1, paused at 0:00. Under Showers it's in the
+// middle of a downpour. Under Thaw it has never rained, so its carbon is even, each layer adds
+// 10.4 GPa, and no glitter hides its cells.
+pub fn open_second_planet(device: Device = desktop, chart: Str = "Showers") -> BrowserTab {
+  tab = open_page(device, has_gpu: true)
+  if chart != "Showers" { tab.click(chart) }
+  for button in ["Pause", "New planet"] { tab.click(button) }
+  wait_for_readings()
+  tab
+}
+
+// The second planet as it begins under the chart that's on the page, worked out without the page.
+pub fn twin_of_second_planet(tab: BrowserTab) -> Planet { Planet.stirring(visible_chart(tab), 1) }
+
+// The page reads its planet about every other frame, and a new planet takes two frames to appear.
+pub fn wait_for_readings() { wait(400ms) }
+
+// Even the quickest tap is felt for this long.
+pub fn wait_out_tap() { wait(400ms) }
+
+// Plays a paused planet at the normal pace, and pauses it again.
+pub fn play(tab: BrowserTab, time: Duration) {
+  tab.click("Pause")
+  wait(time)
+  tab.click("Pause")
+  wait_for_readings()
 }
 
 // Drawing in software is slow, so only the last frame or two are drawn.
@@ -96,14 +147,6 @@ pub fn ledger(tab: BrowserTab) -> List<Int> {
   tab.texts(css(".ledger dd")).map(text => text.replace(",", "").to_int() else panic("no number"))
 }
 
-// A paused planet that has never rained, so its carbon is even and each layer adds 10.4 GPa.
-pub fn open_still_world() -> BrowserTab {
-  tab = open_world()
-  for button in ["Thaw", "Pause", "New planet"] { tab.click(button) }
-  wait(300ms)
-  tab
-}
-
 // The heat of the cell under the pointer, in kelvins, going by its ring on the chart.
 pub fn probed_heat(tab: BrowserTab) -> F64 {
   (tab.attribute(css(".probe"), "cx")?.to_float() else panic("no cell is pointed at")) * 250.0
@@ -142,29 +185,6 @@ pub fn draw(tab: BrowserTab, ink: Str, from: (F64, F64), to: (F64, F64)) {
   tab.pointer_up()
 }
 
-// The page with a paused planet in the middle of a downpour, and a twin of that planet.
-pub fn open_with_twin(preset: Str = "Showers") -> (BrowserTab, Planet) {
-  tab = open_world()
-  for button in [preset, "Pause", "New planet"] { tab.click(button) }
-  wait(400ms)
-  (tab, Planet.stirring(visible_chart(tab), 1))
-}
-
-// A phone that shows the first new planet, or else the one that the page began with, paused.
-pub fn open_phone(width: Int, height: Int, is_new_planet: Bool = true) -> BrowserTab {
-  tab = open_blank_tab()
-  tab.add_gpu()
-  tab.add_touch_screen()
-  tab.resize(width, height)
-  tab.set_frame_rate(10)
-  tab.set_gpu_drawing(false)
-  tab.visit("/")
-  tab.click("Pause")
-  if is_new_planet { tab.click("New planet") }
-  wait(400ms)
-  tab
-}
-
 pub fn is_on_screen(tab: BrowserTab, target: Str) -> Bool {
   (box, screen) = (tab.bounding_box(target), tab.bounding_box(css("html")))
   0.0 <= box.x <= screen.width - box.width + 0.5
@@ -182,14 +202,6 @@ pub fn hurry(tab: BrowserTab, time: Duration) {
   tab.press("f")
   wait(100ms * time.ms().ceil_div(300))
   tab.press("p")
-}
-
-// The first planet of a fresh page, paused at 0:00.
-pub fn open_paused() -> BrowserTab {
-  tab = open_world()
-  tab.click("Pause")
-  wait(400ms)
-  tab
 }
 
 // The timeline's color for a layer in a second.
@@ -247,6 +259,13 @@ pub fn account(tab: BrowserTab) -> Text {
 pub fn start_from(tab: BrowserTab, time: F64) {
   go_to(tab, time)
   tab.click("Start from here")
+}
+
+// Plays from 0:00, starts again from 0:35 and presses Cold snap. Before has all of the first run.
+pub fn start_snap_at_35(tab: BrowserTab, first_run: Duration = 35s) {
+  hurry(tab, first_run)
+  start_from(tab, 35.0)
+  tab.click("Cold snap")
 }
 
 pub fn before(tab: BrowserTab) -> List<Text> { tab.texts(css(".before")) }

@@ -1,8 +1,9 @@
 import test_tabs
 import test_tabs { BrowserTab, css, wait }
 import ../helpers {
-  account, before, clock, draw, go_to, hurry, ledger, marks, open_paused, open_phone, open_world,
-  point_at, probed_heat, snap_left, start_from, summary, weather,
+  Device, account, before, clock, draw, go_to, hurry, ledger, marks, open_first_planet,
+  open_second_planet, phone, point_at, probed_heat, snap_left, start_snap_at_35, summary,
+  wait_for_readings, weather,
 }
 import ../planet/planet { Planet }
 import ../planet/presets { Preset }
@@ -13,13 +14,13 @@ with test_tabs
 // Stops the planet, and gives the page time to read it.
 fn paused_ledger(tab: BrowserTab) -> List<Int> {
   tab.click("Pause")
-  wait(400ms)
+  wait_for_readings()
   ledger(tab)
 }
 
 test "a pause holds the planet still, and a new planet is a different one" {
   set_time_limit(3m)
-  tab = open_world()
+  tab = open_first_planet(is_paused: false)
   wait(500ms)
   held = paused_ledger(tab)
   wait(1s)
@@ -34,7 +35,7 @@ test "one faster second is the same as three normal ones" {
   set_time_limit(12m)
   var ledgers = List<List<Int>>()
   for (button, time) in [("Pause", 3s), ("Faster", 1s)] {
-    tab = open_world()
+    tab = open_first_planet(is_paused: false)
     _ = paused_ledger(tab)
     tab.click(button)
     wait(time)
@@ -49,7 +50,7 @@ test "a colder sky makes more diamond" {
   set_time_limit(12m)
   var diamond = List<Int>()
   for cooling in ["0", "300"] {
-    tab = open_world()
+    tab = open_first_planet(is_paused: false)
     tab.type("Sky cooling", cooling)
     expect tab.is_visible("{cooling}%")
     wait(3s)
@@ -71,7 +72,7 @@ test "a hotter core warms the cells that lie on it" {
   set_time_limit(3m)
   var heats = List<F64>()
   for setting in ["0", "300"] {
-    tab = open_world()
+    tab = open_first_planet(is_paused: false)
     tab.type("Core heat", setting)
     point_at(tab, (0.313, 9.0))
     wait(2s)
@@ -97,7 +98,7 @@ fn diamond_after(is_chilled: fn(Int) -> Bool) -> Int {
 test "a snap lasts exactly 300 steps, at any pace and frame rate" {
   set_time_limit(20m)
   (button, frame_rate, time) = each(("Pause", 47, 16s), ("Faster", 13, 6s), ("Faster", 4, 13s))
-  tab = open_paused()
+  tab = open_first_planet()
   tab.click("Cold snap")
   tab.set_frame_rate(frame_rate)
   tab.click(button)
@@ -109,7 +110,7 @@ test "a snap lasts exactly 300 steps, at any pace and frame rate" {
 
 test "a press calls off the rest of a snap, and the next starts a whole one, and each is marked" {
   set_time_limit(10m)
-  tab = open_paused()
+  tab = open_first_planet()
   var shown = List<Int?>()
   for _ in 0..3 {
     tab.click("Cold snap")
@@ -127,7 +128,7 @@ test "a press calls off the rest of a snap, and the next starts a whole one, and
 
 test "Undo and a lost GPU leave a snap alone, but New planet or a reload ends it" {
   set_time_limit(10m)
-  tab = open_paused()
+  tab = open_first_planet()
   tab.click("Cold snap")
   expect tab.is_disabled("Undo")
   for button in ["Thaw", "Undo"] { tab.click(button) }
@@ -153,7 +154,7 @@ test "with no GPU, Cold snap is disabled and isn't lit" {
 
 test "Cold snap can be pressed as soon as the planet is shown, and that's marked" {
   set_time_limit(5m)
-  tab = open_world()
+  tab = open_first_planet(is_paused: false)
   expect test_tabs.becomes_true(1s, () => tab.is_visible("Timeline"))
   tab.click("Cold snap")
   expect snap_left(tab) == 10 and marks(tab) == ["climate at 0:00"]
@@ -161,7 +162,7 @@ test "Cold snap can be pressed as soon as the planet is shown, and that's marked
 
 test "Cold snap doesn't lose a drawing" {
   set_time_limit(5m)
-  tab = open_paused()
+  tab = open_first_planet()
   tab.click("Thaw")
   draw(tab, "Form", (3.5, 15.5), (12.5, 15.5))
   for button in ["Blizzard", "Cold snap", "My drawing"] { tab.click(button) }
@@ -170,7 +171,7 @@ test "Cold snap doesn't lose a drawing" {
 
 test "Cold snap works by finger and keyboard, and moves nothing as it counts down" {
   set_time_limit(10m)
-  tab = open_phone(320, 568)
+  tab = open_second_planet(device: Device { width: 320, height: 568 })
   for _ in 0..2 { tab.tap("Cold snap") }
   parts = css("aside :is(h2, button, input)")
   places = tab.bounding_boxes(parts)
@@ -188,15 +189,6 @@ test "Cold snap works by finger and keyboard, and moves nothing as it counts dow
   expect snap_left(tab) == 10
 }
 
-// A fresh page that has played past 1:00, and started again from 0:35 with a press of Cold snap.
-fn open_in_snap() -> BrowserTab {
-  tab = open_paused()
-  hurry(tab, 61s)
-  start_from(tab, 35.0)
-  tab.click("Cold snap")
-  tab
-}
-
 fn account_at(tab: BrowserTab, time: F64) -> Text {
   go_to(tab, time)
   account(tab)
@@ -204,7 +196,8 @@ fn account_at(tab: BrowserTab, time: F64) -> Text {
 
 test "a snap at 0:35 brings a downpour by 0:45, and ends by itself with no mark" {
   set_time_limit(30m)
-  tab = open_in_snap()
+  tab = open_first_planet()
+  start_snap_at_35(tab, first_run: 46s)
   expect snap_left(tab) == 10 and weather(tab).starts_with("Cold snap.")
   hurry(tab, 26s)
   expect snap_left(tab) is none and marks(tab) == ["climate at 0:35"]
@@ -215,7 +208,8 @@ test "a snap at 0:35 brings a downpour by 0:45, and ends by itself with no mark"
 
 test "Pause holds a snap and Faster hurries it, to the same downpour" {
   set_time_limit(30m)
-  tab = open_in_snap()
+  tab = open_first_planet()
+  start_snap_at_35(tab)
   tab.click("Pause")
   wait(3500ms)
   tab.click("Pause")
@@ -228,7 +222,8 @@ test "Pause holds a snap and Faster hurries it, to the same downpour" {
 
 test "a snap that's called off at once leaves the planet to do what it did before" {
   set_time_limit(30m)
-  tab = open_in_snap()
+  tab = open_first_planet()
+  start_snap_at_35(tab, first_run: 46s)
   tab.click("Cold snap")
   expect snap_left(tab) is none and weather(tab).starts_with("Winter.")
   hurry(tab, 11s)
@@ -238,7 +233,8 @@ test "a snap that's called off at once leaves the planet to do what it did befor
 
 test "a slider works during a snap, and stays where it's put" {
   set_time_limit(30m)
-  tab = open_in_snap()
+  tab = open_first_planet()
+  start_snap_at_35(tab)
   tab.type("Sky cooling", "0")
   hurry(tab, 11s)
   expect tab.texts(css(".slider .number")) == ["0%", "100%"]
@@ -247,7 +243,8 @@ test "a slider works during a snap, and stays where it's put" {
 
 test "a snap makes no diamond under Thaw" {
   set_time_limit(30m)
-  tab = open_in_snap()
+  tab = open_first_planet()
+  start_snap_at_35(tab)
   tab.click("Thaw")
   hurry(tab, 11s)
   expect account_at(tab, 45.0) == "0:45 | 0.0% | 3,753 K | 0"
@@ -255,7 +252,8 @@ test "a snap makes no diamond under Thaw" {
 
 test "New planet in the middle of a snap has none, and no mark" {
   set_time_limit(30m)
-  tab = open_in_snap()
+  tab = open_first_planet()
+  start_snap_at_35(tab)
   tab.click("Pause")
   wait(3s)
   tab.click("New planet")
@@ -281,7 +279,7 @@ fn swipe(tab: BrowserTab, control: Str, share: F64, way: (F64, F64)) {
 
 test "a swipe up from a slider only scrolls the panel, and a drag along it sets it" {
   set_time_limit(20m)
-  tab = open_phone(390, 664, is_new_planet: false)
+  tab = open_first_planet(device: phone)
   tab.click("Pause")
   for slider in ["Core heat", "Sky cooling"] {
     tab.scroll_by(css("aside"), 0.0, tab.bounding_box(slider).y - 620.0)
@@ -308,7 +306,7 @@ const scrolling_ways = [(0.0, -90.0), (0.0, 90.0), (-60.0, -60.0), (40.0, 70.0)]
 
 test "no swipe that scrolls the panel changes anything, even for a moment, wherever it begins" {
   set_time_limit(20m)
-  tab = open_phone(390, 664)
+  tab = open_second_planet(device: phone)
   (panel, shown) = (tab.bounding_box(css("aside")), tab.screen())
   parts = css("aside :is(button, input, [role=slider], h2)")
   for k, part in tab.bounding_boxes(parts) {
@@ -334,7 +332,7 @@ test "no swipe that scrolls the panel changes anything, even for a moment, where
 
 test "a tap, a sideways drag, the mouse and the keys each set a slider, even after a scroll" {
   set_time_limit(20m)
-  tab = open_phone(390, 664)
+  tab = open_second_planet(device: phone)
   for k, slider in ["Sky cooling", "Core heat"] {
     (setting, width) = (k + 2, tab.bounding_box(slider).width)
     for (means, expected) in [

@@ -1,8 +1,9 @@
 import test_tabs
 import test_tabs { BrowserTab, css, wait }
 import ../helpers {
-  PlanetSpot, click_planet, is_on_screen, land_finger, ledger, middle_of, move_finger, open_phone,
-  pixel_at, point_at, probed_heat, tap_planet,
+  PlanetSpot, click_planet, is_on_screen, land_finger, ledger, middle_of, move_finger,
+  open_second_planet, phone, pixel_at, play, point_at, probed_heat, sideways_phone, tap_planet,
+  wait_for_readings,
 }
 import ../planet/planet { Planet }
 import ../planet/presets { Preset }
@@ -11,28 +12,21 @@ with test_tabs
 
 fn reading(tab: BrowserTab) -> List<Text> { tab.texts(css(".cell-reading p")) }
 
-fn play(tab: BrowserTab, time: Duration) {
-  for pause in [time, 400ms] {
-    tab.click("Pause")
-    wait(pause)
-  }
-}
-
 test "a tapped cell is read on screen as the planet turns, and feels no more than a click" {
   set_time_limit(10m)
   (start, end) = (middle_of(64, 14, 0), middle_of(64, 14, 300))
-  mouse = open_phone(390, 664)
+  mouse = open_second_planet(device: phone)
   click_planet(mouse, start)
   wait(2s)
   clicked = reading(mouse)
   play(mouse, 10s)
   point_at(mouse, end)
-  wait(400ms)
+  wait_for_readings()
   (later, carbon) = (reading(mouse), ledger(mouse))
   expect later != clicked and later[0].contains(" GPa and ")
   mouse.close()
 
-  tab = open_phone(390, 664)
+  tab = open_second_planet(device: phone)
   tap_planet(tab, start)
   wait(2s)
   expect reading(tab) == clicked and is_on_screen(tab, css(".cell-reading"))
@@ -41,7 +35,7 @@ test "a tapped cell is read on screen as the planet turns, and feels no more tha
   expect tab.count(css(".mark, .probe")) == 2
 
   tap_planet(tab, (0.1, 0.0))
-  wait(400ms)
+  wait_for_readings()
   expect tab.count(css(".mark, .probe")) == 0 and not reading(tab)[0].contains("GPa")
 }
 
@@ -136,17 +130,17 @@ fn Sequel.happen(self, tab: BrowserTab) -> Outcome {
 
 test "whatever follows a tap, the right cell is read, and it's marked only if a finger left it" {
   set_time_limit(10m)
-  tab = open_phone(390, 664)
+  tab = open_second_planet(device: phone)
   twin = Planet.stirring(Preset.showers.chart(), 1)
 
   // Stirring changes no cell while the planet is paused.
   tab.tap("Stir")
   for sequel in Sequel.all {
     tap_planet(tab, middle_of(70, 14, 0))
-    wait(400ms)
+    wait_for_readings()
     expect reads(tab, twin, 70, 14)
     outcome = sequel.happen(tab)
-    wait(400ms)
+    wait_for_readings()
     match outcome {
       :kept(sector, layer) =>
         expect reads(tab, twin, sector, layer) and is_marked(tab, middle_of(sector, layer, 0))
@@ -160,15 +154,14 @@ test "whatever follows a tap, the right cell is read, and it's marked only if a 
 
 test "a finger's reading is in sight, held or lifted, however far the panel has been scrolled" {
   set_time_limit(10m)
-  (width, height) = each((390, 664), (667, 375))
-  tab = open_phone(width, height)
+  tab = open_second_planet(device: each(phone, sideways_phone))
   for scroll in [-2000.0, 150.0, 2000.0] {
     tab.scroll_by(css("aside"), 0.0, scroll)
     land_finger(tab, (0.5, 3.0))
     move_finger(tab, (0.7, 3.0))
     for is_held in [true, false] {
       if not is_held { tab.finger_up() }
-      wait(400ms)
+      wait_for_readings()
       expect reading(tab)[0].contains("GPa") and is_on_screen(tab, css(".cell-reading"))
 
       // The panel cuts off whatever is above it.
@@ -179,7 +172,7 @@ test "a finger's reading is in sight, held or lifted, however far the panel has 
 
 test "the mark stays on its cell as the planet turns and the picture zooms" {
   set_time_limit(10m)
-  tab = open_phone(390, 664)
+  tab = open_second_planet(device: phone)
   tap_planet(tab, middle_of(10, 14, 0))
   play(tab, 2s)
   expect is_marked(tab, middle_of(10, 14, 60))
@@ -190,6 +183,6 @@ test "the mark stays on its cell as the planet turns and the picture zooms" {
   mark = tab.bounding_box(css(".mark"))
   expect reading(tab) == before and not is_marked(tab, middle_of(10, 14, 60))
   tab.point_at(css(".stage canvas"), mark.x + mark.width / 2.0, mark.y + mark.height / 2.0)
-  wait(400ms)
+  wait_for_readings()
   expect reading(tab) == before
 }

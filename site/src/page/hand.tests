@@ -1,8 +1,9 @@
 import test_tabs
 import test_tabs { BrowserTab, css, wait }
 import ../helpers {
-  PlanetSpot, arc, click_planet, color_at, heat_at, hurry, is_diamond, ledger, open_paused,
-  open_still_world, open_with_twin, open_world, pixel_at, point_at, probed_heat, start_from, watch,
+  PlanetSpot, arc, click_planet, color_at, heat_at, hurry, is_diamond, ledger, open_first_planet,
+  open_second_planet, pixel_at, play, point_at, probed_heat, start_from, start_snap_at_35,
+  twin_of_second_planet, wait_for_readings, watch,
 }
 import ../planet/presets { Preset }
 import ../rules/survey
@@ -11,7 +12,7 @@ with test_tabs
 
 test "holding on a plume turns it into a shower of diamonds" {
   set_time_limit(10m)
-  tab = open_world()
+  tab = open_first_planet(is_paused: false)
   watch(tab)
   expect color_at(tab, (0.64, 7.6)).r > 180
   expect not arc(tab, 0.62, 7.5, 7.7, 24).any(is_diamond)
@@ -25,7 +26,7 @@ test "holding on a plume turns it into a shower of diamonds" {
 
 test "one tap with the warm tool lights up the cold shallows, inside a ring" {
   set_time_limit(10m)
-  tab = open_still_world()
+  tab = open_second_planet(chart: "Thaw")
   tab.click("Warm")
   expect tab.is_visible("Hold near the core to send up a plume.")
   watch(tab)
@@ -48,7 +49,7 @@ test "a drag outward stirs up hotter fluid than a drag inward" {
   set_time_limit(10m)
   var heats = List<F64>()
   for (from, stride) in [(0.35, 0.06), (0.71, -0.06)] {
-    tab = open_world()
+    tab = open_first_planet(is_paused: false)
     tab.click("Stir")
     point_at(tab, (from, 9.0))
     tab.pointer_down()
@@ -79,10 +80,8 @@ fn hold(tab: BrowserTab, held: Str, spot: PlanetSpot) -> (F64, F64) {
 
 test "Cool leaves alone a cell that a snap has made colder than Cool would" {
   set_time_limit(20m)
-  tab = open_paused()
-  hurry(tab, 36s)
-  start_from(tab, 35.0)
-  tab.click("Cold snap")
+  tab = open_first_planet()
+  start_snap_at_35(tab)
   hurry(tab, 11s)
   start_from(tab, 45.0)
   expect ledger(tab)[0] == 415_065_162
@@ -92,7 +91,7 @@ test "Cool leaves alone a cell that a snap has made colder than Cool would" {
 
 test "Warm leaves alone a cell that the core has made hotter than Warm would" {
   set_time_limit(20m)
-  tab = open_paused()
+  tab = open_first_planet()
   tab.type("Core heat", "300")
   tab.click("Sealed")
   hurry(tab, 20s)
@@ -102,7 +101,7 @@ test "Warm leaves alone a cell that the core has made hotter than Warm would" {
 
 test "two seconds take an ordinary cell to about 1,000 K with Cool, or 5,300 K with Warm" {
   set_time_limit(10m)
-  tab = open_paused()
+  tab = open_first_planet()
   for (held, hour, from, to) in [("Cool", 3.0, 2970.0, 1000.0), ("Warm", 9.0, 1900.0, 5300.0)] {
     (before, after) = hold(tab, held, (0.7, hour))
     expect before.is_near(from, 20.0) and after.is_near(to, 20.0)
@@ -111,7 +110,7 @@ test "two seconds take an ordinary cell to about 1,000 K with Cool, or 5,300 K w
 
 test "a tap cools the planet even if the next frame is a second away" {
   set_time_limit(10m)
-  tab = open_still_world()
+  tab = open_second_planet(chart: "Thaw")
   tab.set_frame_rate(1)
   wait(1s)
   before = heat_at(tab, (0.7, 3.0))
@@ -122,7 +121,7 @@ test "a tap cools the planet even if the next frame is a second away" {
 
 test "a quick drag cools what it passes over between two frames" {
   set_time_limit(10m)
-  tab = open_still_world()
+  tab = open_second_planet(chart: "Thaw")
   before = heat_at(tab, (0.7, 0.0))
   point_at(tab, (0.8, 11.0))
   tab.pointer_down()
@@ -143,7 +142,7 @@ fn flick(tab: BrowserTab, from: F64, to: F64) {
 
 test "at any frame rate, each stroke is felt all along its path, with the tool that made it" {
   set_time_limit(10m)
-  tab = open_still_world()
+  tab = open_second_planet(chart: "Thaw")
   tab.set_frame_rate(each(2, 20))
 
   // A tap at one o'clock, then a drag from three to five, and one from seven to nine.
@@ -167,13 +166,11 @@ test "at any frame rate, each stroke is felt all along its path, with the tool t
 test "a flick stirs the planet, and a tap doesn't" {
   set_time_limit(10m)
   end = each(3.0, 4.0)
-  (tab, start) = open_with_twin()
+  tab = open_second_planet()
+  start = twin_of_second_planet(tab)
   tab.click("Stir")
   flick(tab, 3.0, end)
-  tab.click("Pause")
-  wait(1s)
-  tab.click("Pause")
-  wait(400ms)
+  play(tab, 1s)
 
   var unstirred = start
   for _ in 0..30 { unstirred.step(Preset.showers.chart()) }
@@ -182,7 +179,7 @@ test "a flick stirs the planet, and a tap doesn't" {
 
 test "a tap on the blank stage, while the GPU is missing, isn't felt when it's back" {
   set_time_limit(10m)
-  tab = open_still_world()
+  tab = open_second_planet(chart: "Thaw")
   before = heat_at(tab, (0.8, 3.0))
   tab.lose_gpu(missing_for: 1s)
   wait(500ms)
@@ -193,9 +190,9 @@ test "a tap on the blank stage, while the GPU is missing, isn't felt when it's b
 
 test "the keyboard can read a cell and cool it" {
   set_time_limit(10m)
-  tab = open_still_world()
+  tab = open_second_planet(chart: "Thaw")
   tab.press_in(css(".stage canvas"), "down")
-  wait(400ms)
+  wait_for_readings()
   before = probed_heat(tab)
   tab.press("enter")
   wait(1s)
@@ -207,7 +204,7 @@ test "with every tool, the keyboard leaves the same planet and reading as the mo
   tool_key = each("c", "w", "s")
   var screens = List<Text>()
   for uses_keys in [true, false] {
-    (tab, _) = open_with_twin()
+    tab = open_second_planet()
     tab.press(tool_key)
 
     // The hand begins at (450, 120), and each arrow moves it by 10 pixels.
@@ -227,11 +224,12 @@ test "with every tool, the keyboard leaves the same planet and reading as the mo
     }
 
     if uses_keys { tab.key_up("enter") } else { tab.pointer_up() }
-    for time in [1s, 400ms] {
-      tab.press("p")
-      wait(time)
-    }
 
+    // A click on Pause would take the pointer off the planet.
+    tab.press("p")
+    wait(1s)
+    tab.press("p")
+    wait_for_readings()
     screens.push(tab.screen())
     tab.close()
   }
@@ -241,9 +239,9 @@ test "with every tool, the keyboard leaves the same planet and reading as the mo
 
 test "the keyboard zooms in on the cell under the hand, and lets go of it on leaving" {
   set_time_limit(10m)
-  tab = open_still_world()
+  tab = open_second_planet(chart: "Thaw")
   for _ in 0..9 { tab.press_in(css(".stage canvas"), "left") }
-  wait(400ms)
+  wait_for_readings()
   before = probed_heat(tab)
   for _ in 0..3 { tab.press("+") }
   wait(2s)
@@ -262,7 +260,7 @@ test "the keyboard zooms in on the cell under the hand, and lets go of it on lea
 
 test "a finger's tap cools the planet, but a pinch doesn't" {
   set_time_limit(10m)
-  tab = open_still_world()
+  tab = open_second_planet(chart: "Thaw")
   (before, (x, y)) = (heat_at(tab, (0.7, 3.0)), pixel_at(tab, (0.7, 3.0)))
   tab.finger_down(css(".stage canvas"), x, y)
   tab.finger_down(css(".stage canvas"), x + 20.0, y, finger: 2)
@@ -277,7 +275,7 @@ test "a finger's tap cools the planet, but a pinch doesn't" {
 
 test "the right button, which looks around, doesn't touch the planet" {
   set_time_limit(10m)
-  tab = open_still_world()
+  tab = open_second_planet(chart: "Thaw")
   before = heat_at(tab, (0.7, 3.0))
   tab.right_click(css(".stage canvas"))
   expect heat_at(tab, (0.7, 3.0)) == before

@@ -1,6 +1,6 @@
 import test_tabs
 import test_tabs { BrowserTab, css, open_tab, role }
-import ../helpers { is_on_screen }
+import ../helpers { Device, desktop, is_on_screen, open_page, phone, sideways_phone }
 
 with test_tabs
 
@@ -27,15 +27,6 @@ test "the dialog says that the planet is made up, and lists the keys" {
   expect not tab.is_visible(role(:dialog))
 }
 
-// A page of this size, with a touch screen if it's a phone's.
-fn open_at(width: Int, height: Int) -> BrowserTab {
-  tab = test_tabs.open_blank_tab()
-  if width < 1000 { tab.add_touch_screen() }
-  tab.resize(width, height)
-  tab.visit("/")
-  tab
-}
-
 // Whether all of an element is in the part of the dialog that shows.
 fn is_in_sight(tab: BrowserTab, target: Str) -> Bool {
   (box, frame) = (tab.bounding_box(target), tab.bounding_box(role(:dialog)))
@@ -50,8 +41,7 @@ fn shows_beginning(tab: BrowserTab) -> Bool {
 
 test "the dialog opens at its title, and does so again after it was read to its end" {
   set_time_limit(3m)
-  (width, height) = each((1280, 800), (390, 664), (667, 375))
-  tab = open_at(width, height)
+  tab = open_page(each(Device { ..desktop, width: 1280 }, phone, sideways_phone))
   tab.click("About")
   expect shows_beginning(tab)
   tab.scroll_by(role(:dialog), 0.0, 3000.0)
@@ -63,7 +53,7 @@ test "the dialog opens at its title, and does so again after it was read to its 
 
 test "at any size, the dialog opens at its title, however it's opened and was last closed" {
   set_time_limit(5m)
-  tab = open_at(320, 568)
+  tab = open_page(Device { width: 320, height: 568 })
   for (width, height) in [
     (320, 568), (568, 320), (390, 380), (768, 1024), (1280, 400), (1920, 950),
   ] {

@@ -1,7 +1,8 @@
 import test_tabs
 import test_tabs { BrowserTab, TestColor, css, wait }
 import ../helpers {
-  arc, color_at, draw, middle_of, open_still_world, open_world, visible_chart, watch,
+  arc, color_at, draw, middle_of, open_first_planet, open_second_planet, twin_of_second_planet,
+  visible_chart, watch,
 }
 import ../planet/planet { Planet }
 import ../rules/chart { Verdict }
@@ -10,7 +11,7 @@ with test_tabs
 
 test "the chart's view colors the cells at just the pressures that were painted" {
   set_time_limit(3m)
-  tab = open_still_world()
+  tab = open_second_planet(chart: "Thaw")
   tab.click("Chart")
   expect tab.is_visible("Each cell has the color of its tile on the chart.")
 
@@ -42,9 +43,7 @@ fn distance(a: TestColor, b: TestColor) -> Int {
 
 test "in the chart's view of a planet that has turned, each cell has the color of its own tile" {
   set_time_limit(12m)
-
-  // This planet has never rained, so no glitter hides its cells.
-  tab = open_still_world()
+  tab = open_second_planet(chart: "Thaw")
   thaw = visible_chart(tab)
   var twin = Planet.stirring(thaw, 1)
   for _ in 0..90 { twin.step(thaw) }
@@ -74,8 +73,8 @@ test "in the chart's view of a planet that has turned, each cell has the color o
 // The core's glare adds mostly red, so blue tells Form from Dissolve even there.
 test "the chart's view shows each cell's verdict right down to the core" {
   set_time_limit(10m)
-  tab = open_still_world()
-  twin = Planet.stirring(visible_chart(tab), 1)
+  tab = open_second_planet(chart: "Thaw")
+  twin = twin_of_second_planet(tab)
   draw(tab, "Form", (19.5, 12.5), (19.5, 19.5))
   tab.click("Chart")
 
@@ -96,7 +95,7 @@ test "the chart's view shows each cell's verdict right down to the core" {
 
 test "the heat's view runs from cold clouds to a hot core, and the carbon's finds the plumes" {
   set_time_limit(3m)
-  tab = open_world()
+  tab = open_first_planet(is_paused: false)
   tab.click("Heat")
   expect tab.is_visible("Blue is cold and gold is hot, with a line at every 500 K.")
   watch(tab)

@@ -2,8 +2,8 @@ import test_tabs
 import test_tabs { BrowserTab, TestColor, css, wait }
 import ../helpers {
   account, before, click_planet, clock, color_at, draw, go_to, hurry, layer_color, ledger, marks,
-  middle_of, open_paused, point_at, snap_left, start_from, summary, timeline_x, visible_chart,
-  watch,
+  middle_of, open_first_planet, point_at, snap_left, start_from, summary, timeline_x,
+  twin_of_second_planet, visible_chart, wait_for_readings, watch,
 }
 import ../rules/survey
 
@@ -11,9 +11,9 @@ with test_tabs
 
 test "the keys, a press and a drag go from moment to moment, and back to the present" {
   set_time_limit(20m)
-  tab = open_paused()
+  tab = open_first_planet()
   hurry(tab, 31s)
-  wait(400ms)
+  wait_for_readings()
   present = tab.screen()
   expect tab.is_disabled("Now") and not present.contains("past")
   for (key, expected) in [
@@ -51,7 +51,7 @@ test "the keys, a press and a drag go from moment to moment, and back to the pre
 
 test "nothing that's done in the past changes the planet, which plays on at its own pace" {
   set_time_limit(20m)
-  tab = open_paused()
+  tab = open_first_planet()
   hurry(tab, 12s)
   tab.click("Pause")
   go_to(tab, 5.0)
@@ -109,13 +109,13 @@ fn count_alike(one: [TestColor], other: [TestColor]) -> Int {
 
 test "a moment is shown just as it was when it was the present, even after the GPU is lost" {
   set_time_limit(20m)
-  tab = open_paused()
+  tab = open_first_planet()
   tab.click("Hot snow")
   tab.type("Sky cooling", "40")
   tab.type("Core heat", "250")
   tab.click("New planet")
   point_at(tab, middle_of(64, 9, 0))
-  wait(400ms)
+  wait_for_readings()
   (tiles, said, seen) = (visible_chart(tab), readings(tab), pictures(tab, 0))
 
   tab.click("Thaw")
@@ -147,7 +147,7 @@ test "looking back in the middle of a tap, and zooming there, leaves the same pl
   set_time_limit(20m)
   var accounts = List<Text>()
   for looks_back in [true, false] {
-    tab = open_paused()
+    tab = open_first_planet()
     tab.click("Pause")
     click_planet(tab, (0.64, 7.6))
     wait(100ms)
@@ -162,7 +162,7 @@ test "looking back in the middle of a tap, and zooming there, leaves the same pl
 
     wait(1s)
     tab.click("Pause")
-    wait(400ms)
+    wait_for_readings()
     accounts.push(account(tab))
     tab.close()
   }
@@ -172,7 +172,7 @@ test "looking back in the middle of a tap, and zooming there, leaves the same pl
 
 test "a second finger that looks back ends the first one's stroke" {
   set_time_limit(10m)
-  tab = open_paused()
+  tab = open_first_planet()
   tab.click("Thaw")
   tab.finger_down(css(".chart"), 3.5, 15.5)
   tab.finger_down("Timeline", 5.0, 40.0, finger: 2)
@@ -185,7 +185,7 @@ test "a second finger that looks back ends the first one's stroke" {
 
 test "started from a moment, the planet does just what it did, whatever had been done since" {
   set_time_limit(20m)
-  tab = open_paused()
+  tab = open_first_planet()
   hurry(tab, 31s)
   for button in ["Blizzard", "Stir"] { tab.click(button) }
   tab.type("Sky cooling", "300")
@@ -214,7 +214,7 @@ test "started from a moment, the planet does just what it did, whatever had been
 
 test "Sealed from 0:10 builds a layer that traps warmth, which Before shows" {
   set_time_limit(30m)
-  tab = open_paused()
+  tab = open_first_planet()
   hurry(tab, 61s)
   expect before(tab).is_empty()
   start_from(tab, 10.0)
@@ -240,7 +240,7 @@ test "Sealed from 0:10 builds a layer that traps warmth, which Before shows" {
 
 test "a moment has what was left of its snap, and Start from here carries on with just that" {
   set_time_limit(20m)
-  tab = open_paused()
+  tab = open_first_planet()
   hurry(tab, 3s)
   tab.click("Cold snap")
   hurry(tab, 9s)
@@ -277,7 +277,7 @@ test "a moment has what was left of its snap, and Start from here carries on wit
 
 test "a moment's drawing lights My drawing only if it's the kept one, and never replaces it" {
   set_time_limit(20m)
-  tab = open_paused()
+  tab = open_first_planet()
   tab.click("Thaw")
   draw(tab, "Form", (3.5, 15.5), (12.5, 15.5))
   hurry(tab, 12s)
@@ -303,7 +303,7 @@ test "a moment's drawing lights My drawing only if it's the kept one, and never 
 
 test "starting from a moment that has the same tiles lights its button, and isn't a change" {
   set_time_limit(10m)
-  tab = open_paused()
+  tab = open_first_planet()
   for ink in ["Form", "Dissolve"] { draw(tab, ink, (25.5, 3.5), (25.5, 3.5)) }
   for button in ["Thaw", "Undo"] { tab.click(button) }
   expect summary(tab) == (158, "My drawing")
@@ -317,7 +317,7 @@ test "starting from a moment that has the same tiles lights its button, and isn'
 
 test "with no GPU, a moment can still be started from, and is the planet when that's back" {
   set_time_limit(10m)
-  tab = open_paused()
+  tab = open_first_planet()
   hurry(tab, 6s)
   tab.lose_gpu(missing_for: 1s)
   wait(200ms)
@@ -332,7 +332,7 @@ test "with no GPU, a moment can still be started from, and is the planet when th
 
 test "New planet, even in the past, starts an empty record by the present's chart and climate" {
   set_time_limit(10m)
-  tab = open_paused()
+  tab = open_first_planet()
   hurry(tab, 6s)
   start_from(tab, 5.0)
   tab.click("Blizzard")
@@ -347,7 +347,7 @@ test "New planet, even in the past, starts an empty record by the present's char
   expect clock(tab) == "0:00"
     and summary(tab) == (424, "Blizzard")
     and tab.value("Core heat") == "200"
-  twin = Planet.stirring(visible_chart(tab), 1)
+  twin = twin_of_second_planet(tab)
   expect ledger(tab)[0] == survey.count_carbon(twin.mantle).crystal
 }
 
@@ -355,7 +355,7 @@ test "New planet, even in the past, starts an empty record by the present's char
 test "after five minutes the oldest seconds leave the record, and memory stops growing" {
   test_tabs.browser_only()
   set_time_limit(60m)
-  tab = open_paused()
+  tab = open_first_planet()
   empty = tab.memory()
   hurry(tab, 300s)
   full = tab.memory()

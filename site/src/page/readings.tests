@@ -1,15 +1,15 @@
 import test_tabs
 import test_tabs { BrowserTab, css, wait }
 import ../helpers {
-  arc, draw, is_diamond, ledger, middle_of, open_with_twin, open_world, point_at, visible_chart,
-  watch,
+  arc, draw, is_diamond, ledger, middle_of, open_first_planet, open_second_planet, point_at,
+  twin_of_second_planet, visible_chart, wait_for_readings, watch,
 }
 
 with test_tabs
 
 test "a thaw clears the diamonds from the picture and the ledger, and the total stays" {
   set_time_limit(12m)
-  tab = open_world()
+  tab = open_first_planet(is_paused: false)
   wait(500ms)
   expect tab.texts(css(".ledger dt")) == ["Diamond", "Dissolved", "Total"]
   expect ledger(tab)[0] > 100_000_000 and ledger(tab)[2] == 2_457_600_000
@@ -28,7 +28,7 @@ fn number(tab: BrowserTab, selector: Str, attribute: Str) -> F64 {
 
 test "pointing at a cell reads it, and finds it on the chart" {
   set_time_limit(3m)
-  tab = open_world()
+  tab = open_first_planet(is_paused: false)
   point_at(tab, (0.8, 0.0))
   wait(500ms)
   words =
@@ -55,7 +55,8 @@ fn whole_percent(parts: Int) -> Int { (parts + 5000) / 10_000 }
 
 test "a reading gives the pressure, heat, verdict and shares of the very cell that's pointed at" {
   set_time_limit(3m)
-  (tab, twin) = open_with_twin()
+  tab = open_second_planet()
+  twin = twin_of_second_planet(tab)
   draw(tab, "Hold", (0.5, 15.5), (27.5, 15.5))
   shown = visible_chart(tab)
   var verdicts = Set<Text>(), most_diamond = 0
@@ -63,7 +64,7 @@ test "a reading gives the pressure, heat, verdict and shares of the very cell th
     (0, 0), (255, 12), (20, 20), (64, 15), (64, 24), (100, 30), (190, 18), (200, 47),
   ] {
     point_at(tab, middle_of(sector, layer, 0))
-    wait(400ms)
+    wait_for_readings()
 
     cells = twin.mantle.columns[sector].cells
     Cell { dissolved, crystal, heat } = cells[layer]
@@ -86,7 +87,8 @@ test "a reading gives the pressure, heat, verdict and shares of the very cell th
 
 test "the dots and the ledger's bar are those of the planet" {
   set_time_limit(3m)
-  (tab, twin) = open_with_twin()
+  tab = open_second_planet()
+  twin = twin_of_second_planet(tab)
   tiles = survey.census(twin.mantle).sorted_by(((_, count)) => count)
   expect tab.count(css(".dot")) == tiles.size
   sizes =
@@ -99,10 +101,10 @@ test "the dots and the ledger's bar are those of the planet" {
 
 test "a reading's three shares add up to 100%" {
   set_time_limit(3m)
-  (tab, _) = open_with_twin()
+  tab = open_second_planet()
   for layer in 10..20 {
     point_at(tab, middle_of(64, layer, 0))
-    wait(400ms)
+    wait_for_readings()
     shares = tab.texts(css(".cell-reading p"))[1].replace("%", "").words()
     expect shares.filter_map(word => word.utf8_lossy().to_int()).sum() == 100
   }

@@ -1,6 +1,9 @@
 import test_tabs
-import test_tabs { BrowserTab, css, wait }
-import ../helpers { draw, ledger, open_still_world, open_world, visible_chart }
+import test_tabs { BrowserTab, css }
+import ../helpers {
+  draw, ledger, open_first_planet, open_second_planet, play, twin_of_second_planet, visible_chart,
+  wait_for_readings,
+}
 import ../planet/climate { Climate }
 import ../planet/presets { Preset }
 
@@ -16,16 +19,13 @@ fn ledger_of(planet: Planet) -> List<Int> {
 fn play_both(tab: BrowserTab, edit twin: Planet, forcing: Climate = Climate {}) {
   chart = visible_chart(tab)
   for _ in 0..30 { twin.step(chart, forcing: forcing) }
-  tab.click("Pause")
-  wait(1s)
-  tab.click("Pause")
-  wait(400ms)
+  play(tab, 1s)
 }
 
 test "the page's planet keeps step with a twin that follows the chart as it's drawn on" {
   set_time_limit(12m)
-  tab = open_still_world()
-  var twin = Planet.stirring(visible_chart(tab), 1)
+  tab = open_second_planet(chart: "Thaw")
+  var twin = twin_of_second_planet(tab)
 
   // The ready-made chart that was last chosen forms nothing.
   draw(tab, "Form", (2.5, 2.5), (22.5, 12.5))
@@ -40,14 +40,14 @@ test "the page's planet keeps step with a twin that follows the chart as it's dr
   expect ledger(tab) == ledger_of(twin)
 
   tab.click("New planet")
-  wait(400ms)
+  wait_for_readings()
   expect ledger(tab) == ledger_of(Planet.stirring(visible_chart(tab), 2))
 }
 
 test "after Undo and Redo, the planet carries on from where it was, by the chart that's restored" {
   set_time_limit(10m)
-  tab = open_still_world()
-  var twin = Planet.stirring(visible_chart(tab), 1)
+  tab = open_second_planet(chart: "Thaw")
+  var twin = twin_of_second_planet(tab)
   draw(tab, "Form", (2.5, 2.5), (22.5, 12.5))
   drawn = visible_chart(tab)
   play_both(tab, edit twin)
@@ -61,9 +61,9 @@ test "after Undo and Redo, the planet carries on from where it was, by the chart
 
 test "one Ctrl+Z takes back two fingers' strokes, and leaves the zoom and the planet alone" {
   set_time_limit(10m)
-  tab = open_world()
+  tab = open_first_planet(is_paused: false)
   for button in ["Pause", "Thaw"] { tab.click(button) }
-  wait(400ms)
+  wait_for_readings()
   before = ledger(tab)
   tab.finger_down(css(".chart"), 3.5, 3.5)
   tab.finger_down(css(".chart"), 20.5, 15.5, finger: 2)
@@ -73,7 +73,7 @@ test "one Ctrl+Z takes back two fingers' strokes, and leaves the zoom and the pl
   expect tab.count(css(".tile.form")) == 25
   for preset in [Preset.thaw, :showers] {
     tab.press("ctrl+z")
-    wait(400ms)
+    wait_for_readings()
     expect visible_chart(tab) == preset.chart()
     expect tab.attribute(preset.label, "aria-pressed") == "true"
     expect tab.is_visible("Close up") and ledger(tab) == before

@@ -1,6 +1,6 @@
 import test_tabs
 import test_tabs { becomes_true, css, open_tab, wait }
-import ../helpers { arc, is_diamond, ledger, open_world, point_at, watch }
+import ../helpers { arc, is_diamond, ledger, open_first_planet, point_at, wait_for_readings, watch }
 
 with test_tabs
 
@@ -12,10 +12,10 @@ test "a browser with no GPU is told so" {
 
 test "the same planet comes back after the GPU is lost" {
   set_time_limit(3m)
-  tab = open_world()
+  tab = open_first_planet(is_paused: false)
   wait(1s)
   tab.click("Pause")
-  wait(400ms)
+  wait_for_readings()
   before = ledger(tab)
   tab.lose_gpu(missing_for: 3s)
   wait(2500ms)
@@ -27,7 +27,7 @@ test "the same planet comes back after the GPU is lost" {
 
 test "the planet plays on if the GPU is lost and found again while the tab is hidden" {
   set_time_limit(3m)
-  tab = open_world()
+  tab = open_first_planet(is_paused: false)
   wait(500ms)
   tab.hide()
   before = ledger(tab)
@@ -42,7 +42,7 @@ type Mishap = hide | show | lose_gpu | lose_gpu_briefly | leave_alone
 
 test "the same planet is drawn after any two mishaps, in either order" {
   set_time_limit(10m)
-  tab = open_world()
+  tab = open_first_planet(is_paused: false)
   tab.click("Pause")
   tab.set_frame_rate(1)
   wait(3s)

@@ -1,7 +1,8 @@
 import test_tabs
 import test_tabs { BrowserTab, css, wait }
 import ../helpers {
-  clock, figures, hurry, is_on_screen, middle_of, open_paused, open_phone, tap_planet, timeline_x,
+  Device, clock, figures, hurry, is_on_screen, middle_of, open_first_planet, open_second_planet,
+  phone, tap_planet, timeline_x,
 }
 import ../planet/planet { Planet }
 import ../planet/presets { Preset }
@@ -10,7 +11,7 @@ with test_tabs
 
 test "the clock begins at 0:00, stops with Pause and hurries with Faster" {
   set_time_limit(10m)
-  tab = open_paused()
+  tab = open_first_planet()
   wait(2s)
   expect figures(tab) == ["0:00", "7.7%", "4,419 K"]
   tab.click("Pause")
@@ -29,7 +30,12 @@ test "the clock begins at 0:00, stops with Pause and hurries with Faster" {
 
 test "at 1280x800, the planet, the chart, the timeline and the carbon total are all in sight" {
   set_time_limit(10m)
-  tab = if each(false, true) { open_phone(1280, 800) } else { open_paused() }
+  tab = if each(false, true) {
+    open_second_planet(device: Device { width: 1280, height: 800 })
+  } else {
+    open_first_planet()
+  }
+
   tab.resize(1280, 800)
   parts = [css(".stage"), css(".chart"), css(".timeline"), css(".ledger")]
   boxes = parts.map(part => tab.bounding_box(part))
@@ -54,7 +60,7 @@ fn drag_finger(tab: BrowserTab, from: F64, to: F64) {
 
 test "on a phone, the timeline is dragged in sight of the planet, and a tapped cell is read then" {
   set_time_limit(20m)
-  tab = open_phone(390, 664)
+  tab = open_second_planet(device: phone)
   hurry(tab, 21s)
   expected = reading_at_ten(70, 14)
   for (width, height) in [(390, 664), (667, 375)] {
@@ -84,7 +90,7 @@ test "on a phone, the timeline is dragged in sight of the planet, and a tapped c
 
 test "a swipe that scrolls the panel from the timeline doesn't stay in the past" {
   set_time_limit(10m)
-  tab = open_phone(390, 664)
+  tab = open_second_planet(device: phone)
   tab.scroll_by(css("aside"), 0.0, -2000.0)
   top = tab.bounding_box("Timeline").y
   tab.finger_down("Timeline", 100.0, 80.0)

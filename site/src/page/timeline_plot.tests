@@ -1,6 +1,6 @@
 import test_tabs
 import test_tabs { css, wait }
-import ../helpers { click_planet, draw, hurry, layer_color, marks, open_paused, point_at }
+import ../helpers { click_planet, draw, hurry, layer_color, marks, open_first_planet, point_at }
 import ../picture/film
 import ../picture/lenses
 import ../planet/planet { Planet }
@@ -15,7 +15,7 @@ fn means(planet: Planet, value: fn(Cell) -> Int) -> List<Int> {
 
 test "each layer is colored by its heat in the Heat view, and otherwise by its carbon" {
   set_time_limit(10m)
-  tab = open_paused()
+  tab = open_first_planet()
   hurry(tab, 3s)
   var twin = Planet.stirring(Preset.showers.chart(), 0)
   var shades = List<(Int, Int)>()
@@ -44,7 +44,7 @@ test "each layer is colored by its heat in the Heat view, and otherwise by its c
 
 test "the diamond's line, the seasons and the times are where the scales say" {
   set_time_limit(10m)
-  tab = open_paused()
+  tab = open_first_planet()
   hurry(tab, 5s)
   plot = tab.bounding_box(css(".layers"))
   expect tab.texts(css(".diamond-axis span")) == ["10%", "0%"]
@@ -62,7 +62,7 @@ test "the diamond's line, the seasons and the times are where the scales say" {
 
 test "a second is marked just if the chart or the climate was changed, or the planet touched" {
   set_time_limit(10m)
-  tab = open_paused()
+  tab = open_first_planet()
 
   // None of these alters anything.
   for button in ["Showers", "Heat", "Warm"] { tab.click(button) }

@@ -1,8 +1,9 @@
 import test_tabs
 import test_tabs { BrowserTab, TestColor, css, wait }
 import ../helpers {
-  color_at, go_to, heat_at, hurry, land_finger, ledger, marks, move_finger, open_paused, open_phone,
-  open_world, point_at, start_from, tap_planet, watch,
+  Device, color_at, go_to, heat_at, hurry, land_finger, ledger, marks, move_finger,
+  open_first_planet, open_page, open_second_planet, phone, point_at, start_from, tap_planet,
+  wait_out_tap, watch,
 }
 
 with test_tabs
@@ -13,7 +14,7 @@ fn is_cloud(color: TestColor) -> Bool { color.b > 130 and color.b > color.r + 50
 
 test "a close-up has the clouds at the top and the core at the bottom, until the wheel backs away" {
   set_time_limit(3m)
-  tab = open_world()
+  tab = open_first_planet(is_paused: false)
   tab.click("Close up")
   watch(tab, 2s)
   expect is_cloud(tab.color_at(css(".stage canvas"), 450.0, 47.0))
@@ -28,10 +29,7 @@ test "a close-up has the clouds at the top and the core at the bottom, until the
 
 test "a pinch zooms in" {
   set_time_limit(3m)
-  tab = test_tabs.open_blank_tab()
-  tab.add_touch_screen()
-  tab.resize(390, 800)
-  tab.visit("/")
+  tab = open_page(Device { width: 390, height: 800 })
   tab.finger_down(css(".stage canvas"), 170.0, 150.0)
   tab.finger_down(css(".stage canvas"), 220.0, 150.0, finger: 2)
   tab.finger_move(css(".stage canvas"), 320.0, 150.0, finger: 2)
@@ -53,7 +51,7 @@ fn pinch(tab: BrowserTab, gap: Duration) {
 
 test "a pinch whose fingers land a moment apart only zooms, and a replay stays exact" {
   set_time_limit(20m)
-  tab = open_phone(390, 664, is_new_planet: false)
+  tab = open_first_planet(device: phone)
   hurry(tab, 21s)
   for (gap, is_playing) in [(100ms, false), (20ms, false), (100ms, true)] {
     start_from(tab, 10.0)
@@ -71,7 +69,7 @@ test "a pinch whose fingers land a moment apart only zooms, and a replay stays e
 
 test "a hold that a second finger ends is still felt, and marked" {
   set_time_limit(10m)
-  tab = open_phone(390, 664, is_new_planet: false)
+  tab = open_first_planet(device: phone)
   before = heat_at(tab, (0.7, 3.0))
   land_finger(tab, (0.7, 3.0))
   wait(500ms)
@@ -84,7 +82,7 @@ test "a hold that a second finger ends is still felt, and marked" {
 test "with or without Z just after it, a click cools the same cells by as much" {
   set_time_limit(20m)
   zooms = each(false, true)
-  tab = open_paused()
+  tab = open_first_planet()
   tab.set_frame_rate(60)
   point_at(tab, (0.8, 3.0))
   tab.pointer_down()
@@ -92,7 +90,7 @@ test "with or without Z just after it, a click cools the same cells by as much" 
   tab.pointer_up()
   wait(100ms)
   if zooms { tab.press("z") }
-  wait(400ms)
+  wait_out_tap()
   tab.set_frame_rate(10)
   if zooms {
     wait(1600ms)
@@ -107,12 +105,10 @@ test "with or without Z just after it, a click cools the same cells by as much" 
 // A press zigzags over these spots, which are too far apart for one touch to reach two.
 const zigzag = [(0.7, 3.0), (0.85, 4.0), (0.5, 5.0), (0.85, 6.0)]
 
-// A paused phone that has a frame every 50 ms.
-fn open_for_trials() -> BrowserTab {
-  tab = open_phone(390, 664)
+// A trial needs a frame every 50 ms.
+fn begin_trials(tab: BrowserTab) {
   tab.set_frame_rate(20)
   wait(200ms)
-  tab
 }
 
 // Presses, and moves on to the next spot after each frame, for this many milliseconds.
@@ -148,7 +144,8 @@ fn end_trial(tab: BrowserTab) -> (List<Text>, List<Text>) {
 
 test "a finger's tap or drag is felt just as the mouse's is, however soon it lifts" {
   set_time_limit(20m)
-  tab = open_for_trials()
+  tab = open_second_planet(device: phone)
+  begin_trials(tab)
   for time in [0, 50, 150, 200, 550] {
     press_for(tab, time, false)
     tab.pointer_up()
@@ -178,7 +175,8 @@ fn interrupt(tab: BrowserTab, gap: Int, is_finger: Bool) {
 
 test "a second finger within 150 ms leaves nothing felt, and a later one ends the press there" {
   set_time_limit(20m)
-  tab = open_for_trials()
+  tab = open_second_planet(device: phone)
+  begin_trials(tab)
   untouched = end_trial(tab)
   for gap in [0, 20, 50, 100, 149, 150] {
     interrupt(tab, gap, true)
@@ -236,7 +234,8 @@ fn Zoom.make(self, tab: BrowserTab) {
 
 test "once a press is let go, no way of zooming makes any difference to it" {
   set_time_limit(30m)
-  tab = open_for_trials()
+  tab = open_second_planet(device: phone)
+  begin_trials(tab)
   for k, press in QuickPress.all {
     press.make(tab)
     unzoomed = end_trial(tab)
@@ -254,7 +253,7 @@ test "once a press is let go, no way of zooming makes any difference to it" {
 
 test "a press that's still held follows the pointer as the picture zooms" {
   set_time_limit(10m)
-  tab = open_paused()
+  tab = open_first_planet()
 
   // In the close-up, this is the spot that comes under the pointer.
   arriving = (0.711, 0.98)

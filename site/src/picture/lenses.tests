@@ -1,6 +1,6 @@
 import test_tabs
 import test_tabs { BrowserTab, TestColor }
-import ../helpers { color_at, middle_of, open_with_twin, watch }
+import ../helpers { color_at, middle_of, open_second_planet, twin_of_second_planet, watch }
 import ../planet/planet { Planet }
 
 // The numbers between 0 and `count` whose colors are far darker than their neighbors'.
@@ -28,7 +28,8 @@ fn distance(pixel: TestColor, light: Rgb) -> F32 {
 
 test "the heat's and the carbon's views show each cell's own heat and carbon" with test_tabs {
   set_time_limit(12m)
-  (tab, twin) = open_with_twin()
+  tab = open_second_planet()
+  twin = twin_of_second_planet(tab)
   for lens in ["Heat", "Carbon"] {
     tab.click(lens)
     watch(tab)
@@ -49,7 +50,8 @@ test "the heat's and the carbon's views show each cell's own heat and carbon" wi
 // Glitter only adds light, so this needs no allowance for it.
 test "the carbon's view counts crystals as carbon" with test_tabs {
   set_time_limit(3m)
-  (tab, twin) = open_with_twin(preset: "Blizzard")
+  tab = open_second_planet(chart: "Blizzard")
+  twin = twin_of_second_planet(tab)
   tab.click("Carbon")
   watch(tab)
   var greens = List<Int>()
@@ -65,7 +67,8 @@ test "the carbon's view counts crystals as carbon" with test_tabs {
 
 test "with no glitter, each cell shows a heat that's in it or beside it" with test_tabs {
   set_time_limit(10m)
-  (tab, twin) = open_with_twin(preset: "Thaw")
+  tab = open_second_planet(chart: "Thaw")
+  twin = twin_of_second_planet(tab)
   tab.click("Heat")
   watch(tab)
   for k in 0..450 {
@@ -95,7 +98,8 @@ fn brightness(tab: BrowserTab, twin: Planet, low: Int, high: Int) -> Int {
 
 test "in the carbon's view, richer is brighter right up into a carbon-rich layer" with test_tabs {
   set_time_limit(10m)
-  (tab, twin) = open_with_twin(preset: "Sealed")
+  tab = open_second_planet(chart: "Sealed")
+  twin = twin_of_second_planet(tab)
   tab.click("Carbon")
   watch(tab)
   expect brightness(tab, twin, 70, 100) >= brightness(tab, twin, 43, 46) + 60
