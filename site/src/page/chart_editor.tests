@@ -121,7 +121,7 @@ test "no button loses a drawing, and nor does a reload or closing the tab" {
   tab.click("Redo")
 
   // The timeline's buttons and Cold snap are disabled until there's a planet, so past.tests and
-  // controls.tests try those.
+  // cold_snap.tests try those.
   buttons = tab.texts(css("aside button:not(.timeline *, .snap)"))
   expect buttons.size == 19
   for button in buttons.filter(name => name != "Undo" and name != "Redo") {
