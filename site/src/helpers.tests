@@ -108,6 +108,14 @@ pub fn click_planet(tab: BrowserTab, spot: PlanetSpot) {
   click_at(tab, css(".stage canvas"), x, y)
 }
 
+// Presses at one hour and lets go at another, both at 0.8 radii, with no time in between.
+pub fn flick(tab: BrowserTab, from: F64, to: F64) {
+  point_at(tab, (0.8, from))
+  tab.pointer_down()
+  point_at(tab, (0.8, to))
+  tab.pointer_up()
+}
+
 pub fn land_finger(tab: BrowserTab, spot: PlanetSpot, finger: Int = 1) {
   (x, y) = pixel_at(tab, spot)
   tab.finger_down(css(".stage canvas"), x, y, finger: finger)

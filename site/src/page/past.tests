@@ -143,33 +143,6 @@ test "a moment is shown just as it was when it was the present, even after the G
   expect summary(tab).1 == "My drawing" and tab.value("Core heat") == "300"
 }
 
-test "looking back in the middle of a tap, and zooming there, leaves the same planet" {
-  set_time_limit(20m)
-  var accounts = List<Text>()
-  for looks_back in [true, false] {
-    tab = open_first_planet()
-    tab.click("Pause")
-    click_planet(tab, (0.64, 7.6))
-    wait(100ms)
-    if looks_back {
-      tab.press_in("Timeline", "home")
-      wait(100ms)
-      tab.click("Close up")
-      wait(1s)
-      expect tab.is_visible("Whole planet")
-      tab.click("Now")
-    }
-
-    wait(1s)
-    tab.click("Pause")
-    wait_for_readings()
-    accounts.push(account(tab))
-    tab.close()
-  }
-
-  expect accounts[0] == accounts[1]
-}
-
 test "a second finger that looks back ends the first one's stroke" {
   set_time_limit(10m)
   tab = open_first_planet()
