@@ -137,6 +137,15 @@ test "no button loses a drawing, and nor does a reload or closing the tab" {
   expect visible_chart(later) == drawn
 }
 
+test "a drawing that the browser kept on an earlier visit opens" {
+  verdicts = List.filled_by(560, k => if k == 30 { `"form"` } else { `"hold"` })
+  tab = test_tabs.open_blank_tab()
+  tab.store(:local, "drawing", `{"verdicts":[` + verdicts.join(",") + "]}")
+  tab.visit("/")
+  tab.click("My drawing")
+  expect summary(tab) == (1, "My drawing") and shown(tab, 1, 2) == "tile form"
+}
+
 test "a saved drawing that can't be read isn't offered" {
   tab = test_tabs.open_blank_tab()
   tab.store(:local, "drawing", each("", "[", `{"verdicts":["form"]}`))

@@ -248,6 +248,37 @@ test "a moment has what was left of its snap, and Start from here carries on wit
   expect account(tab) == "0:05 | 4.5% | 4,653 K | 111,323,621"
 }
 
+// The lit chart, the two sliders, and what's left of a snap.
+fn settings_shown(tab: BrowserTab) -> (Text, Text, Int?) {
+  (summary(tab).1, tab.texts(css(".slider .number")).join(" "), snap_left(tab))
+}
+
+test "a moment's chart, sliders and snap are shown together, and are started from together" {
+  set_time_limit(20m)
+  tab = open_first_planet()
+  tab.click("Two decks")
+  tab.type("Sky cooling", "200")
+  tab.type("Core heat", "50")
+  tab.click("Cold snap")
+  hurry(tab, 16s)
+  go_to(tab, 15.0)
+  expect ledger(tab)[0] == 116_314_350
+
+  for button in ["Now", "Thaw"] { tab.click(button) }
+  tab.type("Sky cooling", "0")
+  tab.type("Core heat", "300")
+  go_to(tab, 5.0)
+  expect settings_shown(tab) == ("Two decks", "200% 50%", 5) and ledger(tab)[0] == 222_238_112
+  tab.click("Now")
+  expect settings_shown(tab) == ("Thaw", "0% 300%", none)
+
+  start_from(tab, 5.0)
+  hurry(tab, 11s)
+  go_to(tab, 15.0)
+  expect account(tab) == "0:15 | 4.7% | 3,429 K | 116,314,350"
+  expect before(tab) == ["Before 4.7%", "Before 3,429 K"]
+}
+
 test "a moment's drawing lights My drawing only if it's the kept one, and never replaces it" {
   set_time_limit(20m)
   tab = open_first_planet()

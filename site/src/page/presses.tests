@@ -8,6 +8,66 @@ import ../helpers {
 
 with test_tabs
 
+test "a press that's held takes up another tool at once, and is still one touch" {
+  set_time_limit(10m)
+  tab = open_first_planet()
+  expect heat_at(tab, (0.7, 3.0)).is_near(2970.0, 30.0)
+  tab.pointer_down()
+  wait(2s)
+  expect probed_heat(tab).is_near(1000.0, 30.0)
+  tab.press("w")
+  wait(2s)
+  expect probed_heat(tab).is_near(5300.0, 30.0) and marks(tab) == ["touch at 0:00"]
+}
+
+test "two quick taps by different fingers are both felt, and are no pinch" {
+  set_time_limit(10m)
+  tab = open_first_planet(device: phone)
+  expect heat_at(tab, (0.6, 9.0)).is_near(2590.0, 30.0)
+  tab.set_frame_rate(60)
+  for (finger, spot) in [(1, (0.7, 3.0)), (2, (0.6, 9.0))] {
+    land_finger(tab, spot, finger: finger)
+    wait(20ms)
+    tab.finger_up(finger: finger)
+    wait(20ms)
+  }
+
+  wait(1s)
+  expect heat_at(tab, (0.7, 3.0)).is_near(1370.0, 30.0)
+  expect heat_at(tab, (0.6, 9.0)).is_near(1550.0, 30.0) and tab.is_visible("Close up")
+}
+
+test "a finger that's down on looking back is felt after Now, but not after Start from here" {
+  set_time_limit(10m)
+  (button, heat, is_marked) = each(("Now", 1370.0, true), ("Start from here", 2970.0, false))
+  tab = open_first_planet(device: phone)
+  tab.set_frame_rate(60)
+  land_finger(tab, (0.7, 3.0))
+  wait(100ms)
+  tab.press_in("Timeline", "home")
+  tab.finger_up()
+  wait_for_readings()
+  expect probed_heat(tab).is_near(2970.0, 30.0) and marks(tab).is_empty()
+  tab.click(button)
+  wait(1s)
+  expect probed_heat(tab).is_near(heat, 30.0)
+  expect marks(tab).join("") == (if is_marked { "touch at 0:00" } else { "" })
+}
+
+test "an interrupted touch keeps what was felt of it, and loses the rest" {
+  set_time_limit(10m)
+  tab = open_first_planet(device: phone)
+  tab.set_frame_rate(60)
+  land_finger(tab, (0.7, 3.0))
+  wait(250ms)
+  tab.cancel_touch()
+  wait_for_readings()
+  expect tab.count(css(".mark, .probe")) == 0 and marks(tab) == ["touch at 0:00"]
+  heat = heat_at(tab, (0.7, 3.0))
+  wait(1s)
+  expect heat.is_near(1700.0, 30.0) and probed_heat(tab) == heat
+}
+
 test "a tap cools the planet even if the next frame is a second away" {
   set_time_limit(10m)
   tab = open_second_planet(chart: "Thaw")

@@ -38,12 +38,12 @@ test "one tap with the warm tool lights up the cold shallows, inside a ring" {
   expect color_at(tab, (1.08, 3.0)).r > 130
 }
 
-// The heat of the cell at a spot, before and after a tool is held on it for two seconds.
-fn hold(tab: BrowserTab, held: Str, spot: PlanetSpot) -> (F64, F64) {
+// The heat of the cell at a spot, before and after a tool is held on it.
+fn hold(tab: BrowserTab, held: Str, spot: PlanetSpot, time: Duration = 2s) -> (F64, F64) {
   tab.click(held)
   before = heat_at(tab, spot)
   tab.pointer_down()
-  wait(2s)
+  wait(time)
   tab.pointer_up()
   (before, heat_at(tab, spot))
 }
@@ -76,6 +76,19 @@ test "two seconds take an ordinary cell to about 1,000 K with Cool, or 5,300 K w
     (before, after) = hold(tab, held, (0.7, hour))
     expect before.is_near(from, 20.0) and after.is_near(to, 20.0)
   }
+}
+
+test "Cool and Warm each have a goal for the top layer and one for the bottom, and move no carbon" {
+  set_time_limit(10m)
+  tab = open_first_planet()
+  for (held, spot, goal) in [
+    ("Cool", (0.99, 9.0), 300.0), ("Cool", (0.312, 9.0), 2650.0), ("Warm", (0.99, 3.0), 4600.0),
+    ("Warm", (0.312, 3.0), 6950.0),
+  ] {
+    expect hold(tab, held, spot, time: 3s).1.is_near(goal, 30.0)
+  }
+
+  expect ledger(tab)[0] == 190_351_451
 }
 
 test "a drag outward stirs up hotter fluid than a drag inward" {
