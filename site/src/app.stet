@@ -2,7 +2,6 @@
 import widgets/tooltips { Tooltips }
 import ./page/chart_editor { ChartEditor }
 import ./page/controls { ClimateControls }
-import ./page/hand { Tools }
 import ./page/help { About }
 import ./page/lens_picker { LensPicker }
 import ./page/past
@@ -10,6 +9,7 @@ import ./page/readings { Ledger, Weather }
 import ./page/show { Show }
 import ./page/stage { Stage }
 import ./page/timeline { Timeline }
+import ./page/tools { Tools }
 import ./page/zoom { ZoomButton }
 import ./planet/cold_snap
 import ./planet/planet { Planet }

@@ -1,10 +1,9 @@
 // The viewer's hand on the planet: which tool it holds, where it is, and whether it's pressing.
-import icons { Icon }
-import shading { Rgb, Vec2, rgb, vec2 }
-import ../picture/camera { Camera, cell_angle, core_radius }
-import ../picture/halo { Halo }
+import shading { Vec2, vec2 }
+import ../picture/camera { Camera }
 import ../planet/brush { Tool, Touch }
 import ./past
+import ./press_path
 import ./zoom
 
 // A tap goes on for this many seconds, so that even the quickest does something.
@@ -29,20 +28,15 @@ data Press {
 // `until` is on the clock that frames and events share.
 data Wait { until: F64, touches: List<(Touch, F64)> = [] }
 
-var tool = Tool.cool
-var pointer: Vec2? = none
+pub var tool = Tool.cool
+pub var pointer: Vec2? = none
 var presses: List<Press> = []
 var wait: Wait? = none
 
 // The touches of a finger that turned out to be no pinch, which the next frame catches up on.
 var overdue: List<(Touch, F64)> = []
 
-live is_down = @presses.any(made => made.is_held)
-
-// In planet radii. It's the same size on the screen at any zoom, so a close-up allows finer work.
-fn reach(camera: Camera) -> F32 {
-  min(camera.window.x, camera.window.y) * 0.057 / camera.radius
-}
+pub live is_pressing = @presses.any(made => made.is_held)
 
 pub fn pick_up(chosen: Tool) {
   @tool = chosen
@@ -58,7 +52,7 @@ pub fn position(size: Vec2) -> Vec2 {
 
 pub fn press(pixel: Vec2) {
   move(pixel)
-  if not @is_down and not past.is_shown {
+  if not @is_pressing and not past.is_shown {
     @presses.push(Press { tool: @tool, from: pixel, to: pixel })
   }
 }
@@ -122,7 +116,8 @@ pub fn take_touches(camera: Camera, seconds: F64) -> List<(Touch, F64)> {
   if seconds <= 0.0 { return [] }
   var touches = replace(edit @overdue, [])
   for edit made in @presses {
-    path = made.path(Camera { ..(made.made_on else camera), turn: camera.turn })
+    seen_by = Camera { ..(made.made_on else camera), turn: camera.turn }
+    path = press_path.touches_along(made.tool, seen_by, made.from, made.to)
     timed = path.map(touch => (touch, seconds / F64(path.size)))
     if made.is_held and edit @wait is some(wait) {
       wait.touches.append(timed)
@@ -138,76 +133,4 @@ pub fn take_touches(camera: Camera, seconds: F64) -> List<(Touch, F64)> {
   touches
 }
 
-// A quick move is felt as a row of touches that overlap, so that it leaves no gaps.
-fn Press.path(self, camera: Camera) -> List<Touch> {
-  count = ((@to - @from).length() / (reach(camera) * camera.radius)).ceil().to_int_clamped(1, 100)
-  stride = (@to - @from) / F32(count)
-  List.filled_by(count, k => {
-    start = @from + stride * F32(k)
-    stroke(@tool, camera, start, start + stride)
-  })
-}
-
-// A move from one pixel to another, as the cells under it feel it.
-fn stroke(held: Tool, camera: Camera, from: Vec2, to: Vec2) -> Touch {
-  point = camera.point_under(to)
-  cell_size = max(point.length(), core_radius) * cell_angle
-  moved = (point - camera.point_under(from)) / cell_size
-  inward = point.normalize_or_zero() * -1
-  place = camera.place_at(point)
-  Touch {
-    tool: held,
-    sector: place.x,
-    layer: place.y,
-    reach: reach(camera) / cell_size,
-    along: moved.cross(inward),
-    down: moved.dot(inward),
-  }
-}
-
 pub fn place(camera: Camera) -> Vec2? { camera.place_at(camera.point_under(try @pointer)) }
-
-pub fn halo(camera: Camera) -> Halo {
-  point = camera.point_under(@pointer else return Halo {})
-  if point.length() > 1 + reach(camera) { return Halo {} }
-  Halo {
-    center: point,
-    radius: reach(camera),
-    color: color_of(@tool) * (if @is_down { 1.6 } else { 0.5 }),
-  }
-}
-
-table color_of(held: Tool) -> Rgb {
-  :cool => rgb(0.3, 0.7, 1)
-  :warm => rgb(1, 0.45, 0.12)
-  :stir => rgb(0.6, 0.6, 0.6)
-}
-
-table hint_for(held: Tool) -> Str {
-  :cool => "Hold on a glowing plume to chill it into diamonds."
-  :warm => "Hold near the core to send up a plume."
-  :stir => "Drag through the layers to mix them."
-}
-
-pub view Tools() {
-  <div class="tools">
-    <p class.past={past.is_shown}>
-      if past.is_shown {
-        "This is the past. Pressing the planet only reads it."
-      } else {
-        "{hint_for(@tool)}"
-      }
-    </p>
-    <div class="segmented" role="group" aria-label="Tool">
-      <button aria-pressed={@tool == :cool} on.click={pick_up(:cool)}>
-        <Icon name={icons.snowflake}/>"Cool"
-      </button>
-      <button aria-pressed={@tool == :warm} on.click={pick_up(:warm)}>
-        <Icon name={icons.flame}/>"Warm"
-      </button>
-      <button aria-pressed={@tool == :stir} on.click={pick_up(:stir)}>
-        <Icon name={icons.tornado}/>"Stir"
-      </button>
-    </div>
-  </div>
-}

@@ -17,6 +17,7 @@ import ./hand
 import ./lens_picker
 import ./past
 import ./readings
+import ./tools
 import ./zoom
 
 // Numbers that changed on every frame couldn't be read.
@@ -67,7 +68,7 @@ pub fn Show.play_frame(edit self, edit scene: Scene, canvas: HTMLCanvasElement, 
     canvas,
     camera,
     seconds_in(past.moment?.stored.age else @planet.age),
-    hand.halo(camera),
+    tools.halo(camera),
   )
 }
 
