@@ -1,3 +1,4 @@
+import shading { vec2 }
 import test_tabs
 import test_tabs { BrowserTab, css, wait }
 import ../helpers {
@@ -7,6 +8,41 @@ import ../helpers {
 }
 
 with test_tabs
+
+// For how many milliseconds a tool is felt, over some frames of 64 ms.
+fn time_felt(edit presses: Presses, tool: Tool, first_frame: Int, frames: Int) -> Int {
+  camera = Camera { window: vec2(900, 600), center: vec2(450, 300), radius: 264 }
+  var seconds = 0.0
+  for frame in first_frame..first_frame + frames {
+    for felt in presses.take_touches(camera, F64(frame * 64), 0.064) {
+      if felt.touch.tool == tool { seconds += felt.seconds }
+    }
+  }
+
+  (seconds * 1000.0).round().to_int_clamped()
+}
+
+test "each way of ending a finger's press keeps its own part of it, and of the tap before it" {
+  // A whole tap is seven frames, of which two pass before the ending.
+  (ending, tap_left, press_left) = each(
+    (Ending.lifted(none), 320, 448),
+    (Ending.interrupted, 320, 128),
+    (Ending.pinched(150.0), 320, 0),
+    (Ending.pinched(151.0), 320, 128),
+    (Ending.abandoned, 0, 0),
+  )
+
+  for (tool, left) in [(Tool.warm, tap_left), (Tool.cool, press_left)] {
+    var presses = Presses()
+    presses.begin(:warm, vec2(300, 300))
+    presses.end(:lifted(none))
+    presses.begin(:cool, vec2(600, 300))
+    presses.wait_for_pinch(0.0)
+    expect time_felt(edit presses, :cool, 1, 2) == 0
+    presses.end(ending)
+    expect time_felt(edit presses, tool, 3, 20) == left and not presses.is_held()
+  }
+}
 
 test "a press that's held takes up another tool at once, and is still one touch" {
   set_time_limit(10m)

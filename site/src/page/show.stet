@@ -54,15 +54,21 @@ pub fn size_of(canvas: HTMLCanvasElement) -> Vec2 {
   vec2(F32(max(canvas.client_width, 1)), F32(max(canvas.client_height, 1)))
 }
 
-// `seconds` is how long it has been since the last frame.
-pub fn Show.play_frame(edit self, edit scene: Scene, canvas: HTMLCanvasElement, seconds: F64) {
+// `now` is the frame's time in milliseconds, and `seconds` is how long it has been since the last.
+pub fn Show.play_frame(
+  edit self,
+  edit scene: Scene,
+  canvas: HTMLCanvasElement,
+  now: F64,
+  seconds: F64,
+) {
   graphics.resize_to_display(canvas)
   @viewpoint = @viewpoint.toward(zoom.goal, F32(1.0 - (seconds * -10.0).exp()))
   camera = @viewpoint.camera(size_of(canvas), F32(@turn))
   zoom.note_shown(camera)
 
   @take_start()
-  @pass_time(edit scene, camera, seconds)
+  @pass_time(edit scene, camera, now, seconds)
   @take_readings(camera, seconds)
   scene.draw(
     canvas,
@@ -82,7 +88,7 @@ fn Show.take_start(edit self) {
   (@planet, @is_scene_stale) = (start.planet(), true)
 }
 
-fn Show.pass_time(edit self, edit scene: Scene, camera: Camera, seconds: F64) {
+fn Show.pass_time(edit self, edit scene: Scene, camera: Camera, now: F64, seconds: F64) {
   // Time stands still in the past, and the picture is made from that moment alone.
   claim if old past.viewed is not none and old past.kept is not none {
     identical(@planet, old @planet) and Record.add never called and Record.mark never called
@@ -103,7 +109,7 @@ fn Show.pass_time(edit self, edit scene: Scene, camera: Camera, seconds: F64) {
     hand.lift()
     @recall(edit scene, moment)
   } else {
-    @feel_hand(camera, seconds)
+    @feel_hand(camera, now, seconds)
     @advance(edit scene, seconds)
   }
 }
@@ -114,10 +120,10 @@ fn Show.recall(edit self, edit scene: Scene, moment: Snapshot) {
   @is_scene_stale = true
 }
 
-fn Show.feel_hand(edit self, camera: Camera, seconds: F64) {
-  for (touch, felt_for) in hand.take_touches(camera, seconds) {
-    @planet.touch(touch, felt_for)
-    if touch.is_on_mantle() { past.mark(:touch) }
+fn Show.feel_hand(edit self, camera: Camera, now: F64, seconds: F64) {
+  for felt in hand.take_touches(camera, now, seconds) {
+    @planet.touch(felt.touch, felt.seconds)
+    if felt.touch.is_on_mantle() { past.mark(:touch) }
   }
 }
 

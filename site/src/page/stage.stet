@@ -49,13 +49,12 @@ fn play_on(canvas: HTMLCanvasElement, edit show: Show) {
   var scene = Scene(show.planet)
 
   // Whatever was pressed until now, it wasn't on this picture.
-  hand.forget_presses()
+  hand.end_press(:abandoned)
   var last_frame = await Window.next_frame()
   loop {
     now = await Window.next_frame()
     if @has_gpu != true or @gpus_found != gpu_number { return }
-    hand.note_time(now)
-    show.play_frame(edit scene, canvas, min((now - last_frame) / 1000.0, longest_frame))
+    show.play_frame(edit scene, canvas, now, min((now - last_frame) / 1000.0, longest_frame))
     last_frame = now
   }
 }
@@ -91,13 +90,10 @@ pub view Stage() {
       zoom.press(event)
       finger.forget()
       if zoom.is_pinching {
-        hand.pinch(event.time_stamp)
+        hand.withdraw(:pinched(event.time_stamp))
       } else if event.button == 0 {
-        hand.press(pixel_of(event))
-        if event.touch {
-          hand.wait_for_pinch(event.time_stamp)
-          finger.press(pixel_of(event))
-        }
+        hand.press(pixel_of(event), landed_at: if event.touch { event.time_stamp } else { none })
+        if event.touch { finger.press(pixel_of(event)) }
       }
     }
     on.pointermove={
@@ -112,7 +108,7 @@ pub view Stage() {
     }
     on.pointercancel={
       zoom.lift(event)
-      hand.cancel()
+      hand.withdraw(:interrupted)
       finger.forget()
     }
     on.pointerleave={hand.leave()}
