@@ -11,7 +11,7 @@ var last_cell: Vec2? = none
 pub live kept: Vec2? = if @is_down { none } else { @last_cell }
 pub live is_reading = @last_cell is not none
 
-pub fn press(pixel: Vec2) { (@is_down, @last_cell) = (true, cell_under(pixel)) }
+pub fn land(pixel: Vec2) { (@is_down, @last_cell) = (true, cell_under(pixel)) }
 
 pub fn move(pixel: Vec2) {
   if @is_down and cell_under(pixel) is some(cell) { @last_cell = cell }

@@ -107,7 +107,7 @@ pub fn start_from_here() {
   if edit @kept is some(record) { record.start_from(start) }
   chart_editor.recall(chosen.settings.chart, chosen.settings.preset)
   controls.pause_with(chosen.settings.sky, chosen.settings.core, chosen.settings.snap)
-  hand.end_press(:abandoned)
+  hand.abandon_presses()
   readings.catch_up(chosen.planet())
 }
 

@@ -45,6 +45,7 @@ pub fn Show.new(number: Size) -> Show {
 
   planet = Planet.stirring(chart_editor.current, number)
   past.begin(planet)
+  finger.forget()
   readings.catch_up(planet)
   Show { planet, viewpoint: zoom.goal }
 }
@@ -106,7 +107,7 @@ fn Show.pass_time(edit self, edit scene: Scene, camera: Camera, now: F64, second
 
   if past.moment is some(moment) {
     // What's left of each press waits for the present.
-    hand.lift()
+    hand.let_go()
     @recall(edit scene, moment)
   } else {
     @feel_hand(camera, now, seconds)

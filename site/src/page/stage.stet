@@ -1,7 +1,6 @@
 // The canvas, and the loop that steps the planet and draws it there.
 import browser
 import gpu
-import shading { Vec2, vec2 }
 import ../picture/scene { Scene }
 import ./controls
 import ./finger { Mark }
@@ -35,7 +34,6 @@ task play {
   run while @gpus_found > 0 and @screen is some(canvas)
   restart on controls.planet_number
 
-  finger.forget()
   var show = Show(controls.planet_number)
   loop {
     if @has_gpu == true { await play_on(canvas, edit show) }
@@ -49,7 +47,7 @@ fn play_on(canvas: HTMLCanvasElement, edit show: Show) {
   var scene = Scene(show.planet)
 
   // Whatever was pressed until now, it wasn't on this picture.
-  hand.end_press(:abandoned)
+  hand.abandon_presses()
   var last_frame = await Window.next_frame()
   loop {
     now = await Window.next_frame()
@@ -59,26 +57,6 @@ fn play_on(canvas: HTMLCanvasElement, edit show: Show) {
   }
 }
 
-fn pixel_of(event: PointerEvent) -> Vec2 { vec2(F32(event.x), F32(event.y)) }
-
-fn press_key(event: KeyEvent) {
-  if event.ctrl or event.alt or event.meta { return }
-  size = size_of(@screen else return)
-  match event.key {
-    "ArrowUp" => hand.nudge(vec2(0, -1), size)
-    "ArrowDown" => hand.nudge(vec2(0, 1), size)
-    "ArrowLeft" => hand.nudge(vec2(-1, 0), size)
-    "ArrowRight" => hand.nudge(vec2(1, 0), size)
-    "Enter" => hand.press(hand.position(size))
-    else => {
-      zoom.press_key(event, size, hand.position(size))
-      return
-    }
-  }
-
-  finger.forget()
-}
-
 pub view Stage() {
   <canvas
     role="application"
@@ -86,36 +64,15 @@ pub view Stage() {
     aria-describedby="stage-keys"
     tabindex="0"
     on.mount={@screen = element}
-    on.pointerdown={
-      zoom.press(event)
-      finger.forget()
-      if zoom.is_pinching {
-        hand.withdraw(:pinched(event.time_stamp))
-      } else if event.button == 0 {
-        hand.press(pixel_of(event), landed_at: if event.touch { event.time_stamp } else { none })
-        if event.touch { finger.press(pixel_of(event)) }
-      }
-    }
-    on.pointermove={
-      zoom.move(event)
-      if not zoom.is_pinching { hand.move(pixel_of(event)) }
-      if event.touch { finger.move(pixel_of(event)) } else { finger.forget() }
-    }
-    on.pointerup={
-      zoom.lift(event)
-      hand.lift()
-      finger.lift(pixel_of(event))
-    }
-    on.pointercancel={
-      zoom.lift(event)
-      hand.withdraw(:interrupted)
-      finger.forget()
-    }
+    on.pointerdown={hand.pointer_down(event)}
+    on.pointermove={hand.pointer_move(event)}
+    on.pointerup={hand.pointer_up(event)}
+    on.pointercancel={hand.pointer_cancel(event)}
     on.pointerleave={hand.leave()}
     on.wheel.prevent={zoom.wheel(event)}
     on.contextmenu={event.prevent_default()}
-    on.keydown={press_key(event)}
-    on.keyup={if event.key == "Enter" { hand.lift() }}
+    on.keydown={if @screen is some(canvas) { hand.key_down(event, size_of(canvas)) }}
+    on.keyup={hand.key_up(event)}
     on.blur={hand.leave()}
   ></canvas>
   <p id="stage-keys">"Arrow keys move, Enter presses, and + and − zoom."</p>
