@@ -1,11 +1,25 @@
 // What the viewer's touch does to the planet. It changes heat and motion, and leaves it to the
 // chart to say what becomes of the carbon.
-import ../rules/column { layers }
-import ../rules/mantle { Mantle, is_nowhere_warmer, sectors }
-import ./climate
+import ../rules/column { Layer, layers }
+import ../rules/mantle { Mantle, Sector, is_nowhere_warmer, sectors }
+import ./climate { heat_toward }
 import ./field { Field }
 
 pub type Tool = cool | warm | stir
+
+// Each of these is a warmth, in kelvins above a layer's resting temperature.
+const cool_goal = -1500.0
+const warm_goal = 2800.0
+
+// The heat that takes a cell this fraction of the way to the tool's goal. A cell that's already
+// beyond the goal gets none.
+fn Tool.heat_for(self, mantle: Mantle, sector: Sector, layer: Layer, fraction: F64) -> Int {
+  match self {
+    :cool => min(heat_toward(mantle, sector, layer, cool_goal, fraction), 0)
+    :warm => max(heat_toward(mantle, sector, layer, warm_goal, fraction), 0)
+    :stir => 0
+  }
+}
 
 // These are all in cells. `along` and `down` say how far the hand has just moved.
 pub data Touch {
@@ -30,23 +44,20 @@ pub fn Touch.is_on_mantle(self) -> Bool {
   @strength(@sector.to_int_clamped(0, sectors), @layer.to_int_clamped(0, layers - 1)) > 0.0
 }
 
-// Takes the cells under the touch toward a warmth, most of the way in a second. Those that are
-// already beyond it are left alone.
-pub fn Touch.pull(self, edit mantle: Mantle, goal: F64, seconds: F64) {
-  claim if @tool == :cool { is_nowhere_warmer(mantle, old mantle) }
+// Takes the cells under the touch toward its tool's goal, most of the way in a second.
+pub fn Touch.pull(self, edit mantle: Mantle, seconds: F64) {
+  claim if @tool != :warm { is_nowhere_warmer(mantle, old mantle) }
   claim if @tool != :cool { is_nowhere_warmer(old mantle, mantle) }
 
   for sector in 0..sectors {
     for layer in 0..layers {
-      invariant if @tool == :cool { is_nowhere_warmer(mantle, old mantle) }
+      invariant if @tool != :warm { is_nowhere_warmer(mantle, old mantle) }
       invariant if @tool != :cool { is_nowhere_warmer(old mantle, mantle) }
 
       strength = @strength(sector, layer)
       if strength > 0.0 {
         fraction = min(strength * seconds * 4.0, 1.0)
-        change = climate.heat_of((goal - climate.warmth(mantle, sector, layer)) * fraction)
-        is_short_of_goal = if @tool == :cool { change < 0 } else { change > 0 }
-        if is_short_of_goal { mantle.warm(sector, layer, change) }
+        mantle.warm(sector, layer, @tool.heat_for(mantle, sector, layer, fraction))
       }
     }
   }

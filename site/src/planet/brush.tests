@@ -17,19 +17,19 @@ test "cooling reaches across the first sector's edge, and no farther than it sho
 
 test "a tool takes a cell toward its goal from one side, and leaves it alone on the other" {
   // In this layer Cool's goal is 1,300 K and Warm's is 5,600 K. An eighth of a second is half way.
-  (tool, goal, from, to) = each(
-    (Tool.cool, -1500.0, 6000, 3650),
-    (Tool.cool, -1500.0, 1302, 1301),
-    (Tool.cool, -1500.0, 1298, 1298),
-    (Tool.cool, -1500.0, 0, 0),
-    (Tool.warm, 2800.0, 0, 2800),
-    (Tool.warm, 2800.0, 5598, 5599),
-    (Tool.warm, 2800.0, 5602, 5602),
-    (Tool.warm, 2800.0, 6999, 6999),
+  (tool, from, to) = each(
+    (Tool.cool, 6000, 3650),
+    (Tool.cool, 1302, 1301),
+    (Tool.cool, 1298, 1298),
+    (Tool.cool, 0, 0),
+    (Tool.warm, 0, 2800),
+    (Tool.warm, 5598, 5599),
+    (Tool.warm, 5602, 5602),
+    (Tool.warm, 6999, 6999),
   )
 
   var mantle = Mantle.new(from * 1000)
-  Touch { tool, sector: 9.5, layer: 20.5, reach: 4.0 }.pull(edit mantle, goal, 0.125)
+  Touch { tool, sector: 9.5, layer: 20.5, reach: 4.0 }.pull(edit mantle, 0.125)
   expect mantle.at(9, 20).heat == to * 1000
 }
 

@@ -20,7 +20,7 @@ pub fn warmth(mantle: Mantle, sector: Sector, layer: Layer) -> F64 {
 }
 
 // The same amount, in the whole numbers that a cell's heat is kept in.
-pub inline fn heat_of(kelvins: F64) -> Int {
+inline fn heat_of(kelvins: F64) -> Int {
   (kelvins * F64(kelvin)).to_int_clamped(-9_000_000, 9_000_000)
 }
 
@@ -28,9 +28,19 @@ pub fn warm(edit mantle: Mantle, sector: Sector, layer: Layer, kelvins: F64) {
   mantle.warm(sector, layer, heat_of(kelvins))
 }
 
-// Takes a cell this fraction of the way to a warmth.
+// The heat that would take a cell this fraction of the way to a warmth.
+pub inline fn heat_toward(
+  mantle: Mantle,
+  sector: Sector,
+  layer: Layer,
+  goal: F64,
+  fraction: F64,
+) -> Int {
+  heat_of((goal - warmth(mantle, sector, layer)) * fraction)
+}
+
 pub fn pull(edit mantle: Mantle, sector: Sector, layer: Layer, goal: F64, fraction: F64) {
-  warm(edit mantle, sector, layer, (goal - warmth(mantle, sector, layer)) * fraction)
+  mantle.warm(sector, layer, heat_toward(mantle, sector, layer, goal, fraction))
 }
 
 pub type Season = autumn | winter | spring | summer

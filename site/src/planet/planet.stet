@@ -126,8 +126,7 @@ pub fn Planet.touch(edit self, touch: Touch, seconds: F64) {
   claim never panics
 
   match touch.tool {
-    :cool => touch.pull(edit @mantle, -1500.0, seconds)
-    :warm => touch.pull(edit @mantle, 2800.0, seconds)
+    :cool | :warm => touch.pull(edit @mantle, seconds)
     :stir => @currents.stir(touch.footprint(), touch.along * grip, touch.down * grip)
   }
 }
