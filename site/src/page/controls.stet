@@ -24,8 +24,7 @@ pub var core = 100
 pub var snap = Snap {}
 pub live displayed_snap = past.moment?.settings.snap else @snap
 
-// There's a record just when there's a planet.
-live can_snap = past.kept is not none and not past.is_shown
+live can_snap = past.has_planet and not past.is_shown
 
 pub live forcing = Climate {
   sky: F64(@sky) / 100.0,
@@ -57,7 +56,7 @@ fn set_climate(sky: Int, core: Int) {
 
 fn toggle_snap() {
   claim if old past.viewed is not none { @snap == old @snap }
-  claim if old past.viewed is none and old past.kept is not none {
+  claim if old past.viewed is none and old past.record is not none {
     @snap.steps_left == (if old @snap.steps_left == 0 { 300 } else { 0 })
   }
 
@@ -65,7 +64,7 @@ fn toggle_snap() {
 
   // No press starts or ends a snap without a mark on the timeline.
   claim if @snap != old @snap {
-    past.kept is some(record) and record.at(record.latest()).deeds.has(:climate)
+    past.record is some(record) and record.at(record.latest()).deeds.has(:climate)
   }
 
   if not @can_snap { return }

@@ -3,26 +3,26 @@ import shading { Vec2, floor, vec2 }
 import ../picture/camera { grid }
 import ./zoom
 
-var is_down = false
+var is_touching = false
 
 // The place of that cell's middle. Unlike a pixel, it turns with the planet.
 var last_cell: Vec2? = none
 
-pub live kept: Vec2? = if @is_down { none } else { @last_cell }
+pub live marked_cell: Vec2? = if @is_touching { none } else { @last_cell }
 pub live is_reading = @last_cell is not none
 
-pub fn land(pixel: Vec2) { (@is_down, @last_cell) = (true, cell_under(pixel)) }
+pub fn land(pixel: Vec2) { (@is_touching, @last_cell) = (true, cell_under(pixel)) }
 
 pub fn move(pixel: Vec2) {
-  if @is_down and cell_under(pixel) is some(cell) { @last_cell = cell }
+  if @is_touching and cell_under(pixel) is some(cell) { @last_cell = cell }
 }
 
 pub fn lift(pixel: Vec2) {
   move(pixel)
-  @is_down = false
+  @is_touching = false
 }
 
-pub fn forget() { (@is_down, @last_cell) = (false, none) }
+pub fn forget() { (@is_touching, @last_cell) = (false, none) }
 
 fn cell_under(pixel: Vec2) -> Vec2? {
   camera = try zoom.shown
@@ -35,7 +35,7 @@ fn cell_under(pixel: Vec2) -> Vec2? {
 }
 
 pub view Mark() {
-  if @kept is some(cell) and zoom.shown is some(camera) {
+  if @marked_cell is some(cell) and zoom.shown is some(camera) {
     pixel = camera.center + camera.point_of(cell) * camera.radius
     <div class="mark" style.left="{pixel.x}px" style.top="{pixel.y}px"></div>
   }

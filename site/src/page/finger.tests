@@ -70,7 +70,7 @@ type Sequel =
   | arrow_key
   | new_planet
 
-type Outcome = kept(sector: Int, layer: Int) | pointed(sector: Int, layer: Int) | cleared
+type Outcome = marked(sector: Int, layer: Int) | pointed(sector: Int, layer: Int) | cleared
 
 // Carries it out, and says which cell should then be read.
 fn Sequel.happen(self, tab: BrowserTab) -> Outcome {
@@ -119,9 +119,9 @@ fn Sequel.happen(self, tab: BrowserTab) -> Outcome {
   }
 
   match self {
-    :nothing | :other_buttons | :lost_gpu => :kept(70, 14)
-    :tap | :drag => :kept(200, 30)
-    :drag_into_space => :kept(32, 0)
+    :nothing | :other_buttons | :lost_gpu => :marked(70, 14)
+    :tap | :drag => :marked(200, 30)
+    :drag_into_space => :marked(32, 0)
     :mouse => :pointed(200, 30)
     :arrow_key => :pointed(253, 15)
     else => :cleared
@@ -142,7 +142,7 @@ test "whatever follows a tap, the right cell is read, and it's marked only if a 
     outcome = sequel.happen(tab)
     wait_for_readings()
     match outcome {
-      :kept(sector, layer) =>
+      :marked(sector, layer) =>
         expect reads(tab, twin, sector, layer) and is_marked(tab, middle_of(sector, layer, 0))
       :pointed(sector, layer) =>
         expect reads(tab, twin, sector, layer) and tab.count(css(".mark")) == 0

@@ -10,7 +10,8 @@ import ./my_drawing
 import ./readings
 
 // This is none until there's a planet.
-pub var kept: Record? = none
+pub var record: Record? = none
+pub live has_planet = @record is not none
 
 // The time of the moment that's shown, or none in the present.
 pub var viewed: Size? = none
@@ -21,10 +22,10 @@ pub var chosen_start: Frozen<Snapshot>? = none
 pub live is_shown = @viewed is not none
 
 // What the clock says, in seconds.
-pub live time: Size = @viewed else (@kept?.latest() else 0)
+pub live time: Size = @viewed else (@record?.latest() else 0)
 
 // Each part of the page shows this in place of the present, which is left as it was.
-pub live moment: Frozen<Snapshot>? = if @kept is some(record) and @viewed is some(at) {
+pub live moment: Frozen<Snapshot>? = if @record is some(record) and @viewed is some(at) {
   record.moment_at(at)
 } else {
   none
@@ -40,7 +41,7 @@ live settings = Settings {
 
 pub fn begin(planet: Planet) {
   (@viewed, @chosen_start) = (none, none)
-  @kept = Record(planet, @settings)
+  @record = Record(planet, @settings)
 }
 
 pub fn add_second(planet: Planet) {
@@ -50,23 +51,25 @@ pub fn add_second(planet: Planet) {
   }
 
   now = @settings
-  if edit @kept is some(record) { record.add(planet, now) }
+  if edit @record is some(record) { record.add(planet, now) }
 }
 
 pub fn mark(deed: Deed) {
   // A hold is felt in every frame, and the timeline needn't be drawn again for each.
-  if @kept is some(record) and record.at(record.latest()).deeds.has(deed) { return }
-  if edit @kept is some(record) { record.mark(deed) }
+  if @record is some(record) and record.at(record.latest()).deeds.has(deed) { return }
+  if edit @record is some(record) { record.mark(deed) }
 }
 
 pub fn look_near(time: Int) {
-  claim identical(@kept, old @kept) and identical(chart_editor.history, old chart_editor.history)
+  claim identical(@record, old @record)
+    and identical(chart_editor.history, old chart_editor.history)
   claim (controls.pace, controls.sky, controls.core, controls.snap)
     == old (controls.pace, controls.sky, controls.core, controls.snap)
 
-  record = @kept else return
-  chart_editor.end_stroke()
-  @viewed = record.moment_nearest(time)
+  if @record is some(record) {
+    chart_editor.end_stroke()
+    @viewed = record.moment_nearest(time)
+  }
 }
 
 pub fn look_earlier() {
@@ -74,7 +77,7 @@ pub fn look_earlier() {
 }
 
 pub fn look_later() {
-  if @kept?.has_moment(@time + moment_gap) == true {
+  if @record?.has_moment(@time + moment_gap) == true {
     look_near(@time + moment_gap)
   } else {
     return_to_present()
@@ -84,7 +87,7 @@ pub fn look_later() {
 pub fn return_to_present() { @viewed = none }
 
 pub fn start_from_here() {
-  claim if old @viewed is some(start) and old @kept is some(record) {
+  claim if old @viewed is some(start) and old @record is some(record) {
     chosen = record.moment_at(start)
     identical(@chosen_start, some(chosen))
       and chart_editor.history.now.chart == chosen.settings.chart
@@ -94,8 +97,8 @@ pub fn start_from_here() {
       and @viewed is none
   }
 
-  claim if old @viewed is some(start) and old @kept is not none {
-    @kept?.latest() == start and Record.start_from called and ChartHistory.recall called
+  claim if old @viewed is some(start) and old @record is not none {
+    @record?.latest() == start and Record.start_from called and ChartHistory.recall called
   }
 
   claim my_drawing.keep never called
@@ -104,7 +107,7 @@ pub fn start_from_here() {
   chosen = @moment else return
   @viewed = none
   @chosen_start = chosen
-  if edit @kept is some(record) { record.start_from(start) }
+  if edit @record is some(record) { record.start_from(start) }
   chart_editor.recall(chosen.settings.chart, chosen.settings.preset)
   controls.pause_with(chosen.settings.sky, chosen.settings.core, chosen.settings.snap)
   hand.abandon_presses()

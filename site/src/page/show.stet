@@ -91,11 +91,11 @@ fn Show.take_start(edit self) {
 
 fn Show.pass_time(edit self, edit scene: Scene, camera: Camera, now: F64, seconds: F64) {
   // Time stands still in the past, and the picture is made from that moment alone.
-  claim if old past.viewed is not none and old past.kept is not none {
+  claim if old past.viewed is not none and old past.record is not none {
     identical(@planet, old @planet) and Record.add never called and Record.mark never called
   }
 
-  claim if old past.viewed is not none and old past.kept is not none {
+  claim if old past.viewed is not none and old past.record is not none {
     controls.count_step never called
   }
 
@@ -108,14 +108,14 @@ fn Show.pass_time(edit self, edit scene: Scene, camera: Camera, now: F64, second
   if past.moment is some(moment) {
     // What's left of each press waits for the present.
     hand.let_go()
-    @recall(edit scene, moment)
+    @draw_moment(edit scene, moment)
   } else {
     @feel_hand(camera, now, seconds)
     @advance(edit scene, seconds)
   }
 }
 
-fn Show.recall(edit self, edit scene: Scene, moment: Snapshot) {
+fn Show.draw_moment(edit self, edit scene: Scene, moment: Snapshot) {
   scene.show(moment.planet(), 0, moment.settings.chart, lens_picker.lens)
   scene.animate(0)
   @is_scene_stale = true
@@ -181,7 +181,7 @@ fn Show.take_readings(edit self, camera: Camera, seconds: F64) {
   @next_reading -= seconds
 
   // One cell's figures mustn't linger beside another's mark.
-  if @next_reading > 0.0 and @marked == finger.kept { return }
-  (@next_reading, @marked) = (seconds_between_readings, finger.kept)
-  readings.read_present(@planet, finger.kept else hand.place(camera))
+  if @next_reading > 0.0 and @marked == finger.marked_cell { return }
+  (@next_reading, @marked) = (seconds_between_readings, finger.marked_cell)
+  readings.read_present(@planet, finger.marked_cell else hand.place(camera))
 }

@@ -26,7 +26,7 @@ pub view Timeline() {
           if past.is_shown { "In the past" } else { "Drag to look back" }
         </small>
       </p>
-      if past.kept is some(record) {
+      if past.record is some(record) {
         (now, before) = (record.at(past.time).figures, record.before_at(past.time))
         <dl>
           <Figure
@@ -65,7 +65,7 @@ pub view Timeline() {
         </button>
       </div>
     </header>
-    if past.kept is some(record) {
+    if past.record is some(record) {
       <Plot record={record}/>
       <Key has_before={not record.before_from_first().is_empty()}/>
     }

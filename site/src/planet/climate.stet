@@ -50,8 +50,8 @@ pub fn season(step: Size) -> Season {
   Season.all[(step + steps_per_year / 8) % steps_per_year * 4 / steps_per_year]
 }
 
-// This runs from 0.2 at midsummer to 1.8 at midwinter.
-fn chill(step: Size) -> F64 { 1.0 + 0.8 * (F64(step) / F64(steps_per_year) * tau).sin() }
+// How hard the season has the sky cool, from 0.2 at midsummer to 1.8 at midwinter.
+fn season_strength(step: Size) -> F64 { 1.0 + 0.8 * (F64(step) / F64(steps_per_year) * tau).sin() }
 
 const sky_warmth = -1200.0
 const sky_layers = 9
@@ -64,7 +64,7 @@ pub data Climate { sky: F64 = 1.0, core: F64 = 1.0, is_cold_snap: Bool = false }
 pub fn Climate.step(self, edit mantle: Mantle, now: Size) {
   claim keeps_crystals_in_layers(old mantle, mantle)
 
-  cooling = 0.014 * chill(now) * @sky
+  cooling = 0.014 * season_strength(now) * @sky
   for sector in 0..sectors {
     for layer in 0..sky_layers {
       pull(edit mantle, sector, layer, sky_warmth, cooling * (1.0 - F64(layer) / F64(sky_layers)))
