@@ -1,6 +1,7 @@
 // The page: the planet on its stage, and a panel beside it.
 import widgets/tooltips { Tooltips }
 import ./page/chart_editor { ChartEditor }
+import ./page/chart_history { ChartHistory }
 import ./page/controls { ClimateControls }
 import ./page/help { About }
 import ./page/lens_picker { LensPicker }
@@ -10,6 +11,7 @@ import ./page/show { Show }
 import ./page/stage { Stage }
 import ./page/timeline { Timeline }
 import ./page/tools { Tools }
+import ./page/viewer_chart
 import ./page/zoom { ZoomButton }
 import ./planet/cold_snap
 import ./planet/planet { Planet }
@@ -18,6 +20,12 @@ import ./rules/mantle { Mantle }
 
 // Only these two step the planet, and each of them claims to use the chart that's on the page.
 claim never uses Planet.step except [Show.new, Show.advance]
+
+// Apart from Start from here, the chart changes only by a request, which is refused in the past.
+claim never uses ChartHistory.change except [viewer_chart.ask, past.start_from_here]
+claim never uses ChartHistory.paint except [viewer_chart.ask]
+claim never uses ChartHistory.undo except [viewer_chart.ask]
+claim never uses ChartHistory.redo except [viewer_chart.ask]
 
 // The record only grows with the planet's steps, and is only cut short by Start from here.
 claim never uses Record.add except [Show.advance]

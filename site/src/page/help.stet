@@ -2,9 +2,9 @@
 import icons { Icon }
 import widgets/dialog { Dialog }
 import widgets/shortcuts { Command }
-import ./chart_editor
 import ./controls
 import ./hand
+import ./viewer_chart
 import ./zoom
 
 type Action = cool | warm | stir | pause | faster | zoom | undo | redo | help
@@ -34,8 +34,8 @@ pub fn press(event: KeyEvent) {
     :pause => controls.toggle(:paused)
     :faster => controls.toggle(:fast)
     :zoom => zoom.toggle()
-    :undo => chart_editor.undo()
-    :redo => chart_editor.redo()
+    :undo => viewer_chart.ask(:undo)
+    :redo => viewer_chart.ask(:redo)
     :help => @is_open = true
   }
 }

@@ -2,12 +2,12 @@
 // kept apart from the GPU, which may be lost.
 import ../planet/planet { Planet }
 import ../record/record { Deed, Record, Settings, Snapshot, moment_gap }
-import ./chart_editor
 import ./chart_history { ChartHistory }
 import ./controls
 import ./hand
 import ./my_drawing
 import ./readings
+import ./viewer_chart
 
 // This is none until there's a planet.
 pub var record: Record? = none
@@ -32,8 +32,8 @@ pub live moment: Frozen<Snapshot>? = if @record is some(record) and @viewed is s
 }
 
 live settings = Settings {
-  chart: chart_editor.current,
-  preset: chart_editor.history.now.preset(),
+  chart: viewer_chart.current,
+  preset: viewer_chart.history.now.preset(),
   sky: controls.sky,
   core: controls.core,
   snap: controls.snap,
@@ -46,7 +46,7 @@ pub fn begin(planet: Planet) {
 
 pub fn add_second(planet: Planet) {
   claim before Record.add(_, _, given) {
-    given.chart == old chart_editor.history.now.chart
+    given.chart == old viewer_chart.history.now.chart
       and (given.sky, given.core, given.snap) == old (controls.sky, controls.core, controls.snap)
   }
 
@@ -62,12 +62,12 @@ pub fn mark(deed: Deed) {
 
 pub fn look_near(time: Int) {
   claim identical(@record, old @record)
-    and identical(chart_editor.history, old chart_editor.history)
+    and identical(viewer_chart.history, old viewer_chart.history)
   claim (controls.pace, controls.sky, controls.core, controls.snap)
     == old (controls.pace, controls.sky, controls.core, controls.snap)
 
   if @record is some(record) {
-    chart_editor.end_stroke()
+    viewer_chart.end_stroke()
     @viewed = record.moment_nearest(time)
   }
 }
@@ -90,7 +90,7 @@ pub fn start_from_here() {
   claim if old @viewed is some(start) and old @record is some(record) {
     chosen = record.moment_at(start)
     identical(@chosen_start, some(chosen))
-      and chart_editor.history.now.chart == chosen.settings.chart
+      and viewer_chart.history.now.chart == chosen.settings.chart
       and (controls.sky, controls.core) == (chosen.settings.sky, chosen.settings.core)
       and controls.snap == chosen.settings.snap
       and controls.pace == :paused
@@ -108,7 +108,7 @@ pub fn start_from_here() {
   @viewed = none
   @chosen_start = chosen
   if edit @record is some(record) { record.start_from(start) }
-  chart_editor.recall(chosen.settings.chart, chosen.settings.preset)
+  viewer_chart.recall(chosen.settings.chart, chosen.settings.preset)
   controls.pause_with(chosen.settings.sky, chosen.settings.core, chosen.settings.snap)
   hand.abandon_presses()
   readings.catch_up(chosen.planet())

@@ -10,7 +10,6 @@ import ../planet/climate { seconds_in, steps_per_second }
 import ../planet/cold_snap { Snap }
 import ../planet/planet { Planet }
 import ../record/record { Record, Snapshot, is_on_a_second }
-import ./chart_editor
 import ./controls
 import ./finger
 import ./hand
@@ -18,6 +17,7 @@ import ./lens_picker
 import ./past
 import ./readings
 import ./tools
+import ./viewer_chart
 import ./zoom
 
 // Numbers that changed on every frame couldn't be read.
@@ -40,10 +40,10 @@ pub type Show {
 }
 
 pub fn Show.new(number: Size) -> Show {
-  claim before Planet.step(_, used) { used == old chart_editor.history.now.chart }
+  claim before Planet.step(_, used) { used == old viewer_chart.history.now.chart }
   claim before Planet.step(_, _, forcing) { not forcing.is_cold_snap }
 
-  planet = Planet.stirring(chart_editor.current, number)
+  planet = Planet.stirring(viewer_chart.current, number)
   past.begin(planet)
   finger.forget()
   readings.catch_up(planet)
@@ -130,8 +130,8 @@ fn Show.feel_hand(edit self, camera: Camera, now: F64, seconds: F64) {
 
 fn Show.advance(edit self, edit scene: Scene, seconds: F64) {
   // The planet is stepped and colored by the very chart that the page shows.
-  claim before Planet.step(_, used) { used == old chart_editor.history.now.chart }
-  claim before Maps.copy_verdicts(_, _, used) { used == old chart_editor.history.now.chart }
+  claim before Planet.step(_, used) { used == old viewer_chart.history.now.chart }
+  claim before Maps.copy_verdicts(_, _, used) { used == old viewer_chart.history.now.chart }
 
   steps = seconds * F64(steps_per_second) * controls.speed_of(controls.pace)
   @turn += steps * turning_speed
@@ -142,7 +142,7 @@ fn Show.advance(edit self, edit scene: Scene, seconds: F64) {
 
   // A paused planet can still be touched.
   if whole_steps > 0 or controls.pace == :paused or @is_scene_stale {
-    scene.show(@planet, whole_steps, chart_editor.current, lens_picker.lens)
+    scene.show(@planet, whole_steps, viewer_chart.current, lens_picker.lens)
     @is_scene_stale = false
   }
 
@@ -166,12 +166,12 @@ fn Show.take_steps(edit self, count: Int) {
   claim Record.mark never called
 
   for _ in 0..count {
-    invariant chart_editor.history.now.chart == old chart_editor.history.now.chart
+    invariant viewer_chart.history.now.chart == old viewer_chart.history.now.chart
     invariant @planet.age >= old @planet.age
     invariant controls.snap.steps_left
       == left_after(old controls.snap, @planet.age - old @planet.age)
 
-    @planet.step(chart_editor.current, controls.forcing)
+    @planet.step(viewer_chart.current, controls.forcing)
     controls.count_step()
     if is_on_a_second(@planet) { past.add_second(@planet) }
   }

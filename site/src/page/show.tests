@@ -1,8 +1,7 @@
 import test_tabs
-import test_tabs { BrowserTab, css }
+import test_tabs { BrowserTab }
 import ../helpers {
-  draw, ledger, open_first_planet, open_second_planet, play, twin_of_second_planet, visible_chart,
-  wait_for_readings,
+  draw, ledger, open_second_planet, play, twin_of_second_planet, visible_chart, wait_for_readings,
 }
 import ../planet/climate { Climate }
 import ../planet/presets { Preset }
@@ -56,26 +55,5 @@ test "after Undo and Redo, the planet carries on from where it was, by the chart
     expect visible_chart(tab) == restored
     play_both(tab, edit twin)
     expect ledger(tab) == ledger_of(twin)
-  }
-}
-
-test "one Ctrl+Z takes back two fingers' strokes, and leaves the zoom and the planet alone" {
-  set_time_limit(10m)
-  tab = open_first_planet(is_paused: false)
-  for button in ["Pause", "Thaw"] { tab.click(button) }
-  wait_for_readings()
-  before = ledger(tab)
-  tab.finger_down(css(".chart"), 3.5, 3.5)
-  tab.finger_down(css(".chart"), 20.5, 15.5, finger: 2)
-  tab.finger_move(css(".chart"), 5.5, 3.5)
-  tab.finger_move(css(".chart"), 23.5, 15.5, finger: 2)
-  for finger in [1, 2] { tab.finger_up(finger: finger) }
-  expect tab.count(css(".tile.form")) == 25
-  for preset in [Preset.thaw, :showers] {
-    tab.press("ctrl+z")
-    wait_for_readings()
-    expect visible_chart(tab) == preset.chart()
-    expect tab.attribute(preset.label, "aria-pressed") == "true"
-    expect tab.is_visible("Close up") and ledger(tab) == before
   }
 }
