@@ -14,13 +14,17 @@ import ./viewer_chart { ask }
 const top_kelvins = columns * chart.column_span / chart.kelvin
 const top_gigapascals = rows * chart.row_span / chart.gigapascal
 
-pub live displayed = if past.moment is some(moment) {
-  Version.recalled(moment.settings.chart, moment.settings.preset)
+// The settings change with each step of a snap, and these keep that from drawing the chart again.
+pub live shown_chart = past.shown_settings.chart
+live shown_preset = past.shown_settings.preset
+
+// A drawn chart that's shown in the past lights the button only if it has the same tiles.
+live shows_my_drawing = if past.is_shown {
+  Version.recalled(@shown_chart, @shown_preset).is_my_drawing(my_drawing.kept)
 } else {
-  viewer_chart.history.now
+  viewer_chart.history.now.is_my_drawing(my_drawing.kept)
 }
 
-live shows_my_drawing = @displayed.is_my_drawing(my_drawing.kept)
 live can_undo = viewer_chart.history.can_undo() and not past.is_shown
 live can_redo = viewer_chart.history.can_redo() and not past.is_shown
 
@@ -76,7 +80,7 @@ pub view ChartEditor() {
       for choice in Preset.all {
         <button
           class="small"
-          aria-pressed={@displayed.preset() == choice}
+          aria-pressed={@shown_preset == choice}
           data-tip={choice.hint}
           disabled={past.is_shown}
           on.click={ask(:choose(choice))}
@@ -137,7 +141,7 @@ view Tiles() {
   >
     for row in 0..rows {
       for column in 0..columns {
-        verdict = @displayed.chart.at(Tile { row, column })
+        verdict = @shown_chart.at(Tile { row, column })
         color = ink_of(verdict)
         <rect
           class="tile {verdict.name}"

@@ -2,6 +2,7 @@
 import icons { Icon }
 import ../planet/climate { Climate }
 import ../planet/cold_snap { Snap }
+import ../record/record { ClimateSettings }
 import ./past
 import ./slider { Slider }
 
@@ -17,19 +18,15 @@ pub var pace: Pace = if Window.matches_media("(prefers-reduced-motion: reduce)")
 // Each new planet has the next number.
 pub var planet_number: Size = 0
 
-// These are percentages of the usual.
-pub var sky = 100
-pub var core = 100
-
-pub var snap = Snap {}
-pub live displayed_snap = past.moment?.settings.snap else @snap
+pub var climate = ClimateSettings {}
+pub live shown_snap = past.shown_settings.climate.snap
 
 live can_snap = past.has_planet and not past.is_shown
 
 pub live forcing = Climate {
-  sky: F64(@sky) / 100.0,
-  core: F64(@core) / 100.0,
-  is_cold_snap: @snap.is_on(),
+  sky: F64(@climate.sky) / 100.0,
+  core: F64(@climate.core) / 100.0,
+  is_cold_snap: @climate.snap.is_on(),
 }
 
 pub table speed_of(chosen: Pace) -> F64 {
@@ -46,63 +43,61 @@ pub fn toggle(chosen: Pace) {
   @pace = if @pace == chosen { :normal } else { chosen }
 }
 
-fn set_climate(sky: Int, core: Int) {
-  claim if old past.viewed is not none { (@sky, @core) == old (@sky, @core) }
+fn slide_to(next: ClimateSettings) {
+  claim if old past.viewed is not none { @climate == old @climate }
 
-  if past.is_shown or (sky, core) == (@sky, @core) { return }
-  (@sky, @core) = (sky, core)
+  if past.is_shown or next == @climate { return }
+  @climate = next
   past.mark(:climate)
 }
 
 fn toggle_snap() {
-  claim if old past.viewed is not none { @snap == old @snap }
+  claim if old past.viewed is not none { @climate.snap == old @climate.snap }
   claim if old past.viewed is none and old past.record is not none {
-    @snap.steps_left == (if old @snap.steps_left == 0 { 300 } else { 0 })
+    @climate.snap.steps_left == (if old @climate.snap.steps_left == 0 { 300 } else { 0 })
   }
 
-  claim (@pace, @sky, @core) == old (@pace, @sky, @core)
+  claim (@pace, @climate.sky, @climate.core) == old (@pace, @climate.sky, @climate.core)
 
   // No press starts or ends a snap without a mark on the timeline.
-  claim if @snap != old @snap {
+  claim if @climate.snap != old @climate.snap {
     past.record is some(record) and record.at(record.latest()).deeds.has(:climate)
   }
 
   if not @can_snap { return }
-  @snap.toggle()
+  @climate.snap.toggle()
   past.mark(:climate)
 }
 
 // The planet has just taken a step by `forcing`.
 pub fn count_step() {
-  if @snap.is_on() { @snap.steps_left -= 1 }
+  if @climate.snap.is_on() { @climate.snap.steps_left -= 1 }
 }
 
 fn start_new_planet() {
-  claim @snap.steps_left == 0
+  claim @climate.snap.steps_left == 0
 
-  @snap = Snap {}
+  @climate.snap = Snap {}
   @planet_number += 1
 }
 
-pub fn pause_with(sky: Int, core: Int, snap: Snap) {
-  (@pace, @sky, @core, @snap) = (:paused, sky, core, snap)
-}
+pub fn pause_with(restored: ClimateSettings) { (@pace, @climate) = (:paused, restored) }
 
 pub view ClimateControls() {
   <section aria-labelledby="climate-title">
     <div class="climate-heading">
       <h2 id="climate-title">"Climate"</h2>
-      <SnapButton snap={@displayed_snap}/>
+      <SnapButton snap={@shown_snap}/>
     </div>
     <Slider
       label="Sky cooling"
-      percent={past.moment?.settings.sky else @sky}
-      on.slide={set_climate(value, @core)}
+      percent={past.shown_settings.climate.sky}
+      on.slide={slide_to(ClimateSettings { ..@climate, sky: value })}
     />
     <Slider
       label="Core heat"
-      percent={past.moment?.settings.core else @core}
-      on.slide={set_climate(@sky, value)}
+      percent={past.shown_settings.climate.core}
+      on.slide={slide_to(ClimateSettings { ..@climate, core: value })}
     />
     <div class="button-row">
       <button

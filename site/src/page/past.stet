@@ -31,26 +31,25 @@ pub live moment: Frozen<Snapshot>? = if @record is some(record) and @viewed is s
   none
 }
 
-live settings = Settings {
+live present_settings = Settings {
   chart: viewer_chart.current,
   preset: viewer_chart.history.now.preset(),
-  sky: controls.sky,
-  core: controls.core,
-  snap: controls.snap,
+  climate: controls.climate,
 }
+
+pub live shown_settings = @moment?.settings else @present_settings
 
 pub fn begin(planet: Planet) {
   (@viewed, @chosen_start) = (none, none)
-  @record = Record(planet, @settings)
+  @record = Record(planet, @present_settings)
 }
 
 pub fn add_second(planet: Planet) {
   claim before Record.add(_, _, given) {
-    given.chart == old viewer_chart.history.now.chart
-      and (given.sky, given.core, given.snap) == old (controls.sky, controls.core, controls.snap)
+    given.chart == old viewer_chart.history.now.chart and given.climate == old controls.climate
   }
 
-  now = @settings
+  now = @present_settings
   if edit @record is some(record) { record.add(planet, now) }
 }
 
@@ -63,8 +62,7 @@ pub fn mark(deed: Deed) {
 pub fn look_near(time: Int) {
   claim identical(@record, old @record)
     and identical(viewer_chart.history, old viewer_chart.history)
-  claim (controls.pace, controls.sky, controls.core, controls.snap)
-    == old (controls.pace, controls.sky, controls.core, controls.snap)
+  claim (controls.pace, controls.climate) == old (controls.pace, controls.climate)
 
   if @record is some(record) {
     viewer_chart.end_stroke()
@@ -91,8 +89,7 @@ pub fn start_from_here() {
     chosen = record.moment_at(start)
     identical(@chosen_start, some(chosen))
       and viewer_chart.history.now.chart == chosen.settings.chart
-      and (controls.sky, controls.core) == (chosen.settings.sky, chosen.settings.core)
-      and controls.snap == chosen.settings.snap
+      and controls.climate == chosen.settings.climate
       and controls.pace == :paused
       and @viewed is none
   }
@@ -109,7 +106,7 @@ pub fn start_from_here() {
   @chosen_start = chosen
   if edit @record is some(record) { record.start_from(start) }
   viewer_chart.recall(chosen.settings.chart, chosen.settings.preset)
-  controls.pause_with(chosen.settings.sky, chosen.settings.core, chosen.settings.snap)
+  controls.pause_with(chosen.settings.climate)
   hand.abandon_presses()
   readings.catch_up(chosen.planet())
 }

@@ -72,7 +72,7 @@ fn percent(part: Int, whole: Int) -> F64 { F64(part) * 100.0 / F64(whole) }
 pub view Weather() {
   <p class="weather">
     if @report.weather is some((season, rain)) {
-      "{weather.heading(season, controls.displayed_snap.is_on())}. {rain}"
+      "{weather.heading(season, controls.shown_snap.is_on())}. {rain}"
     }
   </p>
 }
@@ -99,7 +99,7 @@ pub view CellReading() {
     if @probe is some(probe) {
       cell = probe.cell
       shares = survey.percentages(cell)
-      verdict = chart_editor.label_of(chart_editor.displayed.chart.at(probe.tile()))
+      verdict = chart_editor.label_of(chart_editor.shown_chart.at(probe.tile()))
       <p>
         "{probe.pressure / gigapascal} GPa and {(cell.heat / kelvin).with_commas()} K: "
         <strong>{verdict}</strong>

@@ -155,12 +155,14 @@ fn Show.take_steps(edit self, count: Int) {
   // However many steps a frame has, just those that were left of a snap are chilled, and each is
   // counted. So a snap is as long at any pace and frame rate, and none starts by itself.
   claim before Planet.step(stepped, _, forcing) {
-    forcing.is_cold_snap == (stepped.age - old @planet.age < old controls.snap.steps_left)
+    forcing.is_cold_snap == (stepped.age - old @planet.age < old controls.climate.snap.steps_left)
   }
 
-  claim controls.snap.steps_left == left_after(old controls.snap, @planet.age - old @planet.age)
+  claim controls.climate.snap.steps_left
+    == left_after(old controls.climate.snap, @planet.age - old @planet.age)
   claim before past.add_second(reached) {
-    controls.snap.steps_left == left_after(old controls.snap, reached.age - old @planet.age)
+    controls.climate.snap.steps_left
+      == left_after(old controls.climate.snap, reached.age - old @planet.age)
   }
 
   claim Record.mark never called
@@ -168,8 +170,8 @@ fn Show.take_steps(edit self, count: Int) {
   for _ in 0..count {
     invariant viewer_chart.history.now.chart == old viewer_chart.history.now.chart
     invariant @planet.age >= old @planet.age
-    invariant controls.snap.steps_left
-      == left_after(old controls.snap, @planet.age - old @planet.age)
+    invariant controls.climate.snap.steps_left
+      == left_after(old controls.climate.snap, @planet.age - old @planet.age)
 
     @planet.step(viewer_chart.current, controls.forcing)
     controls.count_step()

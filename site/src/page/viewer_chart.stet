@@ -47,8 +47,8 @@ fn carry_out(request: Request) -> Bool {
   match request {
     :choose(preset) => choose(preset)
     :return_to_drawing => return_to_drawing()
-    :paint_tile(tile) => paint([tile], false)
-    :extend_stroke(tiles) => paint(tiles, @has_stroke_painted)
+    :paint_tile(tile) => paint_and_keep([tile], false)
+    :extend_stroke(tiles) => paint_and_keep(tiles, @has_stroke_painted)
     :undo => undo()
     :redo => redo()
   }
@@ -70,7 +70,11 @@ fn return_to_drawing() -> Bool {
 fn paint(tiles: [Tile], joins_last_change: Bool) -> Bool {
   claim is_painted(old @history.now.chart, @history.now.chart, tiles, @ink)
 
-  if not @history.paint(tiles, @ink, my_drawing.kept, joins_last_change) { return false }
+  @history.paint(tiles, @ink, my_drawing.kept, joins_last_change)
+}
+
+fn paint_and_keep(tiles: [Tile], joins_last_change: Bool) -> Bool {
+  if not paint(tiles, joins_last_change) { return false }
   my_drawing.keep(@current)
   true
 }

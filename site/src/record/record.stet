@@ -11,8 +11,11 @@ import ./figures { Figures, LayerMean, are_true_of, layer_means }
 const longest_span = 5 * 60
 pub const moment_gap = 5
 
-// All that the viewer sets. `preset` is none for a drawn chart, and the sliders are percentages.
-pub data Settings { chart: Chart, preset: Preset?, sky: Int, core: Int, snap: Snap }
+// All that the viewer sets. `preset` is none for a drawn chart.
+pub data Settings { chart: Chart, preset: Preset?, climate: ClimateSettings }
+
+// The sliders are percentages of the usual.
+pub data ClimateSettings { sky: Int = 100, core: Int = 100, snap: Snap = Snap {} }
 
 // A moment has the whole planet, currents and all, so that it can carry on exactly as it did.
 pub data Snapshot { stored: StoredPlanet, settings: Settings }

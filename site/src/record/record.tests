@@ -1,7 +1,7 @@
 import ../rules/survey
 
 fn usual(preset: Preset) -> Settings {
-  Settings { chart: preset.chart(), preset, sky: 100, core: 100, snap: Snap {} }
+  Settings { chart: preset.chart(), preset, climate: ClimateSettings {} }
 }
 
 fn begin() -> (Planet, Record) {
